@@ -1,4 +1,4 @@
-fn number(text: Str) -> Number { Number.read(text) else panic("not a number") }
+import ./samples { number }
 
 test "a number has one spelling" {
   expect "{number(each("SG-12/07", "sg-12/07", "SG-0012/07"))}" == "SG-12/07"
