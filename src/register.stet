@@ -1,0 +1,138 @@
+// All that the bulletins have said about each warning.
+import json { Json }
+import ./bulletins { Bulletin, Revision, Wording }
+import ./geometry { Area }
+import ./numbers { Number }
+
+// A revision of a warning. It has several wordings only if bulletins disagree about it. Nothing
+// says which of those is right, so all of them stand.
+pub data Version { revision: Revision, wordings: List<Wording> }
+pub Version is Json
+
+pub fn Version.touches(self, area: Area) -> Bool {
+  @wordings.any(wording => wording.area.touches(area))
+}
+
+// `latest` is none if only the cancellation has arrived.
+pub data Warning { is_canceled: Bool = false, latest: Version? = none }
+pub Warning is Json
+
+pub type Register { pub readonly warnings: Map<Number, Warning> = Map() }
+  // A canceled warning stays canceled.
+  claim every method {
+    every number: Number {
+      if (old self).is_canceled(number) { @is_canceled(number) }
+    }
+  }
+
+pub Register is Json
+
+pub fn Register.new() -> Register { Register {} }
+
+pub fn Register.is_canceled(self, number: Number) -> Bool {
+  @warnings.get(number) is some(warning) and warning.is_canceled
+}
+
+pub fn Register.latest(self, number: Number) -> Version? {
+  warning = try @warnings.get(number)
+  warning.latest
+}
+
+// The warning's current wording, or none if it's canceled or has never been heard of.
+pub fn Register.in_force(self, number: Number) -> Version? {
+  claim result == if @is_canceled(number) { none } else { @latest(number) }
+
+  warning = try @warnings.get(number)
+  if warning.is_canceled { none } else { warning.latest }
+}
+
+// What a bulletin did to the set in force.
+pub table Effect   | text: Str {
+  new              | "now in force"
+  amended          | "amended"
+  conflicting      | "CONFLICT: another bulletin words this revision differently, so both stand"
+  canceled         | "canceled"
+  repeated         | "no change, already received"
+  superseded       | "no change, a later revision has been received"
+  already_canceled | "no change, stays canceled"
+}
+
+pub fn Register.receive(edit self, bulletin: Bulletin) -> Effect {
+  spec number = bulletin.number
+  spec before = (old self).latest(number)
+
+  // The warning is on record from now on, and no other is changed.
+  claim @warnings.has(number)
+  claim every other: Number {
+    other == number or @warnings.get(other) == (old @warnings).get(other)
+  }
+
+  // A cancellation cancels it, and nothing else does.
+  claim @is_canceled(number) == ((old self).is_canceled(number) or bulletin.action is :cancel)
+
+  // The highest revision stands, with each wording that it has been given.
+  claim match bulletin.action {
+    :cancel => @latest(number) == before
+    :word(revision, wording) =>
+      @latest(number) is some(now) and is_merged(before, revision, wording, now)
+  }
+
+  edit warning = @warnings.get_or_insert(bulletin.number, Warning {})
+  was_canceled = warning.is_canceled
+  effect = match bulletin.action {
+    :word(revision, wording) => warning.reword(revision, wording)
+    :cancel => {
+      warning.is_canceled = true
+      Effect.canceled
+    }
+  }
+
+  if was_canceled { :already_canceled } else { effect }
+}
+
+// A canceled warning is reworded too, so that its record is the same whichever came first.
+fn Warning.reword(edit self, revision: Revision, wording: Wording) -> Effect {
+  if edit @latest is some(latest) and revision <= latest.revision {
+    if revision < latest.revision { return :superseded }
+    if latest.wordings.has(wording) { return :repeated }
+    latest.wordings.push(wording)
+    return :conflicting
+  }
+
+  effect: Effect = if @latest is none { :new } else { :amended }
+  @latest = Version { revision, wordings: [wording] }
+  effect
+}
+
+spec fn is_merged(before: Version?, revision: Int, wording: Wording, now: Version) -> Bool {
+  if before is some(was) and was.revision > revision { return now == was }
+  now.revision == revision and every any_wording: Wording {
+    now.wordings.has(any_wording)
+      == (any_wording == wording
+        or (before is some(was) and was.revision == revision and was.wordings.has(any_wording)))
+  }
+}
+
+// Any two bulletins leave the same warnings in force, in the same words, whichever comes first.
+pub fn order_is_irrelevant(
+  start: Register,
+  a: Bulletin,
+  b: Bulletin,
+  number: Number,
+) -> ProofOnly<Bool> {
+  claim result
+
+  var one = copy start, other = copy start
+  _ = one.receive(a)
+  _ = one.receive(b)
+  _ = other.receive(b)
+  _ = other.receive(a)
+  proof_only(say_the_same(one.in_force(number), other.in_force(number)))
+}
+
+spec fn say_the_same(first: Version?, second: Version?) -> Bool {
+  a = first else return second is none
+  b = second else return false
+  a.revision == b.revision
+    and every wording: Wording { a.wordings.has(wording) == b.wordings.has(wording) }
+}
