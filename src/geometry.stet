@@ -31,6 +31,12 @@ pub fn Area.touches(self, other: Area) -> Bool {
     or outlines_touch(outline, other.outline(-1))
 }
 
+// Whether two edges pass through each other, as they do if corners are listed out of order.
+pub fn Area.crosses_itself(self) -> Bool {
+  boundary = edges(@outline(0))
+  boundary.any(edge => boundary.any(other => edge.straddles(other) and other.straddles(edge)))
+}
+
 // A place on a flat chart that repeats the world to the east and to the west.
 data Point { x: ChartX, y: Latitude }
 type ChartX = Int where -2 * full_turn <= it <= 2 * full_turn
@@ -126,6 +132,8 @@ fn Bounds.overlaps(self, other: Bounds) -> Bool {
 fn Edge.side(self, point: Point) -> Int {
   ((@to.x - @from.x) * (point.y - @from.y) - (@to.y - @from.y) * (point.x - @from.x)).sign()
 }
+
+fn Edge.straddles(self, other: Edge) -> Bool { other.side(@from) * other.side(@to) < 0 }
 
 // The test of the bounds decides for edges that lie on one line.
 fn Edge.meets(self, other: Edge) -> Bool {

@@ -47,6 +47,11 @@ test "a polygon that has too few corners, or circles the world, is refused" {
   expect Corners.of([position(-10, 0), position(100, 0), position(-170, 5)]) is none
 }
 
+test "corners that are out of order make a polygon cross itself" {
+  expect polygon([(0, 0), (4, 0), (0, 4), (4, 4)]).crosses_itself()
+  expect not polygon([(0, 0), (2, 0), (4, 0), (4, 4), (0, 4), (0, 0)]).crosses_itself()
+}
+
 // A model that shares no method with the code. It solves for where two edges meet, and finds what's
 // inside by adding up angles. On a grid this small, floats tell all the cases apart.
 type GridLine = Int where -2 <= it <= 3

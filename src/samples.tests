@@ -17,3 +17,14 @@ pub fn word(name: Str, revision: Int, text: Str, at: Str = "01-10N 103-45E") -> 
 }
 
 pub fn cancel(name: Str) -> Bulletin { Bulletin { number: number(name), action: :cancel } }
+
+// Two sectors side by side, which share the meridian 103-50E.
+pub const roster_json = `
+  {
+    "sectors": {
+      "west": ["01-00N 103-40E", "01-00N 103-50E", "01-20N 103-50E", "01-20N 103-40E"],
+      "east": ["01-00N 103-50E", "01-00N 104-00E", "01-20N 104-00E", "01-20N 103-50E"]
+    },
+    "officers": {"tan": ["west"], "lim": ["east"], "nair": ["west", "east"]}
+  }
+  `
