@@ -1,0 +1,37 @@
+// Keeps the station in one file, which each change replaces whole while other runs wait.
+import io
+import json
+import ./roster { Roster }
+import ./station { Station }
+
+pub type Unusable = not_set_up(folder: Text) | damaged(file: Text, reason: Text)
+
+pub Unusable is Shown {
+  fn text(self) -> Text {
+    match self {
+      :not_set_up(folder) => "nothing is saved in {folder}: check --data, or run navwarn setup"
+      :damaged(file, reason) => "{file} is damaged, and has been left as it is: {reason}"
+    }
+  }
+}
+
+fn state_file(folder: Path) -> Path { "{folder}/state.json" }
+
+fn decode(folder: Path, saved: [u8]) -> Station {
+  json.decode_saved<Station>(saved) catch e { fail Unusable.damaged("{state_file(folder)}", "{e}") }
+}
+
+// Only this starts a new station. If every command did, a mistyped folder would look like a sea
+// with no warnings in it.
+pub fn set_up(folder: Path, roster: Roster) {
+  io.make_folders(folder)
+  io.update(state_file(folder), contents => {
+    station = if contents is some(saved) {
+      Station { ..decode(folder, saved), roster }
+    } else {
+      Station { roster }
+    }
+
+    json.encode(station).into_bytes()
+  })
+}
