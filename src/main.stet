@@ -3,6 +3,8 @@ import cli
 import io
 import settings
 import system
+import ./bulletins { Bulletin }
+import ./pages
 import ./roster
 import ./store
 
@@ -16,17 +18,24 @@ Options is cli.Cli { folder as "--data FOLDER", command as "COMMAND" }
 
 type Command =
   | setup(roster: cli.File)  // set or replace the sectors and officers
+  | ingest(files: Inputs)    // take in bulletins, one JSON object per line (- is standard input)
+  | missing                  // list the serial numbers that have been skipped
+
+type Inputs = List<cli.FileOrDash> where it.size > 0
 
 // The exit codes, apart from 0.
 const refused: u8 = 1
 const could_not_run: u8 = 2
 const output_lost: u8 = 3
 
-// Returns what to print.
-fn run(options: Options) -> Text {
+data Outcome { output: Text, exit_code: u8 = 0 }
+
+fn run(options: Options) -> Outcome {
   folder = options.folder?.path() else settings.path("NAVWARN_DATA") else "navwarn-data"
   match options.command {
-    :setup(file) => set_up(folder, file.path())
+    :setup(file) => Outcome { output: set_up(folder, file.path()) }
+    :ingest(files) => ingest(folder, files)
+    :missing => Outcome { output: pages.missing(store.load(folder).register) }
   }
 }
 
@@ -37,13 +46,40 @@ fn set_up(folder: Path, file: Path) -> Text {
   "Saved {sectors} and {watch.officers.size.with_noun("officer", "officers")}.\n"
 }
 
+// A bad line is reported and left out, since it mustn't hold up the warnings around it.
+fn ingest(folder: Path, files: [cli.FileOrDash]) -> Outcome {
+  var received = List<Bulletin>(), exit_code: u8 = 0
+  for file in files {
+    var line_number = 0
+    io.reader_or_stdin(file.path()).each_line(line => {
+      line_number += 1
+      if line.trim().is_empty() { return }
+      received.push(bulletins.parse(line) catch refusal {
+        exit_code = report(refused, "{file.text()}:{line_number}: not taken in: {refusal.reason}")
+        return
+      })
+    })
+  }
+
+  output = store.change(folder, (edit station) => {
+    var receipt = ""
+    for bulletin in received {
+      receipt.add("{bulletin.number}: {station.register.receive(bulletin).text}\n")
+    }
+
+    receipt + pages.missing(station.register)
+  })
+
+  Outcome { output, exit_code }
+}
+
 fn report(exit_code: u8, message: Str) -> u8 {
   io.report(exit_code, "navwarn: {system.unquoted_line(message)}")
 }
 
 fn main() -> u8 {
   options = cli.read<Options>("navwarn") catch e { return cli.report(e) }
-  output = run(options) catch e {
+  outcome = run(options) catch e {
     return match e {
       roster.Refusal(refusal) => report(refused, "the roster is refused: {refusal.reason}")
       store.Unusable(problem) => report(could_not_run, "{problem}")
@@ -52,7 +88,9 @@ fn main() -> u8 {
     }
   }
 
-  io.write_stdout(output) catch e { return report(output_lost, "the output is incomplete: {e}") }
+  io.write_stdout(outcome.output) catch e {
+    return report(output_lost, "the output is incomplete: {e}")
+  }
 
-  0
+  outcome.exit_code
 }

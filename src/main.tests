@@ -49,3 +49,76 @@ test "a damaged state is never overwritten" with scenarios {
     expect read_file(state_file) == "\{"
   })
 }
+
+fn with_station(scene: fn()) {
+  with_tool(() => {
+    _ = output_of("setup roster.json")
+    scene()
+  })
+}
+
+const in_west = "01-10N 103-45E"
+
+// A line that announces a warning, or amends it if the revision is above 0.
+fn worded(name: Str, revision: Int, text: Str, at: Str = in_west) -> Text {
+  action = if revision == 0 { `"announce"` } else { `"amend","revision":` + "{revision}" }
+  `{"action":`
+    + action
+    + `,"number":"`
+    + name
+    + `","text":"`
+    + text
+    + `","area":{"point":"`
+    + at
+    + "\"}}\n"
+}
+
+fn canceled(name: Str) -> Text { `{"action":"cancel","number":"` + name + "\"}\n" }
+
+fn send(lines: Str) -> Text { output_of("ingest -", lines) }
+
+test "ingest says what each bulletin did, and a later run remembers it" with scenarios {
+  with_station(() => {
+    expect send(canceled("SG-2/27") + "\n" + worded("SG-5/27", 0, "Wreck")) == """
+      SG-2/27: canceled
+      SG-5/27: now in force
+      Missing numbers, which may be warnings for any sector:
+        SG-1/27
+        SG-3..4/27
+
+      """
+    expect send(worded("SG-2/27", 0, "Buoy") + worded("SG-4/27", 1, "Works") + canceled("SG-1/27"))
+      .starts_with("SG-2/27: no change, stays canceled\n")
+    expect output_of("missing").ends_with(":\n  SG-3/27\n")
+    _ = send(worded("SG-3/27", 0, "Buoy"))
+    expect output_of("missing") == "No numbers are missing.\n"
+  })
+}
+
+test "a bad line is reported, and the others are taken in" with scenarios {
+  with_station(() => {
+    write_file("in", canceled("SG-1/27") + canceled("2") + canceled("SG-3/27"))
+    outcome = run_command("ingest in")
+    expect outcome.exit_code == 1
+    expect outcome.stderr
+      == "navwarn: in:2: not taken in: \"number\": must be a warning number, such as SG-12/27\n"
+    expect output_of("missing").ends_with(":\n  SG-2/27\n")
+  })
+}
+
+test "nothing is taken in if a file can't be read" with scenarios {
+  with_station(() => {
+    write_file("in", canceled("SG-3/27"))
+    expect run_command("ingest in absent") == failure(2, "absent: no such file or folder")
+    expect output_of("missing") == "No numbers are missing.\n"
+  })
+}
+
+test "a folder that was never set up isn't taken for an empty sea" with scenarios {
+  with_tool(() => {
+    write_file("empty/other", "")
+    folder = each("absent", "empty")
+    expect run_command("--data {folder} {each("missing", "ingest -")}")
+      == failure(2, "nothing is saved in {folder}: check --data, or run navwarn setup")
+  })
+}

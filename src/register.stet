@@ -1,6 +1,7 @@
 // All that the bulletins have said about each warning.
 import json { Json }
 import ./bulletins { Bulletin, Revision, Wording }
+import ./gaps { Span }
 import ./geometry { Area }
 import ./numbers { Number }
 
@@ -45,6 +46,8 @@ pub fn Register.in_force(self, number: Number) -> Version? {
   warning = try @warnings.get(number)
   if warning.is_canceled { none } else { warning.latest }
 }
+
+pub fn Register.missing(self) -> List<Span> { gaps.find(@warnings.keys()) }
 
 // What a bulletin did to the set in force.
 pub table Effect   | text: Str {

@@ -35,3 +35,25 @@ pub fn set_up(folder: Path, roster: Roster) {
     json.encode(station).into_bytes()
   })
 }
+
+pub fn load(folder: Path) -> Station {
+  saved = io.read(state_file(folder)) catch io.Error { reason: :missing, .. } {
+    fail Unusable.not_set_up("{folder}")
+  }
+
+  decode(folder, saved)
+}
+
+// Saves what `apply` does, unless it fails, and only then returns its report.
+pub fn change<E>(folder: Path, apply: readonly fn(edit Station) -> Text fails E) -> Text {
+  var report = ""
+  io.update(state_file(folder), contents => {
+    var station = decode(folder, contents else fail Unusable.not_set_up("{folder}"))
+    report = apply(edit station)
+    json.encode(station).into_bytes()
+  }) catch io.Error { reason: :missing, .. } {
+    fail Unusable.not_set_up("{folder}")
+  }
+
+  report
+}
