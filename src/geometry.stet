@@ -14,15 +14,6 @@ pub type Corners = List<Position>
 pub type Area = point(Position) | polygon(Corners)
 pub Area is Json
 
-pub Area is Shown {
-  fn text(self) -> Text {
-    match self {
-      :point(position) => "at {position}"
-      :polygon(corners) => "within {corners.map(corner => "{corner}").join(", ")}"
-    }
-  }
-}
-
 // Whether the two areas have any point in common, including their boundaries.
 pub fn Area.touches(self, other: Area) -> Bool {
   outline = @outline(0)

@@ -6,6 +6,7 @@ import system
 import ./bulletins { Bulletin }
 import ./pages
 import ./roster
+import ./station { Refusal }
 import ./store
 
 // Keeps the navigation warnings in force, and briefs each watch officer on what has changed.
@@ -19,6 +20,7 @@ Options is cli.Cli { folder as "--data FOLDER", command as "COMMAND" }
 type Command =
   | setup(roster: cli.File)  // set or replace the sectors and officers
   | ingest(files: Inputs)    // take in bulletins, one JSON object per line (- is standard input)
+  | list(officer: Text?)     // list the warnings in force, or those in an officer's sectors
   | missing                  // list the serial numbers that have been skipped
 
 type Inputs = List<cli.FileOrDash> where it.size > 0
@@ -35,6 +37,7 @@ fn run(options: Options) -> Outcome {
   match options.command {
     :setup(file) => Outcome { output: set_up(folder, file.path()) }
     :ingest(files) => ingest(folder, files)
+    :list(officer) => Outcome { output: list(folder, officer) }
     :missing => Outcome { output: pages.missing(store.load(folder).register) }
   }
 }
@@ -73,6 +76,17 @@ fn ingest(folder: Path, files: [cli.FileOrDash]) -> Outcome {
   Outcome { output, exit_code }
 }
 
+fn list(folder: Path, officer: Str?) -> Text {
+  station = store.load(folder)
+  sectors = if officer is some(name) {
+    station.sectors_of(name)
+  } else {
+    station.roster.all_sectors()
+  }
+
+  pages.in_force(station.register, sectors, only_touching: officer is not none)
+}
+
 fn report(exit_code: u8, message: Str) -> u8 {
   io.report(exit_code, "navwarn: {system.unquoted_line(message)}")
 }
@@ -82,6 +96,7 @@ fn main() -> u8 {
   outcome = run(options) catch e {
     return match e {
       roster.Refusal(refusal) => report(refused, "the roster is refused: {refusal.reason}")
+      Refusal(refusal) => report(refused, "{refusal}")
       store.Unusable(problem) => report(could_not_run, "{problem}")
       io.Error(problem) => report(could_not_run, problem.unquoted())
       settings.Invalid(problem) => report(could_not_run, "{problem}")

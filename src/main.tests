@@ -58,6 +58,8 @@ fn with_station(scene: fn()) {
 }
 
 const in_west = "01-10N 103-45E"
+const in_east = "01-10N 103-55E"
+const far_away = "05-00N 110-00E"
 
 // A line that announces a warning, or amends it if the revision is above 0.
 fn worded(name: Str, revision: Int, text: Str, at: Str = in_west) -> Text {
@@ -120,5 +122,59 @@ test "a folder that was never set up isn't taken for an empty sea" with scenario
     folder = each("absent", "empty")
     expect run_command("--data {folder} {each("missing", "ingest -")}")
       == failure(2, "nothing is saved in {folder}: check --data, or run navwarn setup")
+  })
+}
+
+// Its corners are all outside the sectors, and it crosses both.
+const cable_works = `{"action":"announce","number":"SG-10/27","text":"Cable works.\nWide berth.",`
+  + `"area":{"polygon":["01-05N 103-30E","01-05N 104-10E","01-06N 104-10E","01-06N 103-30E"]}}`
+
+test "list shows the warnings in force in order, with the sectors they touch" with scenarios {
+  with_station(() => {
+    _ = send(cable_works)
+    _ = send(
+      worded("SG-9/27", 2, "Wreck", far_away) + worded("SG-1/27", 0, "Gone") + canceled("SG-1/27")
+    )
+    expect output_of("list") == """
+      2 warnings in force.
+
+      SG-9/27, revision 2, outside the sectors
+        | Wreck
+        Point: 05-00.00N 110-00.00E
+
+      SG-10/27, in west, east
+        | Cable works.
+        | Wide berth.
+        Area:  01-05.00N 103-30.00E, 01-05.00N 104-10.00E, 01-06.00N 104-10.00E,
+               01-06.00N 103-30.00E
+
+      """
+    expect output_of("list lim").starts_with("1 warning in force in east.\n\nSG-10/27, in east\n")
+    expect run_command("list ong") == failure(1, "ong isn't on the roster")
+  })
+}
+
+test "wordings that conflict are both shown, in the sectors of either" with scenarios {
+  with_station(() => {
+    _ = send(worded("SG-1/27", 0, "Wreck") + worded("SG-1/27", 0, "Wreck", in_east))
+    expect output_of("list") == """
+      1 warning in force.
+
+      SG-1/27, in west, east
+        CONFLICTING WORDING 1 of 2:
+        | Wreck
+        Point: 01-10.00N 103-45.00E
+        CONFLICTING WORDING 2 of 2:
+        | Wreck
+        Point: 01-10.00N 103-55.00E
+
+      """
+  })
+}
+
+test "a bulletin's text can't forge a line or clear the screen" with scenarios {
+  with_station(() => {
+    _ = send(worded("SG-1/27", 0, `a\u001b[2J\rb\nSG-2/27`))
+    expect output_of("list").contains("  | a\u{fffd}[2J\u{fffd}b\n  | SG-2/27\n")
   })
 }

@@ -4,6 +4,7 @@ import ./bulletins { Bulletin, Revision, Wording }
 import ./gaps { Span }
 import ./geometry { Area }
 import ./numbers { Number }
+import ./roster { Sector }
 
 // A revision of a warning. It has several wordings only if bulletins disagree about it. Nothing
 // says which of those is right, so all of them stand.
@@ -12,6 +13,10 @@ pub Version is Json
 
 pub fn Version.touches(self, area: Area) -> Bool {
   @wordings.any(wording => wording.area.touches(area))
+}
+
+pub fn Version.touches_any(self, sectors: [Sector]) -> Bool {
+  sectors.any(sector => @touches(sector.area))
 }
 
 // `latest` is none if only the cancellation has arrived.
