@@ -20,6 +20,7 @@ Options is cli.Cli { folder as "--data FOLDER", command as "COMMAND" }
 type Command =
   | setup(roster: cli.File)  // set or replace the sectors and officers
   | ingest(files: Inputs)    // take in bulletins, one JSON object per line (- is standard input)
+  | brief(officer: Text)     // print an officer's handover sheet
   | list(officer: Text?)     // list the warnings in force, or those in an officer's sectors
   | missing                  // list the serial numbers that have been skipped
 
@@ -37,6 +38,7 @@ fn run(options: Options) -> Outcome {
   match options.command {
     :setup(file) => Outcome { output: set_up(folder, file.path()) }
     :ingest(files) => ingest(folder, files)
+    :brief(officer) => Outcome { output: brief(folder, officer) }
     :list(officer) => Outcome { output: list(folder, officer) }
     :missing => Outcome { output: pages.missing(store.load(folder).register) }
   }
@@ -74,6 +76,14 @@ fn ingest(folder: Path, files: [cli.FileOrDash]) -> Outcome {
   })
 
   Outcome { output, exit_code }
+}
+
+fn brief(folder: Path, officer: Str) -> Text {
+  now = Clock.now()
+  store.change(folder, (edit station) => {
+    station.brief(officer)
+    pages.sheet(station, officer, now)
+  })
 }
 
 fn list(folder: Path, officer: Str?) -> Text {

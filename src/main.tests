@@ -178,3 +178,34 @@ test "a bulletin's text can't forge a line or clear the screen" with scenarios {
     expect output_of("list").contains("  | a\u{fffd}[2J\u{fffd}b\n  | SG-2/27\n")
   })
 }
+
+test "each officer's sheet has the warnings in their own sectors, and every gap" with scenarios {
+  with_station(() => {
+    _ = send(worded("SG-3/27", 0, "Wreck") + worded("SG-1/27", 0, "Buoy unlit", in_east))
+    expect output_of("brief tan") == """
+      HANDOVER SHEET for tan
+      Sectors: west
+      Printed: 2027-03-01 09:00 UTC
+
+      == NEW (1) ==
+
+      SG-3/27, in west
+        | Wreck
+        Point: 01-10.00N 103-45.00E
+
+      Missing numbers, which may be warnings for any sector:
+        SG-2/27
+
+      """
+    expect output_of("brief lim").contains("== NEW (1) ==\n\nSG-1/27, in east\n")
+    expect output_of("brief nair").contains("== NEW (2) ==\n\nSG-1/27, in east\n")
+    expect run_command("brief ong") == failure(1, "ong isn't on the roster")
+  })
+}
+
+test "a warning on the line between two sectors is on both sheets" with scenarios {
+  with_station(() => {
+    _ = send(worded("SG-1/27", 0, "Wreck", "01-10N 103-50E"))
+    expect output_of("brief {each("tan", "lim")}").contains("SG-1/27")
+  })
+}

@@ -1,9 +1,12 @@
 // The text that officers read.
 import printf
+import time
+import ./briefing { Briefing }
 import ./geometry { Area }
 import ./numbers { Number }
 import ./register { Register, Version }
 import ./roster { Sector }
+import ./station { Station }
 
 pub fn missing(register: Register) -> Text {
   spans = register.missing()
@@ -24,6 +27,66 @@ pub fn in_force(register: Register, sectors: [Sector], only_touching: Bool) -> T
 
   place = if only_touching { " in {names(sectors)}" } else { "" }
   "{count.with_noun("warning", "warnings")} in force{place}.\n{entries}"
+}
+
+// The parts of a handover sheet, in order.
+table Section | heading: Str {
+  new         | "NEW"
+  amended     | "AMENDED"
+  canceled    | "CANCELED"
+  outside     | "NO LONGER IN YOUR SECTORS"
+}
+
+// The sheet that `Station.brief` has just issued to this officer.
+pub fn sheet(station: Station, officer: Str, now: Moment) -> Text {
+  sectors = station.sectors_of(officer)
+  handover = station.handovers[officer]
+  briefing = handover.briefing
+  var page = "HANDOVER SHEET for {officer}\nSectors: {names(sectors)}\nPrinted: {clock_time(now)}\n"
+
+  numbers = briefing.waiting.keys().sorted()
+  for section in Section.all {
+    in_section = numbers.filter(number => section_of(briefing, number) == section)
+    if not in_section.is_empty() { page.add("\n== {section.heading} ({in_section.size}) ==\n") }
+    for number in in_section {
+      page.add("\n" + item(station.register, briefing, number, sectors))
+    }
+  }
+
+  if numbers.is_empty() { page.add("\nNo changes in your sectors.\n") }
+  page + "\n" + missing(station.register)
+}
+
+fn section_of(briefing: Briefing, number: Number) -> Section {
+  match briefing.waiting[number] {
+    :in_force(_) => if replaced_version(briefing, number) is none { :new } else { :amended }
+    :canceled => :canceled
+    :outside => :outside
+  }
+}
+
+// What the officer acknowledged before, if this item changes it.
+fn replaced_version(briefing: Briefing, number: Number) -> Version? {
+  earlier = try briefing.acknowledged.get(number)
+  if briefing.waiting[number] is :in_force(version) and version != earlier { earlier } else { none }
+}
+
+fn item(register: Register, briefing: Briefing, number: Number, sectors: [Sector]) -> Text {
+  version = match briefing.waiting[number] {
+    :in_force(told) => told
+    :canceled | :outside => register.latest(number) else panic("it was on a sheet, so it has words")
+  }
+
+  text = entry(number, version, sectors)
+  earlier = replaced_version(briefing, number) else return text
+  text + "  This replaces what you acknowledged:\n" + indented(wordings(earlier))
+}
+
+fn indented(text: Str) -> Text { text.lines().map(line => "    {line}\n").join("") }
+
+fn clock_time(moment: Moment) -> Text {
+  clock = time.time_of_day(moment)
+  "{time.date(moment)} {clock.hour.zero_pad(2)}:{clock.minute.zero_pad(2)} UTC"
 }
 
 fn names(sectors: [Sector]) -> Text { sectors.map(sector => sector.name).join(", ") }

@@ -26,12 +26,8 @@ fn decode(folder: Path, saved: [u8]) -> Station {
 pub fn set_up(folder: Path, roster: Roster) {
   io.make_folders(folder)
   io.update(state_file(folder), contents => {
-    station = if contents is some(saved) {
-      Station { ..decode(folder, saved), roster }
-    } else {
-      Station { roster }
-    }
-
+    var station = if contents is some(saved) { decode(folder, saved) } else { Station(roster) }
+    station.roster = roster
     json.encode(station).into_bytes()
   })
 }
