@@ -4,6 +4,7 @@ import io
 import settings
 import system
 import ./bulletins { Bulletin }
+import ./numbers { Number }
 import ./pages
 import ./roster
 import ./station { Refusal }
@@ -19,10 +20,11 @@ Options is cli.Cli { folder as "--data FOLDER", command as "COMMAND" }
 
 type Command =
   | setup(roster: cli.File)  // set or replace the sectors and officers
-  | ingest(files: Inputs)    // take in bulletins, one JSON object per line (- is standard input)
-  | brief(officer: Text)     // print an officer's handover sheet
-  | list(officer: Text?)     // list the warnings in force, or those in an officer's sectors
-  | missing                  // list the serial numbers that have been skipped
+  | ingest(files: Inputs)  // take in bulletins, one JSON object per line (- is standard input)
+  | brief(officer: Text)  // print an officer's handover sheet
+  | ack(officer: Text, sheet: Int, numbers: List<Number>)  // acknowledge a sheet, or some of it
+  | list(officer: Text?)  // list the warnings in force, or those in an officer's sectors
+  | missing  // list the serial numbers that have been skipped
 
 type Inputs = List<cli.FileOrDash> where it.size > 0
 
@@ -39,6 +41,7 @@ fn run(options: Options) -> Outcome {
     :setup(file) => Outcome { output: set_up(folder, file.path()) }
     :ingest(files) => ingest(folder, files)
     :brief(officer) => Outcome { output: brief(folder, officer) }
+    :ack(officer, sheet, chosen) => Outcome { output: acknowledge(folder, officer, sheet, chosen) }
     :list(officer) => Outcome { output: list(folder, officer) }
     :missing => Outcome { output: pages.missing(store.load(folder).register) }
   }
@@ -83,6 +86,13 @@ fn brief(folder: Path, officer: Str) -> Text {
   store.change(folder, (edit station) => {
     station.brief(officer)
     pages.sheet(station, officer, now)
+  })
+}
+
+fn acknowledge(folder: Path, officer: Str, sheet: Int, chosen: [Number]) -> Text {
+  store.change(folder, (edit station) => {
+    acknowledged = station.acknowledge(officer, sheet, chosen)
+    pages.acknowledgment(station, officer, acknowledged)
   })
 }
 

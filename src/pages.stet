@@ -1,5 +1,6 @@
 // The text that officers read.
 import printf
+import shlex
 import time
 import ./briefing { Briefing }
 import ./geometry { Area }
@@ -54,8 +55,27 @@ pub fn sheet(station: Station, officer: Str, now: Moment) -> Text {
   }
 
   if numbers.is_empty() { page.add("\nNo changes in your sectors.\n") }
-  page + "\n" + missing(station.register)
+  page.add("\n" + missing(station.register))
+  if not numbers.is_empty() {
+    command = shlex.join(["navwarn", "ack", officer, "{handover.sheet}"])
+    page.add("\nWhen you have read this sheet, acknowledge it with: {command}\n")
+  }
+
+  page
 }
+
+// Confirms an acknowledgment, and names what it didn't cover, such as a bulletin that came in while
+// the officer was reading.
+pub fn acknowledgment(station: Station, officer: Str, numbers: [Number]) -> Text {
+  handover = station.handovers[officer]
+  done = if numbers.is_empty() { "nothing was waiting" } else { "acknowledged {listed(numbers)}" }
+  page = "{officer}, sheet {handover.sheet}: {done}.\n"
+  due = handover.briefing.due(station.register, station.sectors_of(officer)).keys()
+  if due.is_empty() { return page }
+  page + "Still to acknowledge: {listed(due)}. Run: {shlex.join(["navwarn", "brief", officer])}\n"
+}
+
+fn listed(numbers: [Number]) -> Text { numbers.sorted().map(number => "{number}").join(", ") }
 
 fn section_of(briefing: Briefing, number: Number) -> Section {
   match briefing.waiting[number] {

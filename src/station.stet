@@ -1,6 +1,7 @@
 // Everything that's saved between commands, and the handover of sheets to officers.
 import json { Json }
 import ./briefing { Briefing }
+import ./numbers { Number }
 import ./register { Register }
 import ./roster { Roster, Sector }
 
@@ -21,12 +22,19 @@ pub Station is Json { is_saved = true }
 pub fn Station.new(take roster: Roster) -> Station { Station { roster } }
 
 // A request that can't be granted. Nothing is saved.
-pub type Refusal = unknown_officer(name: Text)
+pub type Refusal =
+  | unknown_officer(name: Text)
+  | not_latest_sheet(officer: Text, sheet: Int)
+  | not_waiting(number: Number, sheet: Int)
 
 pub Refusal is Shown {
   fn text(self) -> Text {
     match self {
       :unknown_officer(name) => "{name} isn't on the roster"
+      :not_latest_sheet(officer, sheet) =>
+        "sheet {sheet} isn't {officer}'s latest: run navwarn brief, and read that one"
+      :not_waiting(number, sheet) =>
+        "{number} isn't on sheet {sheet}, or has already been acknowledged"
     }
   }
 }
@@ -46,4 +54,20 @@ pub fn Station.brief(edit self, officer: Str) {
 
   @sheets_issued += 1
   @handovers[officer] = Handover { sheet: @sheets_issued, briefing }
+}
+
+// Acknowledges the chosen items of the officer's latest sheet, or all that are waiting if none are
+// chosen, and returns their numbers.
+pub fn Station.acknowledge(edit self, officer: Str, sheet: Int, chosen: [Number]) -> List<Number> {
+  _ = @sectors_of(officer)
+  edit handover = @handovers.get(officer) else fail Refusal.not_latest_sheet(officer, sheet)
+  if handover.sheet != sheet { fail Refusal.not_latest_sheet(officer, sheet) }
+  if chosen.first_where(number => not handover.briefing.waiting.has(number)) is some(stray) {
+    fail Refusal.not_waiting(stray, sheet)
+  }
+
+  numbers =
+    handover.briefing.waiting.keys().filter(number => chosen.is_empty() or chosen.has(number))
+  for number in numbers { handover.briefing.acknowledge(number) }
+  numbers
 }
