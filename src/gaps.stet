@@ -12,6 +12,23 @@ pub Span is Shown {
   }
 }
 
+pub Span is FromText {
+  misfit = "must be a warning number or a range of them, such as SG-12/27 or SG-3..7/27"
+
+  fn read(text: Str) -> Span? {
+    (front, some(back)) = text.cut_text("..") else {
+      only = try Number.read(text)
+      return Span { sequence: only.sequence, first: only.serial, last: only.serial }
+    }
+
+    (last_digits, some(year)) = back.cut('/') else return none
+    start = try Number.read("{front}/{year}")
+    last = try last_digits.parse_digits(10)
+    if last < start.serial { return none }
+    Span { sequence: start.sequence, first: start.serial, last }
+  }
+}
+
 pub fn Span.has(self, number: Number) -> Bool {
   number.sequence == @sequence and @first <= number.serial <= @last
 }
@@ -44,4 +61,48 @@ pub fn find(known: [Number]) -> List<Span> {
   }
 
   spans
+}
+
+// The numbers of `spans` that are also in `other`.
+pub fn within(spans: [Span], other: Span) -> List<Span> {
+  claim every number: Number {
+    is_listed(result, number) == (is_listed(spans, number) and other.has(number))
+  }
+
+  var shared = List<Span>()
+  for span in spans {
+    if span.overlaps(other) {
+      shared.push(Span {
+        ..span,
+        first: max(span.first, other.first),
+        last: min(span.last, other.last),
+      })
+    }
+  }
+
+  shared
+}
+
+// The numbers of `spans` that aren't in `other`.
+pub fn without(spans: [Span], other: Span) -> List<Span> {
+  claim every number: Number {
+    is_listed(result, number) == (is_listed(spans, number) and not other.has(number))
+  }
+
+  var rest = List<Span>()
+  for span in spans {
+    if not span.overlaps(other) {
+      rest.push(span)
+      continue
+    }
+
+    if span.first < other.first { rest.push(Span { ..span, last: other.first - 1 }) }
+    if span.last > other.last { rest.push(Span { ..span, first: other.last + 1 }) }
+  }
+
+  rest
+}
+
+fn Span.overlaps(self, other: Span) -> Bool {
+  @sequence == other.sequence and @first <= other.last and other.first <= @last
 }

@@ -3,7 +3,8 @@ import cli
 import io
 import settings
 import system
-import ./bulletins { Bulletin }
+import ./bulletins { Bulletin, Words }
+import ./gaps { Span }
 import ./numbers { Number }
 import ./pages
 import ./roster
@@ -25,6 +26,7 @@ type Command =
   | ack(officer: Text, sheet: Int, numbers: List<Number>)  // acknowledge a sheet, or some of it
   | list(officer: Text?)  // list the warnings in force, or those in an officer's sectors
   | missing  // list the serial numbers that have been skipped
+  | account(numbers: Span, reason: Words)  // explain why missing numbers will never arrive
 
 type Inputs = List<cli.FileOrDash> where it.size > 0
 
@@ -43,7 +45,8 @@ fn run(options: Options) -> Outcome {
     :brief(officer) => Outcome { output: brief(folder, officer) }
     :ack(officer, sheet, chosen) => Outcome { output: acknowledge(folder, officer, sheet, chosen) }
     :list(officer) => Outcome { output: list(folder, officer) }
-    :missing => Outcome { output: pages.missing(store.load(folder).register) }
+    :missing => Outcome { output: missing(folder) }
+    :account(span, reason) => Outcome { output: account(folder, span, reason) }
   }
 }
 
@@ -105,6 +108,19 @@ fn list(folder: Path, officer: Str?) -> Text {
   }
 
   pages.in_force(station.register, sectors, only_touching: officer is not none)
+}
+
+fn missing(folder: Path) -> Text {
+  station = store.load(folder)
+  pages.missing(station.register) + pages.explanations(station.register)
+}
+
+fn account(folder: Path, span: Span, reason: Words) -> Text {
+  store.change(folder, (edit station) => {
+    explained = station.register.explain(span, reason)
+    if explained.is_empty() { fail Refusal.not_missing(span) }
+    explained.map(part => "{part}: accounted for\n").join("") + pages.missing(station.register)
+  })
 }
 
 fn report(exit_code: u8, message: Str) -> u8 {

@@ -251,8 +251,8 @@ test "the next sheet has just the changes, with the wording that was replaced" w
         | Buoy 2 missing
         Point: 01-10.00N 103-45.00E
         This replaces what you acknowledged:
-            | Buoy 2 unlit
-            Point: 01-10.00N 103-45.00E
+          | Buoy 2 unlit
+          Point: 01-10.00N 103-45.00E
 
       == CANCELED (1) ==
 
@@ -320,5 +320,37 @@ test "a new roster keeps warnings and acknowledgments, and changes the sheets" w
     _ = output_of("setup wider")
     sheet = output_of("brief tan")
     expect sheet.contains("SG-2/27") and not sheet.contains("SG-1/27")
+  })
+}
+
+test "an explanation accounts for numbers that are missing, and for no later gap" with scenarios {
+  with_station(() => {
+    _ = send(canceled("SG-4/27") + canceled("SG-7/27"))
+    expect output_of("account SG-2..99/27 'Never issued'")
+      .starts_with("SG-2..3/27: accounted for\nSG-5..6/27: accounted for\n")
+    expect run_command("account SG-8/27 Early") == failure(1, "nothing in SG-8/27 is missing")
+    expect run_command("account SG-1/27 ' '").exit_code == 2
+    _ = send(canceled("SG-9/27"))
+    expect output_of("missing") == """
+      Missing numbers, which may be warnings for any sector:
+        SG-1/27
+        SG-8/27
+
+      Accounted for by an explanation:
+        SG-2..3/27
+          | Never issued
+        SG-5..6/27
+          | Never issued
+
+      """
+  })
+}
+
+test "a warning that arrives after it was explained away is in force" with scenarios {
+  with_station(() => {
+    _ = send(canceled("SG-2/27"))
+    _ = output_of("account SG-1/27 'Never issued'")
+    _ = send(worded("SG-1/27", 0, "Wreck"))
+    expect output_of("brief tan").contains("SG-1/27, in west\n")
   })
 }

@@ -16,6 +16,14 @@ pub fn missing(register: Register) -> Text {
     + spans.map(span => "  {span}\n").join("")
 }
 
+pub fn explanations(register: Register) -> Text {
+  if register.explanations.is_empty() { return "" }
+  "\nAccounted for by an explanation:\n"
+    + register.explanations
+      .map(given => "  {given.span}\n{indented(quoted(given.reason))}")
+      .join("")
+}
+
 // Lists the warnings in force. With `only_touching`, it leaves out those outside these sectors.
 pub fn in_force(register: Register, sectors: [Sector], only_touching: Bool) -> Text {
   var entries = "", count = 0
@@ -102,7 +110,7 @@ fn item(register: Register, briefing: Briefing, number: Number, sectors: [Sector
   text + "  This replaces what you acknowledged:\n" + indented(wordings(earlier))
 }
 
-fn indented(text: Str) -> Text { text.lines().map(line => "    {line}\n").join("") }
+fn indented(text: Str) -> Text { text.lines().map(line => "  {line}\n").join("") }
 
 fn clock_time(moment: Moment) -> Text {
   clock = time.time_of_day(moment)

@@ -1,7 +1,7 @@
 // All that the bulletins have said about each warning.
 import json { Json }
-import ./bulletins { Bulletin, Revision, Wording }
-import ./gaps { Span }
+import ./bulletins { Bulletin, Revision, Wording, Words }
+import ./gaps { Span, is_listed, is_skipped }
 import ./geometry { Area }
 import ./numbers { Number }
 import ./roster { Sector }
@@ -23,7 +23,14 @@ pub fn Version.touches_any(self, sectors: [Sector]) -> Bool {
 pub data Warning { is_canceled: Bool = false, latest: Version? = none }
 pub Warning is Json
 
-pub type Register { pub readonly warnings: Map<Number, Warning> = Map() }
+// Why no bulletin is expected for some skipped numbers.
+pub data Explanation { span: Span, reason: Words }
+pub Explanation is Json
+
+pub type Register {
+  pub readonly warnings: Map<Number, Warning> = Map(),
+  pub readonly explanations: List<Explanation> = [],
+}
   // A canceled warning stays canceled.
   claim every method {
     every number: Number {
@@ -52,7 +59,35 @@ pub fn Register.in_force(self, number: Number) -> Version? {
   if warning.is_canceled { none } else { warning.latest }
 }
 
-pub fn Register.missing(self) -> List<Span> { gaps.find(@warnings.keys()) }
+spec fn Register.is_explained(self, number: Number) -> Bool {
+  any explanation in @explanations { explanation.span.has(number) }
+}
+
+pub fn Register.missing(self) -> List<Span> {
+  claim every number: Number {
+    is_listed(result, number)
+      == (is_skipped(@warnings.keys(), number) and not @is_explained(number))
+  }
+
+  var spans = gaps.find(@warnings.keys())
+  for explanation in @explanations { spans = gaps.without(spans, explanation.span) }
+  spans
+}
+
+// Accounts for the numbers in `span` that are missing now, and returns them. Numbers that haven't
+// been skipped yet are left out, so that a generous range can't hide a gap that opens later.
+pub fn Register.explain(edit self, span: Span, reason: Words) -> List<Span> {
+  claim identical(@warnings, old @warnings)
+  claim every number: Number {
+    @is_explained(number)
+      == ((old self).is_explained(number)
+        or (span.has(number) and is_skipped(@warnings.keys(), number)))
+  }
+
+  explained = gaps.within(@missing(), span)
+  @explanations.append(explained.map(part => Explanation { span: part, reason }))
+  explained
+}
 
 // What a bulletin did to the set in force.
 pub table Effect   | text: Str {
@@ -70,7 +105,7 @@ pub fn Register.receive(edit self, bulletin: Bulletin) -> Effect {
   spec before = (old self).latest(number)
 
   // The warning is on record from now on, and no other is changed.
-  claim @warnings.has(number)
+  claim @warnings.has(number) and @explanations == old @explanations
   claim every other: Number {
     other == number or @warnings.get(other) == (old @warnings).get(other)
   }

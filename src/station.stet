@@ -1,6 +1,7 @@
 // Everything that's saved between commands, and the handover of sheets to officers.
 import json { Json }
 import ./briefing { Briefing }
+import ./gaps { Span }
 import ./numbers { Number }
 import ./register { Register }
 import ./roster { Roster, Sector }
@@ -26,6 +27,7 @@ pub type Refusal =
   | unknown_officer(name: Text)
   | not_latest_sheet(officer: Text, sheet: Int)
   | not_waiting(number: Number, sheet: Int)
+  | not_missing(span: Span)
 
 pub Refusal is Shown {
   fn text(self) -> Text {
@@ -35,6 +37,7 @@ pub Refusal is Shown {
         "sheet {sheet} isn't {officer}'s latest: run navwarn brief, and read that one"
       :not_waiting(number, sheet) =>
         "{number} isn't on sheet {sheet}, or has already been acknowledged"
+      :not_missing(span) => "nothing in {span} is missing"
     }
   }
 }
