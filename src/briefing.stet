@@ -63,24 +63,33 @@ pub fn Briefing.tell(edit self, register: Register, sectors: [Sector]) {
   @waiting = @due(register, sectors)
 }
 
-// The wording comes from the sheet and not from the register, which may have moved on since.
-pub fn Briefing.acknowledge(edit self, number: Number) {
-  require @waiting.has(number)
-
-  claim not @waiting.has(number)
-  claim match (old @waiting)[number] {
-    :in_force(version) => @acknowledged.get(number) == version
-    :canceled | :outside => not @acknowledged.has(number)
+// Acknowledges those of these numbers that are waiting. The wording comes from the sheet and not
+// from the register, which may have moved on since.
+pub fn Briefing.acknowledge(edit self, numbers: [Number]) {
+  claim every number: Number {
+    @waiting.get(number) == if numbers.has(number) { none } else { (old @waiting).get(number) }
   }
 
-  claim every other: Number {
-    other == number
-      or (@acknowledged.get(other) == (old @acknowledged).get(other)
-        and @waiting.get(other) == (old @waiting).get(other))
+  claim every number: Number {
+    @acknowledged.get(number)
+      == if numbers.has(number) and (old @waiting).get(number) is some(notice) {
+        notice.version()
+      } else {
+        (old @acknowledged).get(number)
+      }
   }
 
-  match @waiting.swap_remove(number) else panic("the caller checked that it's waiting") {
-    :in_force(version) => @acknowledged[number] = version
-    :canceled | :outside => _ = @acknowledged.swap_remove(number)
+  for number in numbers {
+    match @waiting.swap_remove(number) else continue {
+      :in_force(version) => @acknowledged[number] = version
+      :canceled | :outside => _ = @acknowledged.swap_remove(number)
+    }
+  }
+}
+
+spec fn Notice.version(self) -> Version? {
+  match self {
+    :in_force(version) => version
+    :canceled | :outside => none
   }
 }

@@ -11,7 +11,7 @@ type Watch {
 
 fn Watch.receive(edit self, bulletin: Bulletin) { _ = @register.receive(bulletin) }
 
-fn Watch.acknowledge(edit self) { @briefing.acknowledge(number("SG-1/27")) }
+fn Watch.acknowledge(edit self) { @briefing.acknowledge([number("SG-1/27")]) }
 
 // Prints a sheet, and returns what it says of SG-1/27.
 fn Watch.brief(edit self) -> Text {

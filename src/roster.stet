@@ -47,6 +47,28 @@ pub fn Roster.all_sectors(self) -> List<Sector> {
 
 // Returns none if the officer isn't on the roster.
 pub fn Roster.sectors_of(self, officer: Str) -> List<Sector>? {
+  claim (result is not none) == @officers.has(officer)
+  claim if result is some(found) {
+    every sector in found {
+      @officers[officer].has(sector.name)
+        and @sectors.get(sector.name) is some(corners)
+        and sector.area == :polygon(corners)
+    }
+  }
+
+  claim if result is some(found) {
+    every name, corners in @sectors {
+      if @officers[officer].has(name) {
+        any sector in found { sector.area == :polygon(corners) }
+      }
+    }
+  }
+
   watched = try @officers.get(officer)
-  @all_sectors().filter(sector => watched.any(name => name == sector.name))
+  var sectors = List<Sector>()
+  for name, corners in @sectors {
+    if watched.has(name) { sectors.push(Sector { name, area: :polygon(corners) }) }
+  }
+
+  sectors
 }

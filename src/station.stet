@@ -1,13 +1,13 @@
 // Everything that's saved between commands, and the handover of sheets to officers.
 import json { Json }
-import ./briefing { Briefing }
+import ./briefing { Briefing, Notice }
 import ./gaps { Span }
+import ./geometry { Area }
 import ./numbers { Number }
-import ./register { Register }
+import ./register { Register, Version }
 import ./roster { Roster, Sector }
 
-// An officer's latest sheet. No two officers' sheets share a number, so a slip in the name can't
-// acknowledge a colleague's.
+// An officer's latest sheet, by its number.
 pub data Handover { sheet: Int, briefing: Briefing }
 pub Handover is Json
 
@@ -17,6 +17,13 @@ pub type Station {
   pub readonly handovers: Map<Text, Handover> = Map(),
   sheets_issued: Size = 0,
 }
+  claim every _, handover in @handovers { handover.sheet <= @sheets_issued }
+
+  // No two officers' sheets share a number, so a slip in the name can't acknowledge a colleague's.
+  // allow(slow-guard): a center has dozens of officers.
+  claim every officer, handover in @handovers {
+    every colleague, other in @handovers { officer == colleague or handover.sheet != other.sheet }
+  }
 
 pub Station is Json { is_saved = true }
 
@@ -43,12 +50,103 @@ pub Refusal is Shown {
 }
 
 pub fn Station.sectors_of(self, officer: Str) -> List<Sector> {
+  claim succeeds == @roster.officers.has(officer)
+  claim if succeeds {
+    every version: Version {
+      version.touches_any(result) == concerns(@roster, officer, version)
+    }
+  }
+
   @roster.sectors_of(officer) else fail Refusal.unknown_officer(officer)
+}
+
+spec fn Station.acknowledged(self, officer: Str, number: Number) -> Version? {
+  handover = try @handovers.get(officer)
+  handover.briefing.acknowledged.get(number)
+}
+
+spec fn Station.on_sheet(self, officer: Str, number: Number) -> Notice? {
+  handover = try @handovers.get(officer)
+  handover.briefing.waiting.get(number)
+}
+
+// Read from the roster itself, so that the claims don't depend on how the code looks sectors up.
+spec fn concerns(roster: Roster, officer: Str, version: Version) -> Bool {
+  opaque
+  roster.officers.get(officer) is some(watched) and any name, corners in roster.sectors {
+    watched.has(name) and version.touches(Area.polygon(corners))
+  }
 }
 
 // Brings the officer's sheet up to date. It keeps its number if its items are the same, so that
 // printing it again doesn't spoil the copy that the officer is reading.
 pub fn Station.brief(edit self, officer: Str) {
+  claim succeeds == @roster.officers.has(officer)
+  claim identical(@register, old @register) and identical(@roster, old @roster)
+
+  // A warning in the officer's sectors is on the sheet, unless they've acknowledged these words.
+  claim if succeeds {
+    every number: Number {
+      if @register.in_force(number) is some(version) and concerns(@roster, officer, version) {
+        @on_sheet(officer, number) == :in_force(version)
+          or @acknowledged(officer, number) == version
+      }
+    }
+  }
+
+  // Nothing on the sheet is called in force unless it is, in those words, in their sectors.
+  claim if succeeds {
+    every number: Number {
+      if @on_sheet(officer, number) is some(:in_force(version)) {
+        @register.in_force(number) == version and concerns(@roster, officer, version)
+      }
+    }
+  }
+
+  // What they've acknowledged doesn't come back while it stays as it is.
+  claim if succeeds {
+    every number: Number {
+      if @register.in_force(number) is some(version)
+          and concerns(@roster, officer, version)
+          and @acknowledged(officer, number) == version
+          and (old self).on_sheet(officer, number) is none {
+        @on_sheet(officer, number) is none
+      }
+    }
+  }
+
+  // An officer who knew of a warning is told that it's canceled, or that it has left their sectors.
+  claim if succeeds {
+    every number: Number {
+      if (old self).on_sheet(officer, number) is not none
+          or @acknowledged(officer, number) is not none {
+        if @register.is_canceled(number) {
+          @on_sheet(officer, number) == :canceled
+        } else if @register.in_force(number) is some(version)
+            and not concerns(@roster, officer, version) {
+          @on_sheet(officer, number) == :outside
+        } else {
+          true
+        }
+      }
+    }
+  }
+
+  // Printing acknowledges nothing, and leaves colleagues' sheets alone.
+  claim every number: Number {
+    @acknowledged(officer, number) == (old self).acknowledged(officer, number)
+  }
+
+  claim every other: Text {
+    other == officer or @handovers.get(other) == (old @handovers).get(other)
+  }
+
+  // A sheet whose items have changed has a number that has never been used.
+  claim if succeeds {
+    @handovers.get(officer) == (old @handovers).get(officer)
+      or @handovers[officer].sheet > old @sheets_issued
+  }
+
   sectors = @sectors_of(officer)
   previous: read Handover? = @handovers.get(officer)
   var briefing = previous?.briefing else Briefing()
@@ -62,6 +160,33 @@ pub fn Station.brief(edit self, officer: Str) {
 // Acknowledges the chosen items of the officer's latest sheet, or all that are waiting if none are
 // chosen, and returns their numbers.
 pub fn Station.acknowledge(edit self, officer: Str, sheet: Int, chosen: [Number]) -> List<Number> {
+  claim identical(@register, old @register)
+  claim succeeds
+    == (@roster.officers.has(officer)
+      and (old @handovers).get(officer) is some(latest)
+      and latest.sheet == sheet
+      and every number in chosen { latest.briefing.waiting.has(number) })
+  claim if fails { @handovers == old @handovers }
+  claim every other: Text {
+    other == officer or @handovers.get(other) == (old @handovers).get(other)
+  }
+
+  // Each chosen item is acknowledged as the sheet had it, and nothing else is.
+  claim if succeeds {
+    every number: Number {
+      if (old self).on_sheet(officer, number) is some(notice)
+          and (chosen.is_empty() or chosen.has(number)) {
+        @on_sheet(officer, number) is none and match notice {
+          :in_force(version) => @acknowledged(officer, number) == version
+          :canceled | :outside => @acknowledged(officer, number) is none
+        }
+      } else {
+        @on_sheet(officer, number) == (old self).on_sheet(officer, number)
+          and @acknowledged(officer, number) == (old self).acknowledged(officer, number)
+      }
+    }
+  }
+
   _ = @sectors_of(officer)
   edit handover = @handovers.get(officer) else fail Refusal.not_latest_sheet(officer, sheet)
   if handover.sheet != sheet { fail Refusal.not_latest_sheet(officer, sheet) }
@@ -71,6 +196,6 @@ pub fn Station.acknowledge(edit self, officer: Str, sheet: Int, chosen: [Number]
 
   numbers =
     handover.briefing.waiting.keys().filter(number => chosen.is_empty() or chosen.has(number))
-  for number in numbers { handover.briefing.acknowledge(number) }
+  handover.briefing.acknowledge(numbers)
   numbers
 }
