@@ -1,5 +1,8 @@
 // These tests run the real main on a simulated machine.
-import server/scenarios { CommandResult, read_file, run_command, write_file }
+import server/scenarios {
+  CommandResult, check_all_or_nothing, check_concurrent, read_file, run_command, start_command,
+  write_file,
+}
 import ./samples { roster_json }
 
 const state_file = "navwarn-data/state.json"
@@ -352,5 +355,50 @@ test "a warning that arrives after it was explained away is in force" with scena
     _ = output_of("account SG-1/27 'Never issued'")
     _ = send(worded("SG-1/27", 0, "Wreck"))
     expect output_of("brief tan").contains("SG-1/27, in west\n")
+  })
+}
+
+// Commands that may run at the same time, or be cut off, in `with_busy_station`.
+table Routine | arguments: Str {
+  setup       | "setup swapped"
+  amend       | "ingest amendment"
+  cancel      | "ingest cancellation"
+  brief       | "brief nair"
+  ack_tan     | "ack tan 1"
+  ack_lim     | "ack lim 2"
+  account     | "account SG-1/27 Unused"
+  list        | "list"
+}
+
+fn with_busy_station(scene: fn()) {
+  with_station(() => {
+    write_file("swapped", roster_json.replace(`["west"]`, `["east"]`))
+    write_file("amendment", worded("SG-2/27", 1, "Wreck marked") + worded("SG-5/27", 0, "Buoy"))
+    write_file("cancellation", canceled("SG-2/27"))
+    _ = send(worded("SG-2/27", 0, "Wreck", "01-10N 103-50E"))
+    _ = output_of("brief tan")
+    _ = output_of("brief lim")
+    scene()
+  })
+}
+
+test "two commands at once act as if one ran after the other" with scenarios {
+  set_time_limit(120s)
+  with_busy_station(
+    () => check_concurrent(each(Routine.all).arguments, each(Routine.all).arguments)
+  )
+}
+
+test "after a crash or a disk fault, a command has happened whole or not at all" (routine: Routine)
+    with scenarios {
+  with_busy_station(() => check_all_or_nothing(routine.arguments))
+}
+
+test "a sheet that was never read is printed again" with scenarios {
+  with_busy_station(() => {
+    process = start_command("brief nair")
+    process.close_output()
+    expect process.wait_for_exit(1m) == 3
+    expect output_of("brief nair").contains("SG-2/27")
   })
 }
