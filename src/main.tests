@@ -339,10 +339,8 @@ test "an explanation accounts for numbers that are missing, and for no later gap
         SG-1/27
         SG-8/27
 
-      Accounted for by an explanation:
-        SG-2..3/27
-          | Never issued
-        SG-5..6/27
+      Explanations of skipped numbers:
+        SG-2..6/27
           | Never issued
 
       """

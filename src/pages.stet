@@ -18,7 +18,7 @@ pub fn missing(register: Register) -> Text {
 
 pub fn explanations(register: Register) -> Text {
   if register.explanations.is_empty() { return "" }
-  "\nAccounted for by an explanation:\n"
+  "\nExplanations of skipped numbers:\n"
     + register.explanations
       .map(given => "  {given.span}\n{indented(quoted(given.reason))}")
       .join("")

@@ -23,7 +23,7 @@ pub fn Version.touches_any(self, sectors: [Sector]) -> Bool {
 pub data Warning { is_canceled: Bool = false, latest: Version? = none }
 pub Warning is Json
 
-// Why no bulletin is expected for some skipped numbers.
+// Why no bulletin is expected for the skipped numbers in a span.
 pub data Explanation { span: Span, reason: Words }
 pub Explanation is Json
 
@@ -79,13 +79,20 @@ pub fn Register.missing(self) -> List<Span> {
 pub fn Register.explain(edit self, span: Span, reason: Words) -> List<Span> {
   claim identical(@warnings, old @warnings)
   claim every number: Number {
-    @is_explained(number)
-      == ((old self).is_explained(number)
-        or (span.has(number) and is_skipped(@warnings.keys(), number)))
+    @warnings.has(number)
+      or @is_explained(number)
+        == ((old self).is_explained(number)
+          or (span.has(number) and is_skipped(@warnings.keys(), number)))
   }
 
   explained = gaps.within(@missing(), span)
-  @explanations.append(explained.map(part => Explanation { span: part, reason }))
+  highest = explained.max_by(part => part.last) else return explained
+  spec top = Number { sequence: highest.sequence, serial: highest.last }
+  prove is_listed(explained, top)
+  prove span.has(top) and is_skipped(@warnings.keys(), top)
+
+  // One record covers all the parts, since `missing` makes a pass over the gaps for each record.
+  @explanations.push(Explanation { span: Span { ..span, last: highest.last }, reason })
   explained
 }
 

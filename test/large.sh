@@ -1,0 +1,37 @@
+#!/bin/sh
+# Runs each command on 100,000 warnings, far more than a center sees in its life, with a gap between
+# every two of them.
+set -eu
+
+cat > roster.json <<'END'
+{"sectors": {"west": ["01-00N 103-00E", "01-00N 103-29E", "01-20N 103-29E", "01-20N 103-00E"]},
+ "officers": {"tan": ["west"]}}
+END
+
+# Every other warning is in the sector.
+awk 'BEGIN {
+  for (i = 100000; i >= 1; i--) {
+    printf "{\"action\":\"announce\",\"number\":\"SG-%d/27\",\"text\":\"Buoy unlit\",", 2 * i
+    printf "\"area\":{\"point\":\"01-10N 103-%dE\"}}\n", i % 2 ? 20 : 40
+  }
+}' > bulletins.jsonl
+
+expect_lines() {
+  found=$(grep -c -- "$2" out || true)
+  [ "$found" = "$1" ] || { echo "expected $1 lines with '$2', but found $found"; exit 1; }
+}
+
+"$PROGRAM" setup roster.json > out
+"$PROGRAM" ingest bulletins.jsonl > out
+expect_lines 100000 'now in force'
+"$PROGRAM" list > out
+expect_lines 100000 '^SG-'
+"$PROGRAM" brief tan > out
+expect_lines 50000 ', in west$'
+expect_lines 100000 '^  SG-'
+"$PROGRAM" ack tan 1 > out
+"$PROGRAM" account SG-2..999999/27 'Odd numbers are not used' > out
+expect_lines 99999 'accounted for'
+"$PROGRAM" brief tan > out
+expect_lines 1 'No changes in your sectors'
+expect_lines 1 '^  SG-'
