@@ -20,3 +20,26 @@
 5. I only ever acknowledge what was on my own sheet, and never a wording that came in after it.
 6. If I was told of a warning, I'm told when it's canceled or leaves my sectors.
 7. Nothing that was saved is lost to a crash, or to a colleague's command at the same moment.
+
+## Other rules
+- Each series counts from 1 every year, so a center that starts in mid-year sees the earlier numbers
+  as missing until it takes them in or explains them. A lost number can't be noticed until a higher
+  one of its year arrives, and a lost amendment or cancellation can't be noticed at all.
+- Missing numbers are on every officer's sheet, and acknowledging doesn't clear them.
+- An amendment that arrives before its original is in force at once.
+- Every higher revision needs a new acknowledgment, even if its words and area are the same.
+- A warning with conflicting wordings touches a sector if any of them does.
+- A boundary counts as touching, so a warning on the line between two sectors is in both.
+- A polygon's edges are straight in latitude and longitude, and take the short way round the world.
+  One that reaches across both the prime meridian and the 180th is refused.
+- A sector whose edges cross is refused. A warning's polygon is taken as it's drawn.
+- A bulletin with an unknown field is refused. If one of its files can't be read, `ingest` takes in
+  nothing.
+- A warning that's announced and canceled between an officer's sheets is on neither.
+- A sheet gets a new number when its items change, and the old number can't then be acknowledged.
+  Printing the same items again keeps the number.
+- Cancellations and warnings that have left an officer's sectors stay on the sheet until they're
+  acknowledged too.
+- An officer is known by their exact name, and gets their acknowledgments back if they're taken off
+  the roster and put on again. There's no sign-in: anyone who can write the state can acknowledge.
+- Only `setup` starts a new state. A state that's damaged is reported, and never overwritten.
