@@ -356,6 +356,19 @@ test "a warning that arrives after it was explained away is in force" with scena
   })
 }
 
+test "a state that has lost a warning from someone's sheet is reported as damaged" with scenarios {
+  with_station(() => {
+    _ = send(worded("SG-1/27", 0, "Wreck"))
+    _ = output_of("brief tan")
+    if each(true, false) { _ = output_of("ack tan 1") }
+    saved = read_file(state_file) else panic("it has been saved")
+    write_file(state_file, saved.replace(`"warnings":{"SG-1/27"`, `"warnings":{"G-1/27"`))
+    outcome = run_command("brief tan")
+    expect outcome.exit_code == 2
+    expect outcome.stderr.ends_with(": SG-1/27 was on a sheet, but its wording is gone\n")
+  })
+}
+
 // Commands that may run at the same time, or be cut off, in `with_busy_station`.
 table Routine | arguments: Str {
   setup       | "setup swapped"

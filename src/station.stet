@@ -29,6 +29,18 @@ pub Station is Json { is_saved = true }
 
 pub fn Station.new(take roster: Roster) -> Station { Station { roster } }
 
+// A warning that an officer was told of, and whose wording the register doesn't have. No command
+// removes a wording, so there is one only if the saved state has been damaged.
+pub fn Station.lost_warning(self) -> Number? {
+  for _, handover in @handovers {
+    for number in handover.briefing.waiting.keys() + handover.briefing.acknowledged.keys() {
+      if @register.latest(number) is none { return number }
+    }
+  }
+
+  none
+}
+
 // A request that can't be granted. Nothing is saved.
 pub type Refusal =
   | unknown_officer(name: Text)

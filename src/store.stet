@@ -18,7 +18,13 @@ pub Unusable is Shown {
 fn state_file(folder: Path) -> Path { "{folder}/state.json" }
 
 fn decode(folder: Path, saved: [u8]) -> Station {
-  json.decode_saved<Station>(saved) catch e { fail Unusable.damaged("{state_file(folder)}", "{e}") }
+  file = "{state_file(folder)}"
+  station = json.decode_saved<Station>(saved) catch e { fail Unusable.damaged(file, "{e}") }
+  if station.lost_warning() is some(number) {
+    fail Unusable.damaged(file, "{number} was on a sheet, but its wording is gone")
+  }
+
+  station
 }
 
 // Only this starts a new station. If every command did, a mistyped folder would look like a sea
