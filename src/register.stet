@@ -12,6 +12,9 @@ pub data Version { revision: Revision, wordings: List<Wording> }
 pub Version is Json
 
 pub fn Version.touches(self, area: Area) -> Bool {
+  // One of the conflicting wordings is enough.
+  claim result == any wording in @wordings { wording.area.touches(area) }
+
   @wordings.any(wording => wording.area.touches(area))
 }
 

@@ -115,6 +115,33 @@ pub fn Station.brief(edit self, officer: Str) {
     }
   }
 
+  // Nothing is called canceled unless it is, or outside while it's in force in their sectors.
+  claim if succeeds {
+    every number: Number {
+      match @on_sheet(officer, number) {
+        some(:canceled) => @register.is_canceled(number)
+        some(:outside) => not @register.is_canceled(number)
+          and not (@register.in_force(number) is some(version)
+            and concerns(@roster, officer, version))
+        else => true
+      }
+    }
+  }
+
+  // No item drops off the sheet (`lost_warning` refuses a state whose register lacks one), and the
+  // sheet only reports the end of a warning that they knew of.
+  claim if succeeds {
+    every number: Number {
+      if (old self).on_sheet(officer, number) is not none {
+        @on_sheet(officer, number) is not none or not @register.warnings.has(number)
+      } else if @on_sheet(officer, number) is some(:canceled | :outside) {
+        @acknowledged(officer, number) is not none
+      } else {
+        true
+      }
+    }
+  }
+
   // What they've acknowledged doesn't come back while it stays as it is.
   claim if succeeds {
     every number: Number {
@@ -172,7 +199,7 @@ pub fn Station.brief(edit self, officer: Str) {
 // Acknowledges the chosen items of the officer's latest sheet, or all that are waiting if none are
 // chosen, and returns their numbers.
 pub fn Station.acknowledge(edit self, officer: Str, sheet: Int, chosen: [Number]) -> List<Number> {
-  claim identical(@register, old @register)
+  claim identical(@register, old @register) and identical(@roster, old @roster)
   claim succeeds
     == (@roster.officers.has(officer)
       and (old @handovers).get(officer) is some(latest)
@@ -196,6 +223,14 @@ pub fn Station.acknowledge(edit self, officer: Str, sheet: Int, chosen: [Number]
         @on_sheet(officer, number) == (old self).on_sheet(officer, number)
           and @acknowledged(officer, number) == (old self).acknowledged(officer, number)
       }
+    }
+  }
+
+  // The officer is told exactly which items those were, and the rest keep their sheet's number.
+  claim if succeeds {
+    @handovers[officer].sheet == sheet and every number: Number {
+      result.has(number)
+        == ((old self).on_sheet(officer, number) is not none and @on_sheet(officer, number) is none)
     }
   }
 
