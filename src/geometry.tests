@@ -55,20 +55,20 @@ test "corners that are out of order make a polygon cross itself" {
 // A model that shares no method with the code. It solves for where two edges meet, and finds what's
 // inside by adding up angles. On a grid this small, floats tell all the cases apart.
 type GridLine = Int where -2 <= it <= 3
-type Spot = (GridLine, GridLine)
-type Ring = List<Spot> where 1 <= it.size <= 6 and it.size != 2
+type GridSpot = (GridLine, GridLine)
+type Ring = List<GridSpot> where 1 <= it.size <= 6 and it.size != 2
 
-fn ring_sides(ring: [Spot]) -> List<(Spot, Spot)> {
+fn ring_sides(ring: [GridSpot]) -> List<(GridSpot, GridSpot)> {
   List.filled_by(ring.size, at => (ring[at], ring[(at + 1) % ring.size]))
 }
 
-fn distance(a: Spot, b: Spot) -> F64 { F64((a.0 - b.0).pow(2) + (a.1 - b.1).pow(2)).sqrt() }
+fn distance(a: GridSpot, b: GridSpot) -> F64 { F64((a.0 - b.0).pow(2) + (a.1 - b.1).pow(2)).sqrt() }
 
-fn lies_between(spot: Spot, a: Spot, b: Spot) -> Bool {
+fn lies_between(spot: GridSpot, a: GridSpot, b: GridSpot) -> Bool {
   distance(a, spot) + distance(spot, b) - distance(a, b) < 1e-9
 }
 
-fn model_crosses(a: Spot, b: Spot, c: Spot, d: Spot) -> Bool {
+fn model_crosses(a: GridSpot, b: GridSpot, c: GridSpot, d: GridSpot) -> Bool {
   determinant = (b.0 - a.0) * (d.1 - c.1) - (b.1 - a.1) * (d.0 - c.0)
   if determinant == 0 { return false }
   along_first = F64((c.0 - a.0) * (d.1 - c.1) - (c.1 - a.1) * (d.0 - c.0)) / F64(determinant)
@@ -76,7 +76,7 @@ fn model_crosses(a: Spot, b: Spot, c: Spot, d: Spot) -> Bool {
   0.0 < along_first < 1.0 and 0.0 < along_second < 1.0
 }
 
-fn model_covers(ring: [Spot], spot: Spot) -> Bool {
+fn model_covers(ring: [GridSpot], spot: GridSpot) -> Bool {
   var swept = 0.0
   for (a, b) in ring_sides(ring) {
     if lies_between(spot, a, b) { return true }
@@ -87,7 +87,7 @@ fn model_covers(ring: [Spot], spot: Spot) -> Bool {
   swept.abs() > 1.0
 }
 
-fn model_touches(first: [Spot], second: [Spot]) -> Bool {
+fn model_touches(first: [GridSpot], second: [GridSpot]) -> Bool {
   first.any(spot => model_covers(second, spot))
     or second.any(spot => model_covers(first, spot))
     or ring_sides(first).any(((a, b)) => {
@@ -96,7 +96,7 @@ fn model_touches(first: [Spot], second: [Spot]) -> Bool {
 }
 
 // Lays the grid on the globe with its middle at this longitude.
-fn ring_area(ring: [Spot], middle: Int) -> Area {
+fn ring_area(ring: [GridSpot], middle: Int) -> Area {
   corners = ring.map(((x, y)) => position((middle + x + 180) % 360 - 180, y))
   if corners.size == 1 { :point(corners[0]) } else { :polygon(corners) }
 }

@@ -305,7 +305,7 @@ pub spec fn Box.has(self, spot: Spot) -> Bool {
 }
 
 // A ring winds round nothing outside its bounding box.
-pub proof fn winds_only_within(ring: [Spot], box: Box, spot: Spot) {
+proof fn winds_only_within(ring: [Spot], box: Box, spot: Spot) {
   require ring.size > 0, every at in 0..ring.size { box.has(ring[at]) }
   claim box.has(spot) or winding(ring, spot) == 0
 
@@ -330,4 +330,20 @@ pub proof fn winds_only_within(ring: [Spot], box: Box, spot: Spot) {
       beside(corner(ring, at), corner(ring, at + 1), spot)
     }
   }
+}
+
+// Rings in boxes that don't overlap share no place.
+pub proof fn apart_if_boxes_are(first: [Spot], second: [Spot], one: Box, other: Box) {
+  require first.size > 0, every spot in first { one.has(spot) }
+  require second.size > 0, every spot in second { other.has(spot) }
+  claim if one.east < other.west
+      or other.east < one.west
+      or one.north < other.south
+      or other.north < one.south {
+    not share_a_place(first, second)
+  }
+
+  apart_or_sharing(first, second)
+  winds_only_within(first, one, corner(second, 0))
+  winds_only_within(second, other, corner(first, 0))
 }
