@@ -52,42 +52,35 @@ test "corners that are out of order make a polygon cross itself" {
   expect not polygon([(0, 0), (2, 0), (4, 0), (4, 4), (0, 4), (0, 0)]).crosses_itself()
 }
 
-// A model that shares no method with the code. It solves for where two edges meet, and finds what's
-// inside by adding up angles. On a grid this small, floats tell all the cases apart.
-type GridLine = Int where -2 <= it <= 3
-type GridSpot = (GridLine, GridLine)
-type Ring = List<GridSpot> where 1 <= it.size <= 6 and it.size != 2
+// A model that works apart from both the code and plane.stet. It solves for where two edges meet,
+// and finds what's inside by adding up angles. Its coordinates are in the finest unit of a
+// position.
+type Offset = (Int, Int)
 
-fn ring_sides(ring: [GridSpot]) -> List<(GridSpot, GridSpot)> {
-  List.filled_by(ring.size, at => (ring[at], ring[(at + 1) % ring.size]))
+fn ring_sides(shape: [Offset]) -> List<(Offset, Offset)> {
+  List.filled_by(shape.size, at => (shape[at], shape[(at + 1) % shape.size]))
 }
 
-fn distance(a: GridSpot, b: GridSpot) -> F64 { F64((a.0 - b.0).pow(2) + (a.1 - b.1).pow(2)).sqrt() }
-
-fn lies_between(spot: GridSpot, a: GridSpot, b: GridSpot) -> Bool {
-  distance(a, spot) + distance(spot, b) - distance(a, b) < 1e-9
+fn model_crosses(a: Offset, b: Offset, c: Offset, d: Offset) -> Bool {
+  whole = (b.0 - a.0) * (d.1 - c.1) - (b.1 - a.1) * (d.0 - c.0)
+  along_first = (c.0 - a.0) * (d.1 - c.1) - (c.1 - a.1) * (d.0 - c.0)
+  along_second = (c.0 - a.0) * (b.1 - a.1) - (c.1 - a.1) * (b.0 - a.0)
+  [along_first, along_second].all(part => 0 < part < whole or whole < part < 0)
 }
 
-fn model_crosses(a: GridSpot, b: GridSpot, c: GridSpot, d: GridSpot) -> Bool {
-  determinant = (b.0 - a.0) * (d.1 - c.1) - (b.1 - a.1) * (d.0 - c.0)
-  if determinant == 0 { return false }
-  along_first = F64((c.0 - a.0) * (d.1 - c.1) - (c.1 - a.1) * (d.0 - c.0)) / F64(determinant)
-  along_second = F64((c.0 - a.0) * (b.1 - a.1) - (c.1 - a.1) * (b.0 - a.0)) / F64(determinant)
-  0.0 < along_first < 1.0 and 0.0 < along_second < 1.0
-}
-
-fn model_covers(ring: [GridSpot], spot: GridSpot) -> Bool {
+fn model_covers(shape: [Offset], spot: Offset) -> Bool {
   var swept = 0.0
-  for (a, b) in ring_sides(ring) {
-    if lies_between(spot, a, b) { return true }
+  for (a, b) in ring_sides(shape) {
     (ax, ay, bx, by) = (a.0 - spot.0, a.1 - spot.1, b.0 - spot.0, b.1 - spot.1)
-    swept += F64(ax * by - ay * bx).atan2(F64(ax * bx + ay * by))
+    (sine, cosine) = (ax * by - ay * bx, ax * bx + ay * by)
+    if sine == 0 and cosine <= 0 { return true }
+    swept += F64(sine).atan2(F64(cosine))
   }
 
   swept.abs() > 1.0
 }
 
-fn model_touches(first: [GridSpot], second: [GridSpot]) -> Bool {
+fn model_touches(first: [Offset], second: [Offset]) -> Bool {
   first.any(spot => model_covers(second, spot))
     or second.any(spot => model_covers(first, spot))
     or ring_sides(first).any(((a, b)) => {
@@ -95,27 +88,61 @@ fn model_touches(first: [GridSpot], second: [GridSpot]) -> Bool {
     })
 }
 
-// Lays the grid on the globe with its middle at this longitude.
-fn ring_area(ring: [GridSpot], middle: Int) -> Area {
-  corners = ring.map(((x, y)) => position((middle + x + 180) % 360 - 180, y))
+// Lays a shape on the globe, with its origin on the equator at this longitude.
+fn area_at(shape: [Offset], middle: Int) -> Area {
+  corners = shape.map(((x, y)) => Position {
+    north: y,
+    east: (middle * degree + x + half_turn).floor_mod(full_turn) - half_turn,
+  })
+
   if corners.size == 1 { :point(corners[0]) } else { :polygon(corners) }
 }
 
-test "touching agrees with a model, anywhere on the globe" (first: Ring, second: Ring) {
+// Returns whether they touch.
+fn compare_with_model(first: [Offset], second: [Offset]) -> Bool {
+  expected = model_touches(first, second)
   for middle in [0, 104, 180] {
-    expect ring_area(first, middle).touches(ring_area(second, middle))
-      == model_touches(first, second)
+    expect area_at(first, middle).touches(area_at(second, middle)) == expected
   }
+
+  expected
 }
 
-test "touching agrees with the model for many small shapes" {
-  var rng = random.new(1)
-  for _ in 0..5000 {
-    [first, second] = List.filled_by(2, _ => {
-      size = [1, 3, 3, 4, 5][rng.below(5)]
-      List.filled_by(size, _ => (GridLine(rng.below(6) - 2), GridLine(rng.below(6) - 2)))
-    }) else panic("there are two")
+type GridLine = Int where -2 <= it <= 3
+type GridShape = List<(GridLine, GridLine)> where 1 <= it.size <= 6 and it.size != 2
 
-    expect ring_area(first, 104).touches(ring_area(second, 104)) == model_touches(first, second)
+test "touching agrees with a model, anywhere on the globe" (first: GridShape, second: GridShape) {
+  _ = compare_with_model(
+    first.map(((x, y)) => (x * degree, y * degree)),
+    second.map(((x, y)) => (x * degree, y * degree)),
+  )
+}
+
+// Corners on a grid often line up. Each may then be nudged by a unit, to make a near miss.
+fn random_shape(edit rng: random.Rng, step: Offset, nudge: Int) -> List<Offset> {
+  List.filled_by([1, 3, 3, 4, 5, 9][rng.below(6)], _ => {
+    x = (rng.below(6) - 2) * step.0 + (rng.below(3) - 1) * nudge
+    (x, (rng.below(6) - 2) * step.1 + (rng.below(3) - 1) * nudge)
+  })
+}
+
+test "touching agrees with the model for shapes from a meter across to an ocean" {
+  step = each((1, 1), (7, 3), (12_347, 9_973), (degree, degree), (35 * degree + 1, 29 * degree - 1))
+  nudge = each(0, 1)
+  var rng = random.new(1), touching = 0
+  for _ in 0..5000 {
+    first = random_shape(edit rng, step, nudge)
+    if compare_with_model(first, random_shape(edit rng, step, nudge)) { touching += 1 }
   }
+
+  expect 1000 < touching < 4000
+}
+
+// The edge is 170 degrees long, and passes these points by less than a millionth of a unit.
+test "the nearest possible miss is told from a touch" {
+  length = 170 * degree
+  middle = each(-85, 100)
+  sector = area_at([(0, 0), (length, 1), (0, degree)], middle)
+  expect not sector.touches(area_at([(1, 0)], middle))
+  expect sector.touches(area_at([(length - 1, 1)], middle))
 }
