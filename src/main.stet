@@ -74,8 +74,8 @@ fn ingest(folder: Path, files: [cli.FileOrDash]) -> Outcome {
 
   output = store.change(folder, (edit station) => {
     var receipt = ""
-    for bulletin in received {
-      receipt.add("{bulletin.number}: {station.register.receive(bulletin).text}\n")
+    for at, effect in station.register.receive_all(received) {
+      receipt.add("{received[at].number}: {effect.text}\n")
     }
 
     receipt + pages.missing(station.register)

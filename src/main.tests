@@ -100,6 +100,36 @@ test "ingest says what each bulletin did, and a later run remembers it" with sce
   })
 }
 
+test "bulletins in any order, and sent again in later runs, end the same way" with scenarios {
+  with_station(() => {
+    var pile: List<Text> = [
+      worded("SG-2/27", 0, "Wreck"),
+      worded("SG-2/27", 1, "Wreck marked"),
+      worded("SG-5/27", 0, "Buoy"),
+      canceled("SG-5/27"),
+    ]
+    for at in 0..3 { pile.swap(at, each(at..4)) }
+    for line in pile { _ = send(line) }
+    listed = output_of("list") + output_of("missing")
+    expect listed == """
+      1 warning in force.
+
+      SG-2/27, revision 1, in west
+        | Wreck marked
+        Point: 01-10.00N 103-45.00E
+      Missing numbers, which may be warnings for any sector:
+        SG-1/27
+        SG-3..4/27
+
+      """
+    _ = output_of("brief tan")
+    _ = output_of("ack tan 1")
+    saved = read_file(state_file)
+    _ = send((pile + pile.reversed()).join(""))
+    expect read_file(state_file) == saved
+  })
+}
+
 test "a bad line is reported, and the others are taken in" with scenarios {
   with_station(() => {
     write_file("in", canceled("SG-1/27") + canceled("2") + canceled("SG-3/27"))

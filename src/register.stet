@@ -130,6 +130,9 @@ pub fn Register.receive(edit self, bulletin: Bulletin) -> Effect {
       @latest(number) is some(now) and is_merged(before, revision, wording, now)
   }
 
+  // A repeat changes nothing at all, so it can't make an officer acknowledge a warning again.
+  claim if (old self).reflects(bulletin) { @warnings.get(number) == (old @warnings).get(number) }
+
   edit warning = @warnings.get_or_insert(bulletin.number, Warning {})
   was_canceled = warning.is_canceled
   effect = match bulletin.action {
@@ -166,21 +169,82 @@ spec fn is_merged(before: Version?, revision: Int, wording: Wording, now: Versio
   }
 }
 
-// Any two bulletins leave the same warnings in force, in the same words, whichever comes first.
+// Whether the bulletin has had its effect, or has been overtaken by a later revision.
+pub spec fn Register.reflects(self, bulletin: Bulletin) -> Bool {
+  match bulletin.action {
+    :cancel => @is_canceled(bulletin.number)
+    :word(revision, wording) => @latest(bulletin.number) is some(now)
+      and (now.revision > revision or (now.revision == revision and now.wordings.has(wording)))
+  }
+}
+
+// Whether `now` is `before` with these bulletins taken in: none is lost, and nothing is made up.
+// It doesn't say where a bulletin is in the pile, or how many times.
+pub spec fn has_taken_in(before: Register, pile: [Bulletin], now: Register) -> Bool {
+  now.explanations == before.explanations
+    and (every bulletin in pile { now.reflects(bulletin) })
+    and every number: Number { has_its_due(before, pile, now, number) }
+}
+
+spec fn has_its_due(before: Register, pile: [Bulletin], now: Register, number: Number) -> Bool {
+  now.warnings.has(number)
+      == (before.warnings.has(number) or any bulletin in pile { bulletin.number == number })
+    and now.is_canceled(number)
+      == (before.is_canceled(number) or pile.has(Bulletin { number, action: :cancel }))
+    and match now.latest(number) {
+      none => before.latest(number) is none
+      some(version) => is_drawn_from(before.latest(number), pile, number, version)
+    }
+}
+
+spec fn is_drawn_from(before: Version?, pile: [Bulletin], number: Number, now: Version) -> Bool {
+  (before?.revision else 0) <= now.revision
+    and (before?.revision == now.revision or any bulletin in pile {
+      bulletin.number == number
+        and bulletin.action is :word(revision, _)
+        and revision == now.revision
+    })
+    and every wording: Wording {
+      now.wordings.has(wording)
+        == (pile.has(Bulletin { number, action: :word(now.revision, wording) })
+          or (before is some(was) and was.revision == now.revision and was.wordings.has(wording)))
+    }
+}
+
+// Takes in the bulletins, and returns what each did.
+pub fn Register.receive_all(edit self, pile: [Bulletin]) -> List<Effect> {
+  claim has_taken_in(old self, pile, self) and result.size == pile.size
+
+  var effects = List<Effect>()
+  for at, bulletin in pile {
+    invariant has_taken_in(old self, pile[..at], self) and effects.size == at
+
+    effects.push(@receive(bulletin))
+  }
+
+  effects
+}
+
+// The same bulletins, in any order and however often each comes, leave the same warnings in force,
+// in the same words, and the same numbers missing.
 pub fn order_is_irrelevant(
   start: Register,
-  a: Bulletin,
-  b: Bulletin,
+  first: [Bulletin],
+  second: [Bulletin],
   number: Number,
 ) -> ProofOnly<Bool> {
+  proved require every bulletin in first { second.has(bulletin) }
+  proved require every bulletin in second { first.has(bulletin) }
   claim result
 
   var one = copy start, other = copy start
-  _ = one.receive(a)
-  _ = one.receive(b)
-  _ = other.receive(b)
-  _ = other.receive(a)
-  proof_only(say_the_same(one.in_force(number), other.in_force(number)))
+  _ = one.receive_all(first)
+  _ = other.receive_all(second)
+  (one_gaps, other_gaps) = (one.missing(), other.missing())
+  proof_only(
+    say_the_same(one.in_force(number), other.in_force(number))
+      and is_listed(one_gaps, number) == is_listed(other_gaps, number)
+  )
 }
 
 spec fn say_the_same(first: Version?, second: Version?) -> Bool {
