@@ -87,7 +87,7 @@ pub fn Briefing.acknowledge(edit self, numbers: [Number]) {
   }
 }
 
-spec fn Notice.version(self) -> Version? {
+pub spec fn Notice.version(self) -> Version? {
   match self {
     :in_force(version) => version
     :canceled | :outside => none

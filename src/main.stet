@@ -74,7 +74,7 @@ fn ingest(folder: Path, files: [cli.FileOrDash]) -> Outcome {
 
   output = store.change(folder, (edit station) => {
     var receipt = ""
-    for at, effect in station.register.receive_all(received) {
+    for at, effect in station.receive(received) {
       receipt.add("{received[at].number}: {effect.text}\n")
     }
 
@@ -117,8 +117,7 @@ fn missing(folder: Path) -> Text {
 
 fn account(folder: Path, span: Span, reason: Words) -> Text {
   store.change(folder, (edit station) => {
-    explained = station.register.explain(span, reason)
-    if explained.is_empty() { fail Refusal.not_missing(span) }
+    explained = station.account(span, reason)
     explained.map(part => "{part}: accounted for\n").join("") + pages.missing(station.register)
   })
 }

@@ -34,12 +34,21 @@ pub type Register {
   pub readonly warnings: Map<Number, Warning> = Map(),
   pub readonly explanations: List<Explanation> = [],
 }
-  // A canceled warning stays canceled.
-  claim every method {
-    every number: Number {
-      if (old self).is_canceled(number) { @is_canceled(number) }
-    }
+  claim every method { @keeps_all_of(old self) }
+
+// A canceled warning stays canceled, a wording only gives way to a higher revision, and no number
+// or explanation is forgotten.
+pub spec fn Register.keeps_all_of(self, was: Register) -> Bool {
+  was.explanations.is_prefix_of(@explanations) and every number: Number {
+    (not was.is_canceled(number) or @is_canceled(number))
+      and (not was.warnings.has(number) or @warnings.has(number))
+      and if was.latest(number) is some(earlier) {
+        @latest(number) is some(now)
+          and now.revision >= earlier.revision
+          and (now.revision > earlier.revision or earlier.wordings.is_prefix_of(now.wordings))
+      }
   }
+}
 
 pub Register is Json
 
@@ -218,6 +227,7 @@ pub fn Register.receive_all(edit self, pile: [Bulletin]) -> List<Effect> {
   var effects = List<Effect>()
   for at, bulletin in pile {
     invariant has_taken_in(old self, pile[..at], self) and effects.size == at
+    invariant @keeps_all_of(old self)
 
     effects.push(@receive(bulletin))
   }

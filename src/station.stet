@@ -1,10 +1,11 @@
 // Everything that's saved between commands, and the handover of sheets to officers.
 import json { Json }
 import ./briefing { Briefing, Notice }
+import ./bulletins { Bulletin, Words }
 import ./gaps { Span }
 import ./geometry { Area }
 import ./numbers { Number }
-import ./register { Register, Version }
+import ./register { Effect, Register, Version, has_taken_in }
 import ./roster { Roster, Sector }
 
 // An officer's latest sheet, by its number.
@@ -12,8 +13,8 @@ pub data Handover { sheet: Int, briefing: Briefing }
 pub Handover is Json
 
 pub type Station {
-  pub roster: Roster,
-  pub register: Register = Register.new(),
+  pub readonly roster: Roster,
+  pub readonly register: Register = Register.new(),
   pub readonly handovers: Map<Text, Handover> = Map(),
   sheets_issued: Size = 0,
 }
@@ -25,9 +26,55 @@ pub type Station {
     every colleague, other in @handovers { officer == colleague or handover.sheet != other.sheet }
   }
 
+  claim every method { @may_follow(old self) }
+
 pub Station is Json { is_saved = true }
 
+// What every command has to keep, whatever it's for.
+pub spec fn Station.may_follow(self, was: Station) -> Bool {
+  @register.keeps_all_of(was.register) and every officer: Text {
+    every number: Number { @keeps_briefing(was, officer, number) }
+  }
+}
+
+// What an officer has acknowledged only changes to what their sheet said, and that's the only way
+// for an item to leave the sheet. (`lost_warning` refuses a state whose register lacks an item.)
+spec fn Station.keeps_briefing(self, was: Station, officer: Str, number: Number) -> Bool {
+  notice = was.on_sheet(officer, number)
+    else return @acknowledged(officer, number) == was.acknowledged(officer, number)
+
+  if @on_sheet(officer, number) is none and was.register.warnings.has(number) {
+    @acknowledged(officer, number) == notice.version()
+  } else {
+    @acknowledged(officer, number) == was.acknowledged(officer, number)
+      or @acknowledged(officer, number) == notice.version()
+  }
+}
+
 pub fn Station.new(take roster: Roster) -> Station { Station { roster } }
+
+pub fn Station.set_roster(edit self, take roster: Roster) {
+  claim identical(self, Station { ..old self, roster: old roster })
+
+  @roster = roster
+}
+
+// Takes in the bulletins, and returns what each did.
+pub fn Station.receive(edit self, pile: [Bulletin]) -> List<Effect> {
+  claim has_taken_in(old @register, pile, @register)
+  claim identical(self, Station { ..old self, register: @register })
+
+  @register.receive_all(pile)
+}
+
+// Accounts for the numbers in `span` that are missing, and returns them.
+pub fn Station.account(edit self, span: Span, reason: Words) -> List<Span> {
+  claim identical(self, Station { ..old self, register: @register })
+
+  explained = @register.explain(span, reason)
+  if explained.is_empty() { fail Refusal.not_missing(span) }
+  explained
+}
 
 // A warning that an officer was told of, and whose wording the register doesn't have. No command
 // removes a wording, so there is one only if the saved state has been damaged.

@@ -94,9 +94,9 @@ fn play(steps: [Step]) {
     model.pile.push(step)
     match step {
       :send(serial, revision, place) =>
-        _ = station.register.receive(word("SG-{serial}/27", revision, "Wreck", place.position))
-      :cancel(serial) => _ = station.register.receive(cancel("SG-{serial}/27"))
-      :swap_sectors => swap(edit station.roster, edit spare)
+        _ = station.receive([word("SG-{serial}/27", revision, "Wreck", place.position)])
+      :cancel(serial) => _ = station.receive([cancel("SG-{serial}/27")])
+      :swap_sectors => station.set_roster(replace(edit spare, station.roster))
       :brief(officer) => {
         station.brief(officer.name)
         expect printed_items(pages.sheet(station, officer.name, Moment.epoch()))

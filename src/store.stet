@@ -33,7 +33,7 @@ pub fn set_up(folder: Path, roster: Roster) {
   io.make_folders(folder)
   io.update(state_file(folder), contents => {
     var station = if contents is some(saved) { decode(folder, saved) } else { Station(roster) }
-    station.roster = roster
+    station.set_roster(roster)
     json.encode(station).into_bytes()
   })
 }
