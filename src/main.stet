@@ -11,6 +11,13 @@ import ./roster
 import ./station { Refusal }
 import ./store
 
+// Whatever a command saves keeps all that it has to of the state that it read.
+claim before store.encode(now) {
+  last store.decode returned found and if found is some(was) { now.may_follow(was) }
+}
+
+claim never uses files except [files.read, store.set_up, store.change]
+
 // Keeps the navigation warnings in force, and briefs each watch officer on what has changed.
 data Options {
   folder: cli.File?,  // where the state is kept (default: $NAVWARN_DATA, or ./navwarn-data)

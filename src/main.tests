@@ -356,6 +356,22 @@ test "a new roster keeps warnings and acknowledgments, and changes the sheets" w
   })
 }
 
+test "setup keeps cancellations, explanations and sheets, even of an officer who leaves"
+    with scenarios {
+  with_station(() => {
+    _ = send(worded("SG-1/27", 0, "Wreck") + worded("SG-2/27", 0, "Buoy") + canceled("SG-4/27"))
+    _ = output_of("account SG-3/27 'Never issued'")
+    _ = output_of("brief tan")
+    _ = output_of("ack tan 1 SG-1/27")
+    saved = read_file(state_file)
+    write_file("without", roster_json.replace(`"tan": ["west"], `, ""))
+    _ = output_of("setup without")
+    expect run_command("ack tan 1") == failure(1, "tan isn't on the roster")
+    _ = output_of("setup roster.json")
+    expect read_file(state_file) == saved
+  })
+}
+
 test "an explanation accounts for numbers that are missing, and for no later gap" with scenarios {
   with_station(() => {
     _ = send(canceled("SG-4/27") + canceled("SG-7/27"))

@@ -17,7 +17,11 @@ pub Unusable is Shown {
 
 fn state_file(folder: Path) -> Path { "{folder}/state.json" }
 
-fn decode(folder: Path, saved: [u8]) -> Station {
+// Returns none if there's no file.
+fn decode(folder: Path, contents: [u8]?) -> Station? {
+  claim if succeeds { (result is none) == (contents is none) }
+
+  saved = try contents
   file = "{state_file(folder)}"
   station = json.decode_saved<Station>(saved) catch e { fail Unusable.damaged(file, "{e}") }
   if station.lost_warning() is some(number) {
@@ -27,14 +31,31 @@ fn decode(folder: Path, saved: [u8]) -> Station {
   station
 }
 
+// All that's saved goes through here, so that claims can name it.
+fn encode(station: Station) -> List<u8> {
+  claim json.spells(result, station)
+
+  json.encode(station).into_bytes()
+}
+
 // Only this starts a new station. If every command did, a mistyped folder would look like a sea
 // with no warnings in it.
 pub fn set_up(folder: Path, roster: Roster) {
+  // It saves this roster, and keeps everything else as it was.
+  claim before encode(now) {
+    identical(now.roster, roster)
+      and last decode returned found
+      and (found is none
+        or (found is some(was)
+          and identical(now.register, was.register)
+          and identical(now.handovers, was.handovers)))
+  }
+
   io.make_folders(folder)
   io.update(state_file(folder), contents => {
-    var station = if contents is some(saved) { decode(folder, saved) } else { Station(roster) }
+    var station = decode(folder, contents) else Station(roster)
     station.set_roster(roster)
-    json.encode(station).into_bytes()
+    encode(station)
   })
 }
 
@@ -43,16 +64,16 @@ pub fn load(folder: Path) -> Station {
     fail Unusable.not_set_up("{folder}")
   }
 
-  decode(folder, saved)
+  decode(folder, saved) else panic("there is a file")
 }
 
 // Saves what `apply` does, unless it fails, and only then returns its report.
 pub fn change<E>(folder: Path, apply: readonly fn(edit Station) -> Text fails E) -> Text {
   var report = ""
   io.update(state_file(folder), contents => {
-    var station = decode(folder, contents else fail Unusable.not_set_up("{folder}"))
+    var station = decode(folder, contents) else fail Unusable.not_set_up("{folder}")
     report = apply(edit station)
-    json.encode(station).into_bytes()
+    encode(station)
   }) catch io.Error { reason: :missing, .. } {
     fail Unusable.not_set_up("{folder}")
   }
