@@ -45,3 +45,35 @@ pub fn parse(line: [u8]) -> Bulletin {
     :cancel(Cancellation { number }) => Bulletin { number, action: :cancel }
   }
 }
+
+pub data BadLine { line_number: Int, reason: Text }
+pub data Batch { bulletins: List<Bulletin> = [], bad_lines: List<BadLine> = [] }
+
+// Reads a file of bulletins. A bad line mustn't hold up the warnings around it.
+pub fn parse_all(contents: [u8]) -> Batch {
+  spec all = contents.line_list()
+  claim every line in all {
+    if not line.trim().is_empty() and parse(line) returns bulletin {
+      result.bulletins.has(bulletin)
+    }
+  }
+
+  claim every bulletin in result.bulletins {
+    any line in all { parse(line) returns found and found == bulletin }
+  }
+
+  // No line goes without a word.
+  claim result.bulletins.size + result.bad_lines.size
+    == all.count(line => not line.trim().is_empty())
+
+  var batch = Batch {}
+  for at, line in contents.lines() {
+    if line.trim().is_empty() { continue }
+    batch.bulletins.push(parse(line) catch refusal {
+      batch.bad_lines.push(BadLine { line_number: at + 1, reason: refusal.reason })
+      continue
+    })
+  }
+
+  batch
+}

@@ -8,7 +8,7 @@ import ./gaps { Span }
 import ./numbers { Number }
 import ./pages
 import ./roster
-import ./station { Refusal }
+import ./station { Refusal, Station }
 import ./store
 
 // Whatever a command saves keeps all that it has to of the state that it read.
@@ -64,19 +64,48 @@ fn set_up(folder: Path, file: Path) -> Text {
   "Saved {sectors} and {watch.officers.size.with_noun("officer", "officers")}.\n"
 }
 
-// A bad line is reported and left out, since it mustn't hold up the warnings around it.
+// Returns the contents without a byte-order mark.
+fn read_input(file: cli.FileOrDash) -> List<u8> {
+  contents = io.reader_or_stdin(file.path()).read_all()
+  copy (contents.strip_prefix("\u{feff}") else contents)
+}
+
+spec fn was_read(bulletin: Bulletin) -> Bool {
+  any read_input(_) returned contents { bulletins.parse_all(contents).bulletins.has(bulletin) }
+}
+
 fn ingest(folder: Path, files: [cli.FileOrDash]) -> Outcome {
+  // Every file is read, and what's saved has taken in each bulletin in them.
+  claim if succeeds { store.change returned _ }
+  claim before store.encode(now) {
+    (every file in files { read_input(file) returned _ })
+      and every read_input(_) returned contents {
+        every bulletin in bulletins.parse_all(contents).bulletins {
+          now.register.reflects(bulletin)
+        }
+      }
+  }
+
+  // Nothing else is taken in.
+  claim before Station.receive(_, pile) {
+    every bulletin in pile { was_read(bulletin) }
+  }
+
   var received = List<Bulletin>(), exit_code: u8 = 0
-  for file in files {
-    var line_number = 0
-    io.reader_or_stdin(file.path()).each_line(line => {
-      line_number += 1
-      if line.trim().is_empty() { return }
-      received.push(bulletins.parse(line) catch refusal {
-        exit_code = report(refused, "{file.text()}:{line_number}: not taken in: {refusal.reason}")
-        return
-      })
-    })
+  for at, file in files {
+    invariant every done in files[..at] { read_input(done) returned _ }
+    invariant every read_input(_) returned contents {
+      every bulletin in bulletins.parse_all(contents).bulletins { received.has(bulletin) }
+    }
+
+    invariant every bulletin in received { was_read(bulletin) }
+
+    batch = bulletins.parse_all(read_input(file))
+    for bad in batch.bad_lines {
+      exit_code = report(refused, "{file.text()}:{bad.line_number}: not taken in: {bad.reason}")
+    }
+
+    received.append(batch.bulletins)
   }
 
   output = store.change(folder, (edit station) => {

@@ -141,6 +141,23 @@ test "a bad line is reported, and the others are taken in" with scenarios {
   })
 }
 
+test "every line of every file is read, however the lines begin and end" with scenarios {
+  with_station(() => {
+    mark = each("", "\u{feff}")
+    ending = each("\n", "\r\n")
+    write_file("a", mark + (" \n" + canceled("SG-1/27") + "\{\n").replace("\n", ending))
+    write_file("b", mark + canceled("SG-3/27") + "wreck" + ending + canceled("SG-4/27").trim())
+    write_file("empty", "")
+    outcome = run_command("ingest a empty - b", input: mark + canceled("SG-2/27"))
+    expect outcome.exit_code == 1
+    expect outcome.stderr.lines().map(line => line.cut_text(": not taken in: ").0)
+      == ["navwarn: a:3", "navwarn: b:2"]
+    expect outcome.stdout
+      == [1, 2, 3, 4].map(serial => "SG-{serial}/27: canceled\n").join("")
+        + "No numbers are missing.\n"
+  })
+}
+
 test "nothing is taken in if a file can't be read" with scenarios {
   with_station(() => {
     write_file("in", canceled("SG-3/27"))
