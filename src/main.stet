@@ -18,6 +18,9 @@ claim before store.encode(now) {
 
 claim never uses files except [files.read, store.set_up, store.change]
 
+// No other command acknowledges anything.
+claim never uses Station.acknowledge except [acknowledge]
+
 // Keeps the navigation warnings in force, and briefs each watch officer on what has changed.
 data Options {
   folder: cli.File?,  // where the state is kept (default: $NAVWARN_DATA, or ./navwarn-data)
@@ -121,6 +124,19 @@ fn ingest(folder: Path, files: [cli.FileOrDash]) -> Outcome {
 }
 
 fn brief(folder: Path, officer: Str) -> Text {
+  // The page is this officer's, is up to date, and is made from the very state that's saved.
+  claim before store.encode(saved) {
+    last pages.sheet(shown, reader, _) returned _ and identical(shown, saved) and reader == officer
+  }
+
+  claim before store.encode(saved) {
+    any Station.brief(briefed, reader) returned _ {
+      identical(briefed, saved) and reader == officer
+    }
+  }
+
+  claim if succeeds { last pages.sheet returned page and page == result }
+
   now = Clock.now()
   store.change(folder, (edit station) => {
     station.brief(officer)

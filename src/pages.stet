@@ -3,6 +3,7 @@ import printf
 import shlex
 import time
 import ./briefing { Briefing }
+import ./bulletins { Wording }
 import ./geometry { Area }
 import ./numbers { Number }
 import ./register { Register, Version }
@@ -48,28 +49,75 @@ table Section | heading: Str {
 
 // The sheet that `Station.brief` has just issued to this officer.
 pub fn sheet(station: Station, officer: Str, now: Moment) -> Text {
-  sectors = station.sectors_of(officer)
-  handover = station.handovers[officer]
-  briefing = handover.briefing
-  var page = "HANDOVER SHEET for {officer}\nSectors: {names(sectors)}\nPrinted: {clock_time(now)}\n"
-
-  numbers = briefing.waiting.keys().sorted()
-  for section in Section.all {
-    in_section = numbers.filter(number => section_of(briefing, number) == section)
-    if not in_section.is_empty() { page.add("\n== {section.heading} ({in_section.size}) ==\n") }
-    for number in in_section {
-      page.add("\n" + item(station.register, briefing, number, sectors))
+  // Each warning that `ack` would take as read is printed, in the version that it would record.
+  claim if succeeds {
+    every number: Number {
+      shows(result, station.handovers[officer].briefing, number, station.sectors_of(officer))
     }
   }
 
-  if numbers.is_empty() { page.add("\nNo changes in your sectors.\n") }
-  page.add("\n" + missing(station.register))
-  if not numbers.is_empty() {
+  sectors = station.sectors_of(officer)
+  handover = station.handovers[officer]
+  top = "HANDOVER SHEET for {officer}\nSectors: {names(sectors)}\nPrinted: {clock_time(now)}\n"
+  middle = changes(station.register, handover.briefing, sectors)
+  var bottom = "\n" + missing(station.register)
+  if not handover.briefing.waiting.is_empty() {
     command = shlex.join(["navwarn", "ack", officer, "{handover.sheet}"])
-    page.add("\nWhen you have read this sheet, acknowledge it with: {command}\n")
+    bottom.add("\nWhen you have read this sheet, acknowledge it with: {command}\n")
   }
 
-  page
+  proof still_shown(top, middle, bottom, handover.briefing, sectors)
+  top + middle + bottom
+}
+
+spec fn shows(page: [u8], briefing: Briefing, number: Number, sectors: [Sector]) -> Bool {
+  opaque
+  if briefing.waiting.get(number) is some(:in_force(version)) {
+    page.contains(entry(number, version, sectors))
+  }
+}
+
+proof fn still_shown(top: [u8], middle: [u8], bottom: [u8], briefing: Briefing, sectors: [Sector]) {
+  claim every number: Number {
+    if shows(middle, briefing, number, sectors) {
+      shows(top + middle + bottom, briefing, number, sectors)
+    }
+  }
+}
+
+fn changes(register: Register, briefing: Briefing, sectors: [Sector]) -> Text {
+  claim every number: Number { shows(result, briefing, number, sectors) }
+
+  numbers = briefing.waiting.keys().sorted()
+  if numbers.is_empty() { return "\nNo changes in your sectors.\n" }
+
+  var text = ""
+  for done, section in Section.all {
+    invariant every number in numbers {
+      if Int(section_of(briefing, number)) < done { shows(text, briefing, number, sectors) }
+    }
+
+    in_section = numbers.filter(number => section_of(briefing, number) == section)
+    if in_section.is_empty() { continue }
+    heading = "\n== {section.heading} ({in_section.size}) ==\n"
+    listing = items(register, briefing, in_section, sectors)
+    proof {
+      still_shown([], text, heading + listing, briefing, sectors)
+      still_shown(text + heading, listing, [], briefing, sectors)
+    }
+
+    text.add(heading + listing)
+  }
+
+  text
+}
+
+fn items(register: Register, briefing: Briefing, numbers: [Number], sectors: [Sector]) -> Text {
+  claim every number in numbers { shows(result, briefing, number, sectors) }
+
+  var text = ""
+  for number in numbers { text.add("\n" + item(register, briefing, number, sectors)) }
+  text
 }
 
 // Confirms an acknowledgment, and names what it didn't cover, such as a bulletin that came in while
@@ -100,6 +148,8 @@ fn replaced_version(briefing: Briefing, number: Number) -> Version? {
 }
 
 fn item(register: Register, briefing: Briefing, number: Number, sectors: [Sector]) -> Text {
+  claim shows(result, briefing, number, sectors)
+
   version = match briefing.waiting[number] {
     :in_force(told) => told
     :canceled | :outside => register.latest(number) else panic("it was on a sheet, so it has words")
@@ -120,6 +170,8 @@ fn clock_time(moment: Moment) -> Text {
 fn names(sectors: [Sector]) -> Text { sectors.map(sector => sector.name).join(", ") }
 
 fn entry(number: Number, version: Version, sectors: [Sector]) -> Text {
+  claim result.starts_with("{number}") and result.ends_with(wordings(version))
+
   touched = sectors.filter(sector => version.touches(sector.area))
   place = if touched.is_empty() { "outside the sectors" } else { "in {names(touched)}" }
   revision = if version.revision == 0 { "" } else { ", revision {version.revision}" }
@@ -127,15 +179,19 @@ fn entry(number: Number, version: Version, sectors: [Sector]) -> Text {
 }
 
 fn wordings(version: Version) -> Text {
+  claim every wording in version.wordings { result.contains(described(wording)) }
+
   count = version.wordings.size
   var text = ""
   for at, wording in version.wordings {
     if count > 1 { text.add("  CONFLICTING WORDING {at + 1} of {count}:\n") }
-    text.add(quoted(wording.text) + location(wording.area))
+    text.add(described(wording))
   }
 
   text
 }
+
+fn described(wording: Wording) -> Text { quoted(wording.text) + location(wording.area) }
 
 // Each line has a bar and no control characters, so that a bulletin can't pass for part of the
 // page, or erase any of it.
