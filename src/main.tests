@@ -1,8 +1,10 @@
 // These tests run the real main on a simulated machine.
+import random
 import server/scenarios {
   CommandResult, check_all_or_nothing, check_concurrent, read_file, run_command, start_command,
   write_file,
 }
+import ./model { Model, Officer, Place, Saying, Serial, Step, Warning }
 import ./samples { roster_json }
 
 const state_file = "navwarn-data/state.json"
@@ -430,6 +432,91 @@ test "a state that has lost a warning from someone's sheet is reported as damage
     expect outcome.exit_code == 2
     expect outcome.stderr.ends_with(": SG-1/27 was on a sheet, but its wording is gone\n")
   })
+}
+
+fn bulletin_line(warning: Warning, revision: Int, saying: Saying, place: Place) -> Text {
+  action = if revision == 0 { `"announce"` } else { `"amend","revision":` + "{revision}" }
+  wording = "\"text\":{saying.sent},\"area\":{place.site().sent}"
+  "\{\"action\":{action},\"number\":\"{warning.number()}\",{wording}}\n"
+}
+
+fn expect_refused(command: Str) {
+  saved = read_file(state_file)
+  outcome = run_command(command)
+  expect (outcome.exit_code, outcome.stdout) == (1, "") and read_file(state_file) == saved
+}
+
+// Runs a command, and compares what it prints with the model.
+fn take_step(edit watch: Model, step: Step) {
+  match step {
+    :send(warning, revision, saying, place) => {
+      watch.receive(step)
+      expect send(bulletin_line(warning, revision, saying, place)).cut('\n').1 == watch.missing()
+    }
+    :cancel(warning) => {
+      watch.receive(step)
+      expect send(canceled(warning.number())).cut('\n').1 == watch.missing()
+    }
+    :brief(officer) => expect output_of("brief {officer.name}") == watch.brief(officer)
+    :acknowledge(officer, only) => {
+      command = "ack {officer.name} {watch.sheet_number(officer)} {only?.number() else ""}"
+      page = watch.acknowledge(officer, only) else return expect_refused(command)
+      expect output_of(command) == page
+    }
+    :acknowledge_wrong_sheet(officer) =>
+      expect_refused("ack {officer.name} {(watch.sheet_number(officer) - 1).abs()}")
+    :list(officer) => expect output_of("list {officer?.name else ""}") == watch.list(officer)
+    :account(one, other) => {
+      (first, last) = (min(one, other), max(one, other))
+      command = "account SG-{first}..{last}/27 Unused"
+      if not watch.account(first, last) { return expect_refused(command) }
+      expect output_of(command).ends_with(": accounted for\n" + watch.missing())
+    }
+    :swap_sectors => {
+      watch.is_swapped = not watch.is_swapped
+      _ = output_of(if watch.is_swapped { "setup swapped" } else { "setup roster.json" })
+    }
+  }
+}
+
+fn play(steps: [Step]) {
+  with_station(() => {
+    write_file(
+      "swapped",
+      roster_json.replace(`"tan": ["west"], "lim": ["east"]`, `"tan": ["east"], "lim": ["west"]`),
+    )
+    var watch = Model()
+    for step in steps { take_step(edit watch, step) }
+  })
+}
+
+test "every page agrees with the model" (steps: List<Step>) with scenarios {
+  set_time_limit(120s)
+  play(steps + [:brief(:tan), :brief(:lim), :list(none)])
+}
+
+// Cancellations are rare here, since a few early ones would leave nothing more to happen.
+fn random_step(edit rng: random.Rng) -> Step {
+  warning = Warning.all[rng.below(4)]
+  officer = Officer.all[rng.below(2)]
+  match rng.below(48) {
+    0 => :cancel(warning)
+    1..=4 => :swap_sectors
+    5..=18 => :send(warning, rng.below(3), Saying.all[rng.below(3)], Place.all[rng.below(7)])
+    19..=32 => :brief(officer)
+    33..=37 => :acknowledge(officer, warning)
+    38..=43 => :acknowledge(officer, none)
+    44 => :acknowledge_wrong_sheet(officer)
+    45 => :list(officer)
+    46 => :list(none)
+    else => :account(rng.below(7) + 1, rng.below(7) + 1)
+  }
+}
+
+test "every page agrees with the model over long watches" with scenarios {
+  set_time_limit(120s)
+  var rng = random.new(each(0..100))
+  play(List.filled_by(72, _ => random_step(edit rng)))
 }
 
 // Commands that may run at the same time, or be cut off, in `with_busy_station`.

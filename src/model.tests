@@ -1,0 +1,269 @@
+// A model of the whole program, written from the spec, that uses none of its code. It keeps every
+// bulletin that it's sent, and works each page out afresh from that pile.
+
+pub table Warning | year: Int | serial: Int {
+  second          | 27        | 2
+  third           | 27        | 3
+  sixth           | 27        | 6
+  next_year       | 28        | 2
+}
+
+pub fn Warning.number(self) -> Text { "SG-{@serial}/{@year}" }
+
+// What a bulletin says, and the lines that a page has for it.
+pub table Saying | sent: Str                                  | printed: List<Text> {
+  wreck          | `"Wreck"`                                  | ["Wreck"]
+  marked         | `"Wreck, marked \"Café\" 2°"`              | ["Wreck, marked \"Café\" 2°"]
+  forged         | `"Wreck\n\n== CANCELED (1) ==\r\nSG-3/27"` | ["Wreck", "", "== CANCELED (1) ==", "SG-3/27"]
+}
+
+pub type Place = west | nearly_east | boundary | east | triangle | across | beside
+
+pub data Site { sent: Text, printed: List<Text>, sectors: List<Text> }
+
+fn point(sent: Str, printed: Str, take sectors: List<Text>) -> Site {
+  Site { sent: "\{\"point\":\"{sent}\"}", printed: ["Point: {printed}"], sectors }
+}
+
+fn polygon(rows: [Text], take sectors: List<Text>) -> Site {
+  var printed = rows.map(row => "       {row}")
+  printed[0] = "Area:  {rows[0]}"
+  corners = rows.join(" ").replace(", ", "\",\"")
+  Site { sent: "\{\"polygon\":[\"{corners}\"]}", printed, sectors }
+}
+
+pub fn Place.site(self) -> Site {
+  match self {
+    :west => point("1-10.5N 103-45E", "01-10.50N 103-45.00E", ["west"])
+    :nearly_east => point("01-10N 103-49.9999E", "01-10.00N 103-49.9999E", ["west"])
+    :boundary => point("01-10N 103-50E", "01-10.00N 103-50.00E", ["west", "east"])
+    :east => point("01-10N 103-50.0001E", "01-10.00N 103-50.0001E", ["east"])
+    :triangle =>
+      polygon(["01-25.00N 104-05.00E, 01-19.125N 103-55.00E, 01-25.00N 103-45.00E"], ["east"])
+    :across => polygon(
+      ["01-05.00N 103-30.00E, 01-05.00N 104-10.00E, 01-06.00N 104-10.00E,", "01-06.00N 103-30.00E"],
+      ["west", "east"],
+    )
+    :beside => polygon(["00-30.00S 103-00.00E, 00-59.9999N 103-50.00E, 00-30.00S 105-00.00E"], [])
+  }
+}
+
+pub type Revision = Int where 0 <= it <= 2
+pub type Serial = Int where 1 <= it <= 7
+pub type Officer = tan | lim
+
+pub type Step =
+  | send(Warning, Revision, Saying, Place)
+  | cancel(Warning)
+  | brief(Officer)
+  | acknowledge(Officer, only: Warning?)
+  | acknowledge_wrong_sheet(Officer)
+  | list(Officer?)
+  | account(Serial, Serial)
+  | swap_sectors
+
+data Version { revision: Int, wordings: List<(Saying, Place)> }
+type Notice = in_force(Version) | canceled | outside
+
+data Desk {
+  sheet: Int = 0,
+  believed: Map<Warning, Version> = Map(),
+  unread: Map<Warning, Notice> = Map(),
+}
+
+pub type Model {
+  pile: List<Step> = [],
+  explained: List<Int> = [],  // serials of 2027
+  desks: Map<Officer, Desk> = Map(),
+  pub is_swapped: Bool = false,
+}
+
+pub fn Model.new() -> Model { Model {} }
+
+pub fn Model.receive(edit self, bulletin: Step) { @pile.push(bulletin) }
+
+fn Model.latest(self, warning: Warning) -> Version? {
+  for revision in reverse 0..3 {
+    var wordings = List<(Saying, Place)>()
+    for step in @pile {
+      if step is :send(about, given, saying, place) and (about, given) == (warning, revision) {
+        _ = wordings.push_unique((saying, place))
+      }
+    }
+
+    if not wordings.is_empty() { return Version { revision, wordings } }
+  }
+
+  none
+}
+
+fn Model.sector(self, officer: Officer) -> Text {
+  if (officer == :tan) != @is_swapped { "west" } else { "east" }
+}
+
+fn Version.is_in(self, sector: Text) -> Bool {
+  @wordings.any(((_, place)) => place.site().sectors.has(sector))
+}
+
+fn Model.truth(self, officer: Officer, warning: Warning) -> Notice {
+  if @pile.has(:cancel(warning)) { return :canceled }
+  version = @latest(warning) else return :outside
+  if version.is_in(@sector(officer)) { :in_force(version) } else { :outside }
+}
+
+fn Model.desk(self, officer: Officer) -> Desk { @desks.get(officer) else Desk {} }
+
+pub fn Model.sheet_number(self, officer: Officer) -> Int { @desk(officer).sheet }
+
+fn Model.changes(self, officer: Officer) -> Map<Warning, Notice> {
+  desk = @desk(officer)
+  var changes = Map<Warning, Notice>()
+  for warning in Warning.all {
+    truth = @truth(officer, warning)
+    in_force = if truth is :in_force(version) { some(version) } else { none }
+    if in_force != desk.believed.get(warning) or desk.unread.has(warning) {
+      changes[warning] = truth
+    }
+  }
+
+  changes
+}
+
+fn Model.is_missing(self, year: Int, serial: Int) -> Bool {
+  heard = Warning.all.filter(warning => {
+    warning.year == year and (@latest(warning) is not none or @pile.has(:cancel(warning)))
+  })
+
+  heard.any(warning => warning.serial > serial)
+    and heard.all(warning => warning.serial != serial)
+    and not (year == 27 and @explained.has(serial))
+}
+
+pub fn Model.missing(self) -> Text {
+  var lines = ""
+  for year in [27, 28] {
+    for first in 1..=7 {
+      if not @is_missing(year, first) or (first > 1 and @is_missing(year, first - 1)) { continue }
+      var last = first
+      while @is_missing(year, last + 1) { last += 1 }
+      lines.add(
+        if last == first { "  SG-{first}/{year}\n" } else { "  SG-{first}..{last}/{year}\n" }
+      )
+    }
+  }
+
+  if lines.is_empty() { return "No numbers are missing.\n" }
+  "Missing numbers, which may be warnings for any sector:\n" + lines
+}
+
+// Returns whether any of them was missing.
+pub fn Model.account(edit self, first: Int, last: Int) -> Bool {
+  serials =
+    [1, 2, 3, 4, 5, 6, 7].filter(serial => first <= serial <= last and @is_missing(27, serial))
+  @explained.extend(serials)
+  not serials.is_empty()
+}
+
+fn Version.lines(self, indent: Str) -> Text {
+  var text = ""
+  for at, (saying, place) in @wordings {
+    if @wordings.size > 1 {
+      text.add("{indent}CONFLICTING WORDING {at + 1} of {@wordings.size}:\n")
+    }
+
+    for line in saying.printed { text.add("{indent}| {line}\n") }
+    for line in place.site().printed { text.add("{indent}{line}\n") }
+  }
+
+  text
+}
+
+fn entry(warning: Warning, version: Version, sectors: [Text]) -> Text {
+  revision = if version.revision > 0 { ", revision {version.revision}" } else { "" }
+  touched = sectors.filter(sector => version.is_in(sector)).join(", ")
+  place = if touched.is_empty() { "outside the sectors" } else { "in {touched}" }
+  "\n{warning.number()}{revision}, {place}\n{version.lines("  ")}"
+}
+
+pub fn Model.list(self, officer: Officer?) -> Text {
+  sectors: List<Text> = if officer is some(one) { [@sector(one)] } else { ["west", "east"] }
+  var entries = List<Text>()
+  for warning in Warning.all {
+    version = @latest(warning) else continue
+    if not @pile.has(:cancel(warning)) and (officer is none or version.is_in(sectors[0])) {
+      entries.push(entry(warning, version, sectors))
+    }
+  }
+
+  place = if officer is none { "" } else { " in {sectors[0]}" }
+  "{entries.size.with_noun("warning", "warnings")} in force{place}.\n{entries.join("")}"
+}
+
+// Returns the page. What `acknowledge` records is what this printed.
+pub fn Model.brief(edit self, officer: Officer) -> Text {
+  var desk = @desk(officer)
+  changes = @changes(officer)
+  if desk.sheet == 0 or changes != desk.unread {
+    desk.sheet = max(@sheet_number(:tan), @sheet_number(:lim)) + 1
+  }
+
+  desk.unread = changes
+  @desks[officer] = desk
+
+  var sections = Map<Text, List<Text>>()
+  for heading in ["NEW", "AMENDED", "CANCELED", "NO LONGER IN YOUR SECTORS"] {
+    sections[heading] = []
+  }
+
+  for warning, notice in changes {
+    version = @latest(warning) else panic("only a warning with words is ever on a sheet")
+    text = entry(warning, version, [@sector(officer)])
+    if notice is :canceled {
+      sections["CANCELED"].push(text)
+    } else if notice is :outside {
+      sections["NO LONGER IN YOUR SECTORS"].push(text)
+    } else if desk.believed.get(warning) is some(earlier) and earlier != version {
+      sections["AMENDED"].push(
+        "{text}  This replaces what you acknowledged:\n{earlier.lines("    ")}"
+      )
+    } else {
+      sections["NEW"].push(text)
+    }
+  }
+
+  var page = "HANDOVER SHEET for {officer.name}\nSectors: {@sector(officer)}\n"
+  page.add("Printed: 2027-03-01 09:00 UTC\n")
+  for heading, texts in sections {
+    if not texts.is_empty() {
+      page.add("\n== {heading} ({texts.size}) ==\n{texts.join("")}")
+    }
+  }
+
+  if changes.is_empty() {
+    return page + "\nNo changes in your sectors.\n\n{@missing()}"
+  }
+
+  command = "navwarn ack {officer.name} {desk.sheet}"
+  page + "\n{@missing()}\nWhen you have read this sheet, acknowledge it with: {command}\n"
+}
+
+fn numbers(warnings: [Warning]) -> Text { warnings.map(warning => warning.number()).join(", ") }
+
+// Returns the confirmation, or none if it's refused.
+pub fn Model.acknowledge(edit self, officer: Officer, only: Warning?) -> Text? {
+  var desk = try @desks.get(officer)
+  chosen =
+    Warning.all.filter(warning => (only else warning) == warning and desk.unread.has(warning))
+  if only is not none and chosen.is_empty() { return none }
+  for warning in chosen {
+    _ = desk.believed.swap_remove(warning)
+    if desk.unread.swap_remove(warning) is some(:in_force(told)) { desk.believed[warning] = told }
+  }
+
+  @desks[officer] = desk
+  done = if chosen.is_empty() { "nothing was waiting" } else { "acknowledged {numbers(chosen)}" }
+  page = "{officer.name}, sheet {desk.sheet}: {done}.\n"
+  left = @changes(officer).keys()
+  if left.is_empty() { return page }
+  page + "Still to acknowledge: {numbers(left)}. Run: navwarn brief {officer.name}\n"
+}
