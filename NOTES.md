@@ -9,6 +9,9 @@
 - **Which wording is current if two bulletins give one revision different words or areas?** Here
   both are, and both are shown as a conflict until a higher revision settles it.
 - **Does a temporary warning lapse by itself?** Here it doesn't. Only a cancellation ends it.
+- **May a sector's boundary touch or run along itself?** Here it may, so that a sector can go round
+  an island. So corners that are out of order are only noticed if the boundary crosses itself at a
+  point, and a sector whose corners are all on one line is accepted.
 
 ## Rules that must always hold
 1. A canceled warning stays canceled, even if its original or an amendment arrives later.
@@ -32,7 +35,8 @@
 - A boundary counts as touching, so a warning on the line between two sectors is in both.
 - A polygon's edges are straight in latitude and longitude, and take the short way round the world.
   One that reaches across both the prime meridian and the 180th is refused.
-- A sector whose edges cross is refused. A warning's polygon is taken as it's drawn.
+- A sector whose boundary crosses itself at a point, even a corner, is refused. A warning's polygon
+  is taken as it's drawn, and water that it circles twice is inside it.
 - A bulletin with an unknown field is refused. If one of its files can't be read, `ingest` takes in
   nothing.
 - A warning that's announced and canceled between an officer's sheets is on neither.

@@ -49,10 +49,18 @@ pub fn Area.touches(self, other: Area) -> Bool {
     or outlines_touch(outline, other.outline(-1))
 }
 
-// Whether two edges pass through each other, as they do if corners are listed out of order.
+// Whether the boundary passes through itself, as it does if corners are listed out of order.
 pub fn Area.crosses_itself(self) -> Bool {
-  boundary = edges(@outline(0))
+  boundary = edges(@outline(0)).filter(edge => edge.from != edge.to)
+  bends = List.filled_by(boundary.size, at => Bend {
+    before: boundary[at].from,
+    at: boundary[at].to,
+    after: boundary[(at + 1) % boundary.size].to,
+  })
+
   boundary.any(edge => boundary.any(other => edge.straddles(other) and other.straddles(edge)))
+    or bends.any(bend => bends.any(other => bend.crosses(other)))
+    or bends.any(bend => boundary.any(edge => bend.crosses_edge(edge)))
 }
 
 // A place on a flat chart that repeats the world to the east and to the west.
@@ -207,6 +215,25 @@ fn Edge.meets(self, other: Edge) -> Bool {
   @bounds().overlaps(other.bounds())
     and @side(other.from) * @side(other.to) <= 0
     and other.side(@from) * other.side(@to) <= 0
+}
+
+// The boundary's path through one corner.
+data Bend { before: Point, at: Point, after: Point }
+
+// 1 if the point is to the left of the path, -1 if it's to the right, and 0 if it's along it.
+fn Bend.side(self, point: Point) -> Int {
+  arriving = Edge { from: @before, to: @at }
+  (first, second) = (arriving.side(point), Edge { from: @at, to: @after }.side(point))
+  if arriving.side(@after) > 0 { min(first, second) } else { max(first, second) }
+}
+
+fn Bend.crosses(self, other: Bend) -> Bool {
+  @at == other.at and other.side(@before) * other.side(@after) < 0
+}
+
+fn Bend.crosses_edge(self, edge: Edge) -> Bool {
+  edge.meets(Edge { from: @at, to: @at })
+    and @crosses(Bend { before: edge.from, at: @at, after: edge.to })
 }
 
 // Whether the boundary winds around a point that isn't on it. Water that it circles twice counts as

@@ -52,6 +52,34 @@ test "corners that are out of order make a polygon cross itself" {
   expect not polygon([(0, 0), (2, 0), (4, 0), (4, 4), (0, 4), (0, 0)]).crosses_itself()
 }
 
+// Tries the polygon from each of its corners, in both directions.
+fn any_drawing(take corners: List<(Int, Int)>) -> Area {
+  if each(true, false) { corners.reverse() }
+  start = each(0..corners.size)
+  polygon(corners[start..] + corners[..start])
+}
+
+test "a polygon that crosses itself exactly at a corner is found" {
+  corners: List<(Int, Int)> = match each(0..4) {
+    0 => [(0, 0), (4, 4), (4, 0), (2, 2), (0, 4)]
+    1 => [(0, 0), (4, 4), (4, 0), (2, 2), (2, 2), (0, 4)]
+    2 => [(0, 0), (2, 2), (4, 4), (4, 0), (2, 2), (0, 4)]
+    else => [(0, 0), (2, 2), (5, 2), (4, 0), (2, 2), (0, 1)]
+  }
+
+  expect any_drawing(corners).crosses_itself()
+}
+
+test "a polygon may touch itself, as one that goes round an island does" {
+  corners: List<(Int, Int)> = match each(0..3) {
+    0 => [(0, 0), (4, 0), (4, 4), (2, 0), (0, 4)]
+    1 => [(0, 0), (2, 2), (4, 0), (4, 4), (2, 2), (0, 4)]
+    else => [(0, 0), (9, 0), (9, 9), (0, 9), (0, 0), (3, 3), (3, 6), (6, 3), (3, 3)]
+  }
+
+  expect not any_drawing(corners).crosses_itself()
+}
+
 // A model that works apart from both the code and plane.stet. It solves for where two edges meet,
 // and finds what's inside by adding up angles. Its coordinates are in the finest unit of a
 // position.
