@@ -18,8 +18,10 @@ claim before store.encode(now) {
 
 claim never uses files except [files.read, store.set_up, store.change]
 
-// No other command acknowledges anything.
+// No other command acknowledges a warning, accounts for a number, or takes in a bulletin.
 claim never uses Station.acknowledge except [acknowledge]
+claim never uses Station.account except [account]
+claim never uses Station.receive except [ingest]
 
 // Keeps the navigation warnings in force, and briefs each watch officer on what has changed.
 data Options {

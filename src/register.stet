@@ -71,15 +71,16 @@ pub fn Register.in_force(self, number: Number) -> Version? {
   if warning.is_canceled { none } else { warning.latest }
 }
 
+pub spec fn Register.is_missing(self, number: Number) -> Bool {
+  is_skipped(@warnings.keys(), number) and not @is_explained(number)
+}
+
 spec fn Register.is_explained(self, number: Number) -> Bool {
   any explanation in @explanations { explanation.span.has(number) }
 }
 
 pub fn Register.missing(self) -> List<Span> {
-  claim every number: Number {
-    is_listed(result, number)
-      == (is_skipped(@warnings.keys(), number) and not @is_explained(number))
-  }
+  claim every number: Number { is_listed(result, number) == @is_missing(number) }
 
   var spans = gaps.find(@warnings.keys())
   for explanation in @explanations { spans = gaps.without(spans, explanation.span) }
@@ -96,6 +97,12 @@ pub fn Register.explain(edit self, span: Span, reason: Words) -> List<Span> {
         == ((old self).is_explained(number)
           or (span.has(number) and is_skipped(@warnings.keys(), number)))
   }
+
+  claim every number: Number {
+    is_listed(result, number) == ((old self).is_missing(number) and span.has(number))
+  }
+
+  claim result.is_empty() or any number: Number { is_listed(result, number) }
 
   explained = gaps.within(@missing(), span)
   highest = explained.max_by(part => part.last) else return explained

@@ -70,6 +70,11 @@ pub fn Station.receive(edit self, pile: [Bulletin]) -> List<Effect> {
 // Accounts for the numbers in `span` that are missing, and returns them.
 pub fn Station.account(edit self, span: Span, reason: Words) -> List<Span> {
   claim identical(self, Station { ..old self, register: @register })
+  claim identical(@register.warnings, old @register.warnings)
+  claim succeeds == any number: Number { (old @register).is_missing(number) and span.has(number) }
+  claim every number: Number {
+    @register.is_missing(number) == ((old @register).is_missing(number) and not span.has(number))
+  }
 
   explained = @register.explain(span, reason)
   if explained.is_empty() { fail Refusal.not_missing(span) }
