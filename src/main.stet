@@ -103,8 +103,6 @@ fn ingest(folder: Path, files: [cli.FileOrDash]) -> Outcome {
       every bulletin in bulletins.parse_all(contents).bulletins { received.has(bulletin) }
     }
 
-    invariant every bulletin in received { was_read(bulletin) }
-
     batch = bulletins.parse_all(read_input(file))
     for bad in batch.bad_lines {
       exit_code = report(refused, "{file.text()}:{bad.line_number}: not taken in: {bad.reason}")

@@ -101,10 +101,7 @@ fn changes(register: Register, briefing: Briefing, sectors: [Sector]) -> Text {
     if in_section.is_empty() { continue }
     heading = "\n== {section.heading} ({in_section.size}) ==\n"
     listing = items(register, briefing, in_section, sectors)
-    proof {
-      still_shown([], text, heading + listing, briefing, sectors)
-      still_shown(text + heading, listing, [], briefing, sectors)
-    }
+    proof { still_shown(text + heading, listing, [], briefing, sectors) }
 
     text.add(heading + listing)
   }

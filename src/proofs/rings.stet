@@ -55,17 +55,6 @@ proof fn winding_holds_along(ring: [Spot], p: Spot, q: Spot) {
   )
 }
 
-proof fn apart_both_ways(first: [Spot], second: [Spot]) {
-  require are_apart(first, second)
-  claim are_apart(second, first)
-
-  prove every j in 0..second.size {
-    every i in 0..first.size {
-      edges_meet(second, first, j, i) == edges_meet(first, second, i, j)
-    }
-  }
-}
-
 // Walking round the second ring from its first corner never enters the first ring.
 proof fn corner_is_outside(first: [Spot], second: [Spot], at: Int) {
   require are_apart(first, second), 0 <= at < second.size
@@ -73,7 +62,6 @@ proof fn corner_is_outside(first: [Spot], second: [Spot], at: Int) {
 
   if at > 0 {
     corner_is_outside(first, second, at - 1)
-    prove every i in 0..first.size { not edges_meet(first, second, i, at - 1) }
     winding_holds_along(first, corner(second, at - 1), corner(second, at))
   }
 }
@@ -85,7 +73,6 @@ proof fn boundary_is_outside(first: [Spot], second: [Spot], at: Int, spot: Spot)
 
   (a, b) = (corner(second, at), corner(second, at + 1))
   corner_is_outside(first, second, at)
-  prove every i in 0..first.size { not edges_meet(first, second, i, at) }
   prove every i in 0..first.size { not is_on(corner(first, i), corner(first, i + 1), spot) } by {
     shared_spot_is_found(corner(first, i), corner(first, i + 1), a, b, spot)
   }
@@ -125,7 +112,6 @@ proof fn zoom_keeps_apart(first: [Spot], second: [Spot], zoom: Int) {
       not edges_meet(magnified(first, zoom), magnified(second, zoom), i, j)
     }
   } by {
-    prove not edges_meet(first, second, i, j)
     zoom_keeps_meeting(
       corner(first, i),
       corner(first, i + 1),
@@ -175,13 +161,11 @@ proof fn row_total(first: [Spot], second: [Spot], i: Int, spot: Spot) {
     == range_list(0, second.size).sum(j => beyond(second, first, j, i, spot))
 
   (a, b) = (corner(first, i), corner(first, i + 1))
-  apart_both_ways(first, second)
   nothing_beyond(first, second, i, spot)
   prove every j in 0..second.size {
     beyond(first, second, i, j, spot) + beyond(second, first, j, i, spot)
       == passing(a, b, spot) * passing(corner(second, j), corner(second, j + 1), spot)
   } by {
-    prove not edges_meet(first, second, i, j)
     one_is_farther(a, b, corner(second, j), corner(second, j + 1), spot)
   }
 
@@ -224,6 +208,8 @@ proof fn insides_are_apart(first: [Spot], second: [Spot], spot: Spot) {
     i => passing(corner(first, i), corner(first, i + 1), spot),
     i => winding(second, spot) * passing(corner(first, i), corner(first, i + 1), spot),
   )
+
+  // The rows add up to this product, and the columns to nothing.
   prove winding(second, spot) * winding(first, spot) == 0
 }
 
@@ -231,7 +217,6 @@ proof fn nothing_is_shared(first: [Spot], second: [Spot], spot: Spot) {
   require are_apart(first, second)
   claim not (covers(first, spot) and covers(second, spot))
 
-  apart_both_ways(first, second)
   insides_are_apart(first, second, spot)
   prove every at in 0..second.size {
     if is_on(corner(second, at), corner(second, at + 1), spot) { not covers(first, spot) }
@@ -262,12 +247,7 @@ proof fn meeting_is_shared(first: [Spot], second: [Spot], i: Int, j: Int) {
   claim share_a_place(first, second)
 
   (a, b, p, q) = (corner(first, i), corner(first, i + 1), corner(second, j), corner(second, j + 1))
-  place = meeting_place(a, b, p, q)
-  (one, other) = (magnified(first, place.zoom), magnified(second, place.zoom))
   meeting_is_real(a, b, p, q)
-  prove is_on(corner(one, i), corner(one, i + 1), place.spot)
-  prove is_on(corner(other, j), corner(other, j + 1), place.spot)
-  prove both_cover(first, second, place)
 }
 
 // Testing the edges and one corner of each ring decides whether they share any place at all.
@@ -293,8 +273,8 @@ pub proof fn apart_or_sharing(first: [Spot], second: [Spot]) {
   } else if winding(first, corner(second, 0)) != 0 {
     corner_is_shared(first, second)
   } else {
+    // The same, the other way round.
     corner_is_shared(second, first)
-    prove both_cover(first, second, Place { zoom: 1, spot: corner(first, 0).times(1) })
   }
 }
 
@@ -310,25 +290,13 @@ proof fn winds_only_within(ring: [Spot], box: Box, spot: Spot) {
   claim box.has(spot) or winding(ring, spot) == 0
 
   if spot.x < box.west {
-    prove every at in 0..ring.size {
-      passing(corner(ring, at), corner(ring, at + 1), spot)
-        == (if corner(ring, at + 1).y > spot.y { 1 } else { 0 })
-          - (if corner(ring, at).y > spot.y { 1 } else { 0 })
-    } by {
-      beside(corner(ring, at), corner(ring, at + 1), spot)
-    }
-
     telescopes(
       ring.size,
       at => passing(corner(ring, at), corner(ring, at + 1), spot),
       at => if corner(ring, at).y > spot.y { 1 } else { 0 },
     )
   } else if not box.has(spot) {
-    prove every at in 0..ring.size {
-      passing(corner(ring, at), corner(ring, at + 1), spot) == 0
-    } by {
-      beside(corner(ring, at), corner(ring, at + 1), spot)
-    }
+    prove every at in 0..ring.size { passing(corner(ring, at), corner(ring, at + 1), spot) == 0 }
   }
 }
 

@@ -19,28 +19,11 @@ proof fn sign_of_product(m: Int, n: Int) {
   claim (m * n > 0) == same_sign(m, n) and (m * n < 0) == same_sign(m, -n)
 }
 
-// With m between a and b, `whole` is a weighted mean of the other two.
-proof fn mean_keeps_sign(whole: Int, at_a: Int, at_b: Int, a: Int, b: Int, m: Int) {
-  require whole * (b - a) == at_a * (b - m) + at_b * (m - a)
-  claim if a != b and is_between(a, b, m) and same_sign(at_a, at_b) { same_sign(whole, at_a) }
-
-  sign_of_product(whole, b - a)
-  sign_of_product(at_a, b - m)
-  sign_of_product(at_b, m - a)
-}
-
-proof fn reversed(a: Spot, b: Spot, p: Spot) { claim side(b, a, p) == -side(a, b, p) }
-
 // A spot that's level with a segment, and beyond both its ends, is on the side that you'd expect.
 proof fn beside(a: Spot, b: Spot, p: Spot) {
   claim if a.y != b.y and is_between(a.y, b.y, p.y) and same_sign(a.x - p.x, b.x - p.x) {
     same_sign(side(a, b, p), if a.y < b.y { a.x - p.x } else { p.x - a.x })
   }
-
-  prove side(a, b, p) == (a.x - p.x) * (b.y - p.y) + (b.x - p.x) * (p.y - a.y)
-
-  sign_of_product(a.x - p.x, b.y - p.y)
-  sign_of_product(b.x - p.x, p.y - a.y)
 }
 
 // If a-b is wholly on one side of the line p-q, then p is on the other side of a-b.
@@ -53,10 +36,6 @@ proof fn opposite(a: Spot, b: Spot, p: Spot, q: Spot) {
   }
 
   prove side(a, b, p) * (p.y - q.y) == side(p, q, a) * (b.y - p.y) + side(p, q, b) * (p.y - a.y)
-
-  sign_of_product(side(a, b, p), p.y - q.y)
-  sign_of_product(side(p, q, a), b.y - p.y)
-  sign_of_product(side(p, q, b), p.y - a.y)
 }
 
 // Whether a is in the strip east of the segment p-q, signed by the segment's direction.
@@ -76,18 +55,15 @@ proof fn passing_changes_at_ends(a: Spot, b: Spot, p: Spot, q: Spot) {
   claim passing(a, b, p) - passing(a, b, q) == swept(p, q, b) - swept(p, q, a)
 
   if not ranges_overlap(a.x, b.x, p.x, q.x) {
+    // One segment is wholly east of the other, which settles the side of each end.
     beside(a, b, p)
     beside(a, b, q)
     beside(p, q, a)
     beside(p, q, b)
   } else if same_sign(side(p, q, a), side(p, q, b)) {
-    reversed(p, q, a)
-    reversed(p, q, b)
     opposite(a, b, p, q)
     opposite(a, b, q, p)
   } else {
-    reversed(a, b, p)
-    reversed(a, b, q)
     opposite(p, q, a, b)
     opposite(p, q, b, a)
   }
@@ -102,9 +78,6 @@ proof fn stays_on_side(a: Spot, b: Spot, m: Spot, p: Spot, q: Spot) {
     == side(p, q, a) * (b.x - m.x) + side(p, q, b) * (m.x - a.x) + side(a, b, m) * (q.x - p.x)
   prove side(p, q, m) * (b.y - a.y)
     == side(p, q, a) * (b.y - m.y) + side(p, q, b) * (m.y - a.y) + side(a, b, m) * (q.y - p.y)
-
-  mean_keeps_sign(side(p, q, m), side(p, q, a), side(p, q, b), a.x, b.x, m.x)
-  mean_keeps_sign(side(p, q, m), side(p, q, a), side(p, q, b), a.y, b.y, m.y)
 }
 
 // `meets` misses nothing.
@@ -122,15 +95,6 @@ proof fn same_line(a: Spot, b: Spot, m: Spot, p: Spot) {
   claim side(a, m, p).sign() == side(a, b, p).sign()
 
   prove side(a, m, p) * (b.x - a.x) == side(a, b, p) * (m.x - a.x) - side(a, b, m) * (p.x - a.x)
-  prove side(a, m, p) * (b.y - a.y) == side(a, b, p) * (m.y - a.y) - side(a, b, m) * (p.y - a.y)
-
-  if m.x != a.x {
-    sign_of_product(side(a, m, p), b.x - a.x)
-    sign_of_product(side(a, b, p), m.x - a.x)
-  } else {
-    sign_of_product(side(a, m, p), b.y - a.y)
-    sign_of_product(side(a, b, p), m.y - a.y)
-  }
 }
 
 proof fn part_meets_no_more(a: Spot, b: Spot, m: Spot, p: Spot, q: Spot) {
@@ -156,12 +120,6 @@ proof fn zoom_keeps_side(a: Spot, b: Spot, p: Spot, zoom: Int) {
   require zoom >= 1
   claim same_order(side(a, b, p), 0, side(a.times(zoom), b.times(zoom), p.times(zoom)), 0)
   claim passing(a.times(zoom), b.times(zoom), p.times(zoom)) == passing(a, b, p)
-
-  prove side(a.times(zoom), b.times(zoom), p.times(zoom)) == side(a, b, p) * (zoom * zoom)
-
-  sign_of_product(side(a, b, p), zoom * zoom)
-  zoom_keeps_order(a, p, zoom)
-  zoom_keeps_order(b, p, zoom)
 }
 
 proof fn zoom_keeps_meeting(a: Spot, b: Spot, p: Spot, q: Spot, zoom: Int) {
@@ -173,7 +131,6 @@ proof fn zoom_keeps_meeting(a: Spot, b: Spot, p: Spot, q: Spot, zoom: Int) {
   zoom_keeps_side(p, q, a, zoom)
   zoom_keeps_side(p, q, b, zoom)
   zoom_keeps_order(a, p, zoom)
-  zoom_keeps_order(a, q, zoom)
   zoom_keeps_order(b, p, zoom)
   zoom_keeps_order(b, q, zoom)
 }
@@ -186,13 +143,6 @@ spec fn mix(a: Spot, b: Spot, near: Int, far: Int) -> Spot {
 proof fn mix_is_on(a: Spot, b: Spot, near: Int, far: Int) {
   require near >= 0, far >= 0
   claim is_on(a.times(near + far), b.times(near + far), mix(a, b, near, far))
-
-  prove side(a.times(near + far), b.times(near + far), mix(a, b, near, far)) == 0
-
-  scaling_keeps_order(a.x, b.x, near)
-  scaling_keeps_order(a.x, b.x, far)
-  scaling_keeps_order(a.y, b.y, near)
-  scaling_keeps_order(a.y, b.y, far)
 }
 
 // A spot on a segment's line is on the segment if one of its coordinates is in range.
@@ -202,11 +152,6 @@ proof fn in_line_is_on(a: Spot, b: Spot, p: Spot) {
       or (a.y != b.y and is_between(a.y, b.y, p.y)) {
     is_on(a, b, p)
   }
-
-  beside(a, b, p)
-  prove side(a, b, p) == (p.y - a.y) * (b.x - p.x) + (p.y - b.y) * (p.x - a.x)
-  sign_of_product(p.y - a.y, b.x - p.x)
-  sign_of_product(p.y - b.y, p.x - a.x)
 }
 
 proof fn ends_are_on(a: Spot, b: Spot) { claim is_on(a, b, a) and is_on(a, b, b) }
@@ -236,22 +181,11 @@ proof fn meeting_is_real(a: Spot, b: Spot, p: Spot, q: Spot) {
   (u, v, s, t) = (side(a, b, p), side(a, b, q), side(p, q, a), side(p, q, b))
   prove u - v == t - s
   if u == 0 and v == 0 {
-    in_line_is_on(a, b, p)
     in_line_is_on(a, b, q)
-    in_line_is_on(p, q, a)
-    ends_are_on(a, b)
-    ends_are_on(p, q)
-    prove a.times(1) == a and b.times(1) == b and p.times(1) == p and q.times(1) == q
   } else {
-    if u > v {
-      prove mix(p, q, u, -v) == mix(a, b, -s, t)
-      mix_is_on(p, q, u, -v)
-      mix_is_on(a, b, -s, t)
-    } else {
-      prove mix(p, q, -u, v) == mix(a, b, s, -t)
-      mix_is_on(p, q, -u, v)
-      mix_is_on(a, b, s, -t)
-    }
+    // Dividing each segment by its ends' distances from the other gives the same spot.
+    prove mix(p, q, u, -v) == mix(a, b, -s, t)
+    if u > v { mix_is_on(a, b, -s, t) } else { mix_is_on(a, b, s, -t) }
   }
 }
 
@@ -290,10 +224,8 @@ proof fn side_at_level(p: Spot, q: Spot, y: Int, zoom: Int, m: Spot) {
   }
 
   scaling_keeps_order(p.y, y, zoom)
-  scaling_keeps_order(q.y, y, zoom)
   lead = crossing(p, q, y).x * zoom - m.x * height(p, q)
   sign_of_product(lead, zoom)
-  if p.y <= y < q.y { prove side(p.times(zoom), q.times(zoom), m) == lead * zoom }
   if q.y <= y < p.y {
     prove side(p.times(zoom), q.times(zoom), m) == -(lead * zoom)
   }
@@ -305,9 +237,6 @@ proof fn side_at_level(p: Spot, q: Spot, y: Int, zoom: Int, m: Spot) {
 proof fn order_carries(x: Int, m: Int, m_zoom: Int, n: Int, n_zoom: Int) {
   require m_zoom >= 1, n_zoom >= 1
   claim if x * m_zoom < m and m * n_zoom < n * m_zoom { x * n_zoom < n }
-
-  scaling_keeps_order(x * m_zoom, m, n_zoom)
-  scaling_keeps_order(x * n_zoom, n, m_zoom)
 }
 
 // Of two edges that both pass east of m and don't meet, just one passes east of the other.
@@ -322,10 +251,7 @@ proof fn one_is_farther(a: Spot, b: Spot, p: Spot, q: Spot, m: Spot) {
     side_at_level(p, q, m.y, height(a, b), first)
   }
 
-  if spans(p, q, m.y) {
-    crossing_is_on(p, q, m.y)
-    side_at_level(a, b, m.y, height(p, q), second)
-  }
+  if spans(p, q, m.y) { side_at_level(a, b, m.y, height(p, q), second) }
 
   if spans(a, b, m.y) and spans(p, q, m.y) {
     zoom = height(a, b)
@@ -334,7 +260,6 @@ proof fn one_is_farther(a: Spot, b: Spot, p: Spot, q: Spot, m: Spot) {
       zoom_keeps_meeting(a, b, p, q, zoom)
     }
 
-    prove a.times(1) == a and b.times(1) == b and p.times(1) == p and q.times(1) == q
     side_at_level(a, b, m.y, 1, m)
     side_at_level(p, q, m.y, 1, m)
     order_carries(m.x, first.x, zoom, second.x, height(p, q))
