@@ -31,7 +31,8 @@
 - Missing numbers are on every officer's sheet, and acknowledging doesn't clear them.
 - An amendment that arrives before its original is in force at once.
 - Every higher revision needs a new acknowledgment, even if its words and area are the same.
-- A warning with conflicting wordings touches a sector if any of them does.
+- A warning with conflicting wordings touches a sector if any of them does. They're printed in the
+  order in which they first arrived.
 - A boundary counts as touching, so a warning on the line between two sectors is in both.
 - A polygon's edges are straight in latitude and longitude, and take the short way round the world.
   One that reaches across both the prime meridian and the 180th is refused.

@@ -44,24 +44,56 @@ each officer's sectors. [NOTES.md](NOTES.md) has the finer rules, and the open q
 
 ## What's proved
 
-These hold for the state in memory, for every input. Saving it and printing it are only tested.
-- A cancellation cancels its warning, nothing else does, and no later bulletin undoes it.
-- A warning's highest revision stands, and any two bulletins leave the same warnings in force, in
-  the same words, whichever comes first.
+These hold for every input, in runs that don't panic. They start from the state as it was read, and
+end with the state that's handed over to be saved.
+
+**Bulletins**
+- `ingest` takes in every line of its files that reads as a bulletin, and nothing else. Whether a
+  line is read as its sender meant it is only tested.
+- A cancellation cancels its warning, and nothing else does. A warning's highest revision stands.
+- The same bulletins, in any order and however often each comes, leave the same warnings in force,
+  in the same words, and the same numbers missing. A repeat doesn't change its warning at all.
 - The missing numbers are exactly those below a known number of their series and year that have
-  neither a bulletin nor an explanation. An explanation changes no warning, and can't cover a gap
-  that opens later.
-- A warning in force that's found to touch an officer's sector is on their sheet unless they've
-  acknowledged its current wording. Finding whether it touches is only tested.
+  neither a bulletin nor an explanation. Only `account` explains one. It clears just the missing
+  numbers in its range, changes no warning, and can't cover a gap that opens later.
+
+**Sectors**
+- A warning is found to touch a sector exactly when they have a place in common, however small, and
+  on either side of the 180th meridian. The arithmetic can't overflow. This is about a flat chart of
+  latitude and longitude, and [src/plane.stet](src/plane.stet) says what counts as inside.
+
+**Sheets**
+- A warning in force that touches an officer's sector is on their sheet unless they've acknowledged
+  its current wording.
 - If an officer has a warning on their sheet, or has acknowledged it as in force, their next sheet
   says so if it has been canceled or has left their sectors.
+- A sheet calls a warning in force, canceled or outside their sectors only if it is.
+- The page that `brief` makes has the number, words and area of each wording that acknowledging it
+  would record. How they're spelled out, and the rest of the page, are only tested: that includes
+  the headings, the canceled and outside items, the missing numbers and the sheet's number.
 - An acknowledgment needs the number of that officer's latest sheet, which no colleague's has. It
   covers just the chosen items, as that sheet worded them, and changes nothing for a colleague.
+  Only `ack` acknowledges. That it passes on what was typed is only tested.
+
+**Every command, including any that's added later**
+- A canceled warning stays canceled, a wording only gives way to a higher revision, and no number
+  or explanation is forgotten.
+- What an officer has acknowledged only changes to what their sheet said.
+- `setup` changes only the roster.
+
+## What's checked on every run
+
+- Bulletins, rosters and the saved state are checked as they're read. A state is refused as damaged
+  if two sheets share a number, or if it has lost a warning that an officer was told of. An edit by
+  hand that leaves a valid state isn't noticed.
 
 ## What's only tested
 
-- Whether a point or polygon touches a sector, against a model that uses other methods.
-- Reading bulletins and rosters, and printing sheets and lists. Printed sheets are compared with a
-  model over thousands of bulletins, briefings and acknowledgments.
-- Saving: commands at the same time, and a kill, a power cut or a failing disk at each step.
+- Reading bulletins and rosters, and refusing a sector that crosses itself.
+- Printing. Whole sheets, lists and confirmations from the real commands are compared with a model
+  over thousands of steps, with several texts, points, polygons and missing numbers.
+- Saving: that a state is written and reads back the same, commands at the same time, and a kill, a
+  power cut or a failing disk at each step.
+- That the proof's idea of touching is the usual one: it's compared with a model that uses other
+  methods, on shapes from a meter across to an ocean.
 - Size: each command on 100,000 warnings.
