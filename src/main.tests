@@ -363,6 +363,24 @@ test "a colleague's sheet, or one that has been replaced, can't be acknowledged"
   })
 }
 
+// The arguments of the command that a page ends with.
+fn suggested(page: Str) -> Text {
+  last_line = page.lines().last() else panic("the page is empty")
+  last_line.cut_text(": navwarn ").1 else panic("the page ends with no command")
+}
+
+test "the command on a drill's sheet doesn't acknowledge a real warning" with scenarios {
+  with_station(() => {
+    _ = send(worded("SG-1/27", 0, "Wreck"))
+    _ = output_of("brief tan")
+    _ = output_of("--data drill setup roster.json")
+    _ = output_of("--data drill ingest -", worded("SG-1/27", 0, "Exercise"))
+    _ = output_of(suggested(output_of("--data drill brief tan")))
+    expect output_of("brief tan").contains("| Wreck\n")
+    expect output_of("--data drill brief tan").contains(no_changes)
+  })
+}
+
 test "a new roster keeps warnings and acknowledgments, and changes the sheets" with scenarios {
   with_station(() => {
     _ = send(worded("SG-1/27", 0, "Wreck") + worded("SG-2/27", 0, "Buoy", in_east))
