@@ -1,10 +1,13 @@
 // These tests run the real main on a simulated machine.
+import json
 import random
 import server/scenarios {
   CommandResult, check_all_or_nothing, check_concurrent, read_file, run_command, start_command,
   write_file,
 }
+import shlex
 import ./model { Model, Officer, Place, Saying, Serial, Step, Warning }
+import ./roster { Name }
 import ./samples { roster_json }
 
 const state_file = "navwarn-data/state.json"
@@ -379,6 +382,46 @@ test "the command on a drill's sheet doesn't acknowledge a real warning" with sc
     expect output_of("brief tan").contains("| Wreck\n")
     expect output_of("--data drill brief tan").contains(no_changes)
   })
+}
+
+// What a user types before a command to choose a folder, and what their shell has exported.
+table Choice     | typed: Str             | exported: Str {
+  usual          | ""                     | ""
+  option         | "--data drill"         | ""
+  quoted_option  | `--data "Tan's drill"` | ""
+  dashed_option  | "--data=-drill"        | ""
+  variable       | "NAVWARN_DATA=drill"   | ""
+  shell_variable | ""                     | "NAVWARN_DATA=drill"
+  overridden     | "--data navwarn-data"  | "NAVWARN_DATA=drill"
+}
+
+// Whatever other states there are, a page's command acts on the one that the page came from.
+fn follow_pages(officer: Str, choice: Choice) {
+  with_tool(() => {
+    write_file("roster.json", roster_json.replace(`"tan"`, json.encode(Text(officer))))
+    navwarn = "{choice.exported} {choice.typed}"
+    name = shlex.quote(officer)
+    _ = output_of("{navwarn} setup roster.json")
+    _ = output_of("{navwarn} ingest -", worded("SG-1/27", 0, "Wreck"))
+    sheet = output_of("{navwarn} brief -- {name}")
+    _ = output_of("{navwarn} ingest -", worded("SG-2/27", 0, "Buoy"))
+
+    confirmation = output_of("{choice.exported} {suggested(sheet)}")
+    expect confirmation.starts_with("{officer}, sheet 1: acknowledged SG-1/27.\n")
+    next_sheet = output_of("{choice.exported} {suggested(confirmation)}")
+    expect next_sheet.contains("== NEW (1) ==\n\nSG-2/27, in west\n")
+    expect next_sheet == output_of("{navwarn} brief -- {name}")
+  })
+}
+
+test "a command that a page prints works as it stands" (officer: Name, choice: Choice)
+    with scenarios {
+  if officer is "lim" | "nair" { return }  // The roster has these already.
+  follow_pages(officer, choice)
+}
+
+test "a printed command works for a name that looks like an option or needs quotes" with scenarios {
+  follow_pages(each("tan", "-relief", "--help", "--", "D'Souza A/L Raj", "陈"), each(Choice.all))
 }
 
 test "a new roster keeps warnings and acknowledgments, and changes the sheets" with scenarios {
