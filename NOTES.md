@@ -43,6 +43,8 @@
 - A warning that's announced and canceled between an officer's sheets is on neither.
 - A sheet gets a new number when its items change, and the old number can't then be acknowledged.
   Printing the same items again keeps the number.
+- Each folder numbers its own sheets. So the command at the foot of a sheet or a confirmation names
+  the folder, as it was given, if `--data` or `NAVWARN_DATA` chose it.
 - Cancellations and warnings that have left an officer's sectors stay on the sheet until they're
   acknowledged too.
 - An officer is known by their exact name, and gets their acknowledgments back if they're taken off

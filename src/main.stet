@@ -6,7 +6,7 @@ import system
 import ./bulletins { Bulletin, Words }
 import ./gaps { Span }
 import ./numbers { Number }
-import ./pages
+import ./pages { Invocation }
 import ./roster
 import ./station { Refusal, Station }
 import ./store
@@ -50,12 +50,16 @@ const output_lost: u8 = 3
 data Outcome { output: Text, exit_code: u8 = 0 }
 
 fn run(options: Options) -> Outcome {
-  folder = options.folder?.path() else settings.path("NAVWARN_DATA") else "navwarn-data"
+  named_folder = options.folder?.path() else settings.path("NAVWARN_DATA")
+  folder = named_folder else "navwarn-data"
+  invocation = Invocation { named_folder: named_folder?.display() }
   match options.command {
     :setup(file) => Outcome { output: set_up(folder, file.path()) }
     :ingest(files) => ingest(folder, files)
-    :brief(officer) => Outcome { output: brief(folder, officer) }
-    :ack(officer, sheet, chosen) => Outcome { output: acknowledge(folder, officer, sheet, chosen) }
+    :brief(officer) => Outcome { output: brief(folder, officer, invocation) }
+    :ack(officer, sheet, chosen) => Outcome {
+      output: acknowledge(folder, officer, sheet, chosen, invocation),
+    }
     :list(officer) => Outcome { output: list(folder, officer) }
     :missing => Outcome { output: missing(folder) }
     :account(span, reason) => Outcome { output: account(folder, span, reason) }
@@ -123,10 +127,12 @@ fn ingest(folder: Path, files: [cli.FileOrDash]) -> Outcome {
   Outcome { output, exit_code }
 }
 
-fn brief(folder: Path, officer: Str) -> Text {
+fn brief(folder: Path, officer: Str, invocation: Invocation) -> Text {
   // The page is this officer's, is up to date, and is made from the very state that's saved.
   claim before store.encode(saved) {
-    last pages.sheet(shown, reader, _) returned _ and identical(shown, saved) and reader == officer
+    last pages.sheet(shown, reader, _, _) returned _
+      and identical(shown, saved)
+      and reader == officer
   }
 
   claim before store.encode(saved) {
@@ -140,14 +146,20 @@ fn brief(folder: Path, officer: Str) -> Text {
   now = Clock.now()
   store.change(folder, (edit station) => {
     station.brief(officer)
-    pages.sheet(station, officer, now)
+    pages.sheet(station, officer, now, invocation)
   })
 }
 
-fn acknowledge(folder: Path, officer: Str, sheet: Int, chosen: [Number]) -> Text {
+fn acknowledge(
+  folder: Path,
+  officer: Str,
+  sheet: Int,
+  chosen: [Number],
+  invocation: Invocation,
+) -> Text {
   store.change(folder, (edit station) => {
     acknowledged = station.acknowledge(officer, sheet, chosen)
-    pages.acknowledgment(station, officer, acknowledged)
+    pages.acknowledgment(station, officer, acknowledged, invocation)
   })
 }
 

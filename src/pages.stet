@@ -39,6 +39,20 @@ pub fn in_force(register: Register, sectors: [Sector], only_touching: Bool) -> T
   "{count.with_noun("warning", "warnings")} in force{place}.\n{entries}"
 }
 
+// How this run was started. A command that a page suggests has to reach the same state, since a
+// sheet's number means another sheet in another folder.
+pub data Invocation { named_folder: Text? }
+
+// A line that can be pasted into a shell.
+fn Invocation.command(self, name: Str, operands: [Text]) -> Text {
+  var words: List<Text> = ["navwarn"]
+  if @named_folder is some(folder) { words.push("--data={shlex.quote(folder)}") }
+  words.push(name)
+  if operands.any(operand => operand.starts_with("-")) { words.push("--") }
+  words.append(operands.map(operand => shlex.quote(operand)))
+  words.join(" ")
+}
+
 // The parts of a handover sheet, in order.
 table Section | heading: Str {
   new         | "NEW"
@@ -48,7 +62,7 @@ table Section | heading: Str {
 }
 
 // The sheet that `Station.brief` has just issued to this officer.
-pub fn sheet(station: Station, officer: Str, now: Moment) -> Text {
+pub fn sheet(station: Station, officer: Str, now: Moment, invocation: Invocation) -> Text {
   // Each warning that `ack` would take as read is printed, in the version that it would record.
   claim if succeeds {
     every number: Number {
@@ -62,7 +76,7 @@ pub fn sheet(station: Station, officer: Str, now: Moment) -> Text {
   middle = changes(station.register, handover.briefing, sectors)
   var bottom = "\n" + missing(station.register)
   if not handover.briefing.waiting.is_empty() {
-    command = shlex.join(["navwarn", "ack", officer, "{handover.sheet}"])
+    command = invocation.command("ack", [officer, "{handover.sheet}"])
     bottom.add("\nWhen you have read this sheet, acknowledge it with: {command}\n")
   }
 
@@ -119,13 +133,18 @@ fn items(register: Register, briefing: Briefing, numbers: [Number], sectors: [Se
 
 // Confirms an acknowledgment, and names what it didn't cover, such as a bulletin that came in while
 // the officer was reading.
-pub fn acknowledgment(station: Station, officer: Str, numbers: [Number]) -> Text {
+pub fn acknowledgment(
+  station: Station,
+  officer: Str,
+  numbers: [Number],
+  invocation: Invocation,
+) -> Text {
   handover = station.handovers[officer]
   done = if numbers.is_empty() { "nothing was waiting" } else { "acknowledged {listed(numbers)}" }
   page = "{officer}, sheet {handover.sheet}: {done}.\n"
   due = handover.briefing.due(station.register, station.sectors_of(officer)).keys()
   if due.is_empty() { return page }
-  page + "Still to acknowledge: {listed(due)}. Run: {shlex.join(["navwarn", "brief", officer])}\n"
+  page + "Still to acknowledge: {listed(due)}. Run: {invocation.command("brief", [officer])}\n"
 }
 
 fn listed(numbers: [Number]) -> Text { numbers.sorted().map(number => "{number}").join(", ") }
