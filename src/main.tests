@@ -473,6 +473,26 @@ test "an explanation accounts for numbers that are missing, and for no later gap
   })
 }
 
+test "an explanation isn't shown for a number that has a bulletin or another reason"
+    with scenarios {
+  with_station(() => {
+    _ = send(worded("SG-3/27", 0, "Wreck") + canceled("SG-8/27"))
+    _ = output_of("account SG-5/27 'Chart correction'")
+    _ = output_of("account SG-1..9/27 'Never issued'")
+    _ = send(worded("SG-1/27", 0, "Buoy"))
+    expect output_of("missing") == """
+      No numbers are missing.
+
+      Explanations of skipped numbers:
+        SG-5/27
+          | Chart correction
+        SG-2/27, SG-4/27, SG-6..7/27
+          | Never issued
+
+      """
+  })
+}
+
 test "a warning that arrives after it was explained away is in force" with scenarios {
   with_station(() => {
     _ = send(canceled("SG-2/27"))
