@@ -549,8 +549,9 @@ fn take_step(edit watch: Model, step: Step) {
     :list(officer) => expect output_of("list {officer?.name else ""}") == watch.list(officer)
     :account(one, other) => {
       (first, last) = (min(one, other), max(one, other))
-      command = "account SG-{first}..{last}/27 Unused"
-      if not watch.account(first, last) { return expect_refused(command) }
+      reason = "Unused from {first} to {last}"
+      command = "account SG-{first}..{last}/27 '{reason}'"
+      if not watch.account(first, last, reason) { return expect_refused(command) }
       expect output_of(command).ends_with(": accounted for\n" + watch.missing())
     }
     :swap_sectors => {
@@ -568,6 +569,7 @@ fn play(steps: [Step]) {
     )
     var watch = Model()
     for step in steps { take_step(edit watch, step) }
+    expect output_of("missing") == watch.missing() + watch.explanations()
   })
 }
 

@@ -73,7 +73,7 @@ data Desk {
 
 pub type Model {
   pile: List<Step> = [],
-  explained: List<Int> = [],  // serials of 2027
+  explained: List<(Text, List<Int>)> = [],  // each reason, and the serials of 2027 that it cleared
   desks: Map<Officer, Desk> = Map(),
   pub is_swapped: Bool = false,
 }
@@ -129,39 +129,60 @@ fn Model.changes(self, officer: Officer) -> Map<Warning, Notice> {
   changes
 }
 
-fn Model.is_missing(self, year: Int, serial: Int) -> Bool {
+fn Model.is_skipped(self, year: Int, serial: Int) -> Bool {
   heard = Warning.all.filter(warning => {
     warning.year == year and (@latest(warning) is not none or @pile.has(:cancel(warning)))
   })
 
-  heard.any(warning => warning.serial > serial)
-    and heard.all(warning => warning.serial != serial)
-    and not (year == 27 and @explained.has(serial))
+  heard.any(warning => warning.serial > serial) and heard.all(warning => warning.serial != serial)
+}
+
+fn Model.is_missing(self, year: Int, serial: Int) -> Bool {
+  @is_skipped(year, serial)
+    and not (year == 27 and @explained.any(((_, serials)) => serials.has(serial)))
+}
+
+// The chosen serials of a year, with consecutive ones as a range.
+fn ranges(year: Int, is_chosen: fn(Int) -> Bool) -> List<Text> {
+  var found = List<Text>()
+  for first in 1..=7 {
+    if not is_chosen(first) or (first > 1 and is_chosen(first - 1)) { continue }
+    var last = first
+    while is_chosen(last + 1) { last += 1 }
+    found.push(if last == first { "SG-{first}/{year}" } else { "SG-{first}..{last}/{year}" })
+  }
+
+  found
 }
 
 pub fn Model.missing(self) -> Text {
   var lines = ""
   for year in [27, 28] {
-    for first in 1..=7 {
-      if not @is_missing(year, first) or (first > 1 and @is_missing(year, first - 1)) { continue }
-      var last = first
-      while @is_missing(year, last + 1) { last += 1 }
-      lines.add(
-        if last == first { "  SG-{first}/{year}\n" } else { "  SG-{first}..{last}/{year}\n" }
-      )
-    }
+    for range in ranges(year, serial => @is_missing(year, serial)) { lines.add("  {range}\n") }
   }
 
   if lines.is_empty() { return "No numbers are missing.\n" }
   "Missing numbers, which may be warnings for any sector:\n" + lines
 }
 
+// A reason stands against the numbers that it cleared, for as long as they have no bulletin.
+pub fn Model.explanations(self) -> Text {
+  var lines = ""
+  for (reason, serials) in @explained {
+    cleared = ranges(27, serial => serials.has(serial) and @is_skipped(27, serial))
+    if not cleared.is_empty() { lines.add("  {cleared.join(", ")}\n    | {reason}\n") }
+  }
+
+  if lines.is_empty() { "" } else { "\nExplanations of skipped numbers:\n" + lines }
+}
+
 // Returns whether any of them was missing.
-pub fn Model.account(edit self, first: Int, last: Int) -> Bool {
+pub fn Model.account(edit self, first: Int, last: Int, reason: Str) -> Bool {
   serials =
     [1, 2, 3, 4, 5, 6, 7].filter(serial => first <= serial <= last and @is_missing(27, serial))
-  @explained.extend(serials)
-  not serials.is_empty()
+  if serials.is_empty() { return false }
+  @explained.push((reason, serials))
+  true
 }
 
 fn Version.lines(self, indent: Str) -> Text {
