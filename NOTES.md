@@ -29,6 +29,8 @@
   as missing until it takes them in or explains them. A lost number can't be noticed until a higher
   one of its year arrives, and a lost amendment or cancellation can't be noticed at all.
 - Missing numbers are on every officer's sheet, and acknowledging doesn't clear them.
+- `missing` shows a reason against just the numbers that it cleared, and that still have no
+  bulletin. A reason with no such number left isn't shown.
 - An amendment that arrives before its original is in force at once.
 - Every higher revision needs a new acknowledgment, even if its words and area are the same.
 - A warning with conflicting wordings touches a sector if any of them does. They're printed in the

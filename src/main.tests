@@ -466,7 +466,7 @@ test "an explanation accounts for numbers that are missing, and for no later gap
         SG-8/27
 
       Explanations of skipped numbers:
-        SG-2..6/27
+        SG-2..3/27, SG-5..6/27
           | Never issued
 
       """

@@ -18,11 +18,16 @@ pub fn missing(register: Register) -> Text {
 }
 
 pub fn explanations(register: Register) -> Text {
-  if register.explanations.is_empty() { return "" }
-  "\nExplanations of skipped numbers:\n"
-    + register.explanations
-      .map(given => "  {given.span}\n{indented(quoted(given.reason))}")
-      .join("")
+  explained = register.explained()
+  if explained.is_empty() { return "" }
+
+  var text = "\nExplanations of skipped numbers:\n"
+  for given in explained {
+    spans = given.spans.map(span => "{span}").join(", ")
+    text.add("  {spans}\n{indented(quoted(given.reason))}")
+  }
+
+  text
 }
 
 // Lists the warnings in force. With `only_touching`, it leaves out those outside these sectors.

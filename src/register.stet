@@ -26,7 +26,8 @@ pub fn Version.touches_any(self, sectors: [Sector]) -> Bool {
 pub data Warning { is_canceled: Bool = false, latest: Version? = none }
 pub Warning is Json
 
-// Why no bulletin is expected for the skipped numbers in a span.
+// Why no bulletin is expected for the skipped numbers in a span. The span may hold other numbers
+// too, so show `Register.explained` and not this.
 pub data Explanation { span: Span, reason: Words }
 pub Explanation is Json
 
@@ -85,6 +86,20 @@ pub fn Register.missing(self) -> List<Span> {
   var spans = gaps.find(@warnings.keys())
   for explanation in @explanations { spans = gaps.without(spans, explanation.span) }
   spans
+}
+
+pub data Explained { spans: List<Span>, reason: Words }
+
+// Each reason, with the skipped numbers that it was the first to explain, if any are left.
+pub fn Register.explained(self) -> List<Explained> {
+  var unexplained = gaps.find(@warnings.keys()), found = List<Explained>()
+  for explanation in @explanations {
+    spans = gaps.within(unexplained, explanation.span)
+    if not spans.is_empty() { found.push(Explained { spans, reason: explanation.reason }) }
+    unexplained = gaps.without(unexplained, explanation.span)
+  }
+
+  found
 }
 
 // Accounts for the numbers in `span` that are missing now, and returns them. Numbers that haven't

@@ -32,6 +32,8 @@ expect_lines 100000 '^  SG-'
 "$PROGRAM" ack tan 1 > out
 "$PROGRAM" account SG-2..999999/27 'Odd numbers are not used' > out
 expect_lines 99999 'accounted for'
+"$PROGRAM" missing > out
+expect_lines 1 '^  SG-3/27, SG-5/27, .*, SG-199999/27$'
 "$PROGRAM" brief tan > out
 expect_lines 1 'No changes in your sectors'
 expect_lines 1 '^  SG-'
