@@ -3,10 +3,12 @@ import cli
 import io
 import settings
 import system
+import ./briefing { Briefing }
 import ./bulletins { Bulletin, Words }
 import ./gaps { Span }
 import ./numbers { Number }
 import ./pages { Invocation }
+import ./register { Register }
 import ./roster
 import ./station { Refusal, Station }
 import ./store
@@ -18,10 +20,11 @@ claim before store.encode(now) {
 
 claim never uses files except [files.read, store.set_up, store.change]
 
-// No other command acknowledges a warning, accounts for a number, or takes in a bulletin.
-claim never uses Station.acknowledge except [acknowledge]
-claim never uses Station.account except [account]
-claim never uses Station.receive except [ingest]
+// No other command acknowledges a warning, accounts for a number, or takes in a bulletin. These
+// name the innermost methods, so that a new method of Station can't go round them.
+claim never uses Briefing.acknowledge except [acknowledge]
+claim never uses Register.explain except [account]
+claim never uses Register.receive except [ingest]
 
 // Keeps the navigation warnings in force, and briefs each watch officer on what has changed.
 data Options {
