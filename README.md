@@ -48,19 +48,20 @@ These hold for every input, in runs that don't panic. They start from the state 
 end with the state that's handed over to be saved.
 
 **Bulletins**
-- `ingest` takes in every line of its files that reads as a bulletin, and nothing else. Whether a
-  line is read as its sender meant it is only tested.
+- `ingest` takes in every line of its files that reads as a bulletin, and nothing else. Reading
+  the files, and whether a line is read as its sender meant it, are only tested.
 - A cancellation cancels its warning, and nothing else does. A warning's highest revision stands.
 - The same bulletins, in any order and however often each comes, leave the same warnings in force,
   in the same words, and the same numbers missing. A repeat doesn't change its warning at all.
 - The missing numbers are exactly those below a known number of their series and year that have
   neither a bulletin nor an explanation. Only `account` explains one. It clears just the missing
-  numbers in its range, changes no warning, and can't cover a gap that opens later.
+  numbers in its range, changes no warning, and can't cover a number above the highest one known.
 
 **Sectors**
 - A warning is found to touch a sector exactly when they have a place in common, however small, and
   on either side of the 180th meridian. The arithmetic can't overflow. This is about a flat chart of
-  latitude and longitude, and [src/plane.stet](src/plane.stet) says what counts as inside.
+  latitude and longitude, where each edge takes the short way round the world.
+  [src/plane.stet](src/plane.stet) says what counts as inside.
 
 **Sheets**
 - A warning in force that touches an officer's sector is on their sheet unless they've acknowledged
@@ -68,9 +69,9 @@ end with the state that's handed over to be saved.
 - If an officer has a warning on their sheet, or has acknowledged it as in force, their next sheet
   says so if it has been canceled or has left their sectors.
 - A sheet calls a warning in force, canceled or outside their sectors only if it is.
-- The page that `brief` makes has the number, words and area of each wording that acknowledging it
-  would record. How they're spelled out, and the rest of the page, are only tested: that includes
-  the headings, the canceled and outside items, the missing numbers and the sheet's number.
+- The page that `brief` makes has an entry for each wording that acknowledging it would record.
+  That an entry spells out the right number, words and area is only tested. So is the rest of the
+  page: the headings, the canceled and outside items, the missing numbers and the closing command.
 - An acknowledgment needs the number of that officer's latest sheet, which no colleague's has. It
   covers just the chosen items, as that sheet worded them, and changes nothing for a colleague.
   Only `ack` acknowledges. That it passes on what was typed is only tested.
@@ -90,8 +91,9 @@ end with the state that's handed over to be saved.
 ## What's only tested
 
 - Reading bulletins and rosters, and refusing a sector that crosses itself.
-- Printing. Whole sheets, lists and confirmations from the real commands are compared with a model
-  over thousands of steps, with several texts, points, polygons and missing numbers.
+- Printing. Whole sheets, lists, confirmations and explanations from the real commands are compared
+  with a model over thousands of steps, with several texts, points, polygons and missing numbers.
+  The commands that pages print are run as they stand, with odd names and other folders.
 - Saving: that a state is written and reads back the same, commands at the same time, and a kill, a
   power cut or a failing disk at each step.
 - That the proof's idea of touching is the usual one: it's compared with a model that uses other
