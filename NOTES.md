@@ -5,13 +5,28 @@
   amendment restates the whole warning, and revision numbers put amendments in order. A real feed
   needs converting to that.
 - **What accounts for a skipped number?** Here, any bulletin about it, or a recorded explanation,
-  such as "never issued". An explanation can't be withdrawn, but it never hides a warning.
+  such as "never issued". An explanation never hides a warning.
 - **Which wording is current if two bulletins give one revision different words or areas?** Here
   both are, and both are shown as a conflict until a higher revision settles it.
 - **Does a temporary warning lapse by itself?** Here it doesn't. Only a cancellation ends it.
 - **May a sector's boundary touch or run along itself?** Here it may, so that a sector can go round
   an island. So corners that are out of order are only noticed if the boundary crosses itself at a
-  point, and a sector whose corners are all on one line is accepted.
+  point, and a sector whose corners are all on one line is accepted. Swapping two corners of one
+  straight side drops part of the sector, and its warnings, with no sign. `setup` could refuse a
+  boundary that doubles straight back, but that would also refuse a jetty drawn with no width.
+- **Can an explanation be taken back?** Here it can't. If SG-200/27 is a slip for SG-2/27, and
+  SG-2..199/27 are explained away, no number below 200 is listed as missing for the rest of the
+  year. An explanation could instead lapse once a bulletin in its range arrives. A mistyped
+  cancellation or revision number can't be taken back either.
+- **Should a sheet mention a bulletin that was refused?** Here only `ingest` reports it. After a
+  refused amendment or cancellation, the old wording stands, and the sheet says "No changes".
+  Refused lines could be kept, and shown until someone deals with them.
+- **Can a warning cover more than half the world?** Here each edge takes the short way round, so a
+  box from 180W to 180E is just a line, and is listed as outside the sectors. It could be refused,
+  or there could be an area that means everywhere.
+- **Should a state that was edited by hand be refused?** Here it's accepted if it's well formed, so
+  an officer whose sector is misspelled there loses its warnings. A checksum would catch that, but
+  would also stop a repair by hand.
 
 ## Rules that must always hold
 1. A canceled warning stays canceled, even if its original or an amendment arrives later.
