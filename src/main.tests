@@ -515,6 +515,38 @@ test "a state that has lost a warning from someone's sheet is reported as damage
   })
 }
 
+// Takes in lines of which some are refused.
+fn send_refused(lines: [u8]) -> CommandResult {
+  outcome = run_command("ingest -", input: lines)
+  expect outcome.exit_code == 1 and outcome.stderr.contains(": not taken in: ")
+  outcome
+}
+
+const refused_heading = "\nRefused lines, which may be warnings for any sector:\n"
+
+test "an amendment that was refused is on the next sheet" with scenarios {
+  with_station(() => {
+    _ = send(worded("SG-1/27", 0, "Buoy unlit."))
+    _ = output_of("brief tan")
+    _ = output_of("ack tan 1")
+    _ = send_refused(worded("SG-1/27", 1, "Buoy adrift.", "01-05N 103-60E"))
+    expect output_of("brief tan") == """
+      HANDOVER SHEET for tan
+      Sectors: west
+      Printed: 2027-03-01 09:00 UTC
+
+      No changes in your sectors.
+
+      No numbers are missing.
+
+      Refused lines, which may be warnings for any sector:
+        1: "area.point": must be a position such as 01-12.34N 103-45.6E, with up to 4 decimal places
+          | \{"action":"amend","revision":1,"number":"SG-1/27","text":"Buoy adrift.","area":\{"point":"01-05N 103-60E"}}
+
+      """
+  })
+}
+
 fn bulletin_line(warning: Warning, revision: Int, saying: Saying, place: Place) -> Text {
   action = if revision == 0 { `"announce"` } else { `"amend","revision":` + "{revision}" }
   wording = "\"text\":{saying.sent},\"area\":{place.site().sent}"
