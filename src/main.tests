@@ -6,7 +6,7 @@ import server/scenarios {
   write_file,
 }
 import shlex
-import ./model { Model, Officer, Place, Saying, Serial, Step, Warning }
+import ./model { Model, Officer, Place, Saying, Serial, Slip, Step, Warning }
 import ./roster { Name }
 import ./samples { roster_json }
 
@@ -547,6 +547,45 @@ test "an amendment that was refused is on the next sheet" with scenarios {
   })
 }
 
+// Whatever ingest is given, each different line that it reports gets the next number and its
+// reason.
+fn expect_refusals_shown(lines: [List<u8>]) {
+  with_station(() => {
+    input = concat([canceled("SG-1/27"), lines.join("\n")])
+    var seen = Set<List<u8>>(), expected = List<Text>()
+    for message in run_command("ingest -", input: input).stderr.lines() {
+      (place, some(reason)) = message.cut_text(": not taken in: ") else panic("not a refusal")
+      line_number = place.trim_prefix("navwarn: -:").to_int() else panic("no line number")
+      if seen.add(input.lines()[line_number - 1].trim()) {
+        expected.push("  {seen.size}: {reason}")
+      }
+    }
+
+    for command in ["brief tan", "brief lim", "missing"] {
+      shown = output_of(command).cut_text(refused_heading).1 else ""
+      reasons = shown.lines().filter(line => not line.starts_with("    | "))
+      expect reasons.join("\n") == expected.join("\n")
+      expect shown.char_list().all(char => char == '\n' or not char.is_unsafe_to_print())
+    }
+  })
+}
+
+test "every line that ingest refuses is on every sheet" (lines: List<List<u8>>) with scenarios {
+  expect_refusals_shown(lines)
+}
+
+test "refused lines that differ only in what can't be printed are each shown" with scenarios {
+  expect_refusals_shown([
+    [0xe8],
+    [0xe9],
+    [0xe8],
+    [1],
+    [2],
+    copy "\u{fffd}".bytes,
+    copy "\u{feff}".bytes,
+  ])
+}
+
 fn bulletin_line(warning: Warning, revision: Int, saying: Saying, place: Place) -> Text {
   action = if revision == 0 { `"announce"` } else { `"amend","revision":` + "{revision}" }
   wording = "\"text\":{saying.sent},\"area\":{place.site().sent}"
@@ -569,6 +608,13 @@ fn take_step(edit watch: Model, step: Step) {
     :cancel(warning) => {
       watch.receive(step)
       expect send(canceled(warning.number())).cut('\n').1 == watch.missing()
+    }
+    :garble(slip) => {
+      watch.refuse(slip)
+      expect run_command("ingest -", input: slip.sent) == CommandResult {
+        ..failure(1, "-:1: not taken in: {slip.reason}"),
+        stdout: watch.missing(),
+      }
     }
     :brief(officer) => expect output_of("brief {officer.name}") == watch.brief(officer)
     :acknowledge(officer, only) => {
@@ -601,7 +647,7 @@ fn play(steps: [Step]) {
     )
     var watch = Model()
     for step in steps { take_step(edit watch, step) }
-    expect output_of("missing") == watch.missing() + watch.explanations()
+    expect output_of("missing") == watch.missing() + watch.refused_lines() + watch.explanations()
   })
 }
 
@@ -614,7 +660,7 @@ test "every page agrees with the model" (steps: List<Step>) with scenarios {
 fn random_step(edit rng: random.Rng) -> Step {
   warning = Warning.all[rng.below(4)]
   officer = Officer.all[rng.below(2)]
-  match rng.below(48) {
+  match rng.below(50) {
     0 => :cancel(warning)
     1..=4 => :swap_sectors
     5..=18 => :send(warning, rng.below(3), Saying.all[rng.below(3)], Place.all[rng.below(7)])
@@ -624,6 +670,7 @@ fn random_step(edit rng: random.Rng) -> Step {
     44 => :acknowledge_wrong_sheet(officer)
     45 => :list(officer)
     46 => :list(none)
+    47..=48 => :garble(Slip.all[rng.below(4)])
     else => :account(rng.below(7) + 1, rng.below(7) + 1)
   }
 }

@@ -48,6 +48,16 @@ pub fn Place.site(self) -> Site {
   }
 }
 
+// A line that can't be read, how a page shows it, and why it's refused. The first two are one line.
+pub table Slip | sent: Str                               | printed: Str                          | reason: Str {
+  no_year      | `{"action":"cancel","number":"SG-2"}`   | `{"action":"cancel","number":"SG-2"}` | bad_number
+  padded       | ` {"action":"cancel","number":"SG-2"} ` | `{"action":"cancel","number":"SG-2"}` | bad_number
+  misspelled   | `{"action":"cancle"}`                   | `{"action":"cancle"}`                 | `"action": must be announce, amend or cancel`
+  erasing      | "\u{1b}[2J\rAll\tclear"                 | "\u{fffd}[2J\u{fffd}All clear"        | "must be JSON, but has a syntax error at byte 0"
+}
+
+const bad_number = `"number": must be a warning number, such as SG-12/27`
+
 pub type Revision = Int where 0 <= it <= 2
 pub type Serial = Int where 1 <= it <= 7
 pub type Officer = tan | lim
@@ -55,6 +65,7 @@ pub type Officer = tan | lim
 pub type Step =
   | send(Warning, Revision, Saying, Place)
   | cancel(Warning)
+  | garble(Slip)
   | brief(Officer)
   | acknowledge(Officer, only: Warning?)
   | acknowledge_wrong_sheet(Officer)
@@ -74,6 +85,7 @@ data Desk {
 pub type Model {
   pile: List<Step> = [],
   explained: List<(Text, List<Int>)> = [],  // each reason, and the serials of 2027 that it cleared
+  refused: List<(Text, Text)> = [],         // each line as it's printed, and its reason
   desks: Map<Officer, Desk> = Map(),
   pub is_swapped: Bool = false,
 }
@@ -163,6 +175,15 @@ pub fn Model.missing(self) -> Text {
 
   if lines.is_empty() { return "No numbers are missing.\n" }
   "Missing numbers, which may be warnings for any sector:\n" + lines
+}
+
+pub fn Model.refuse(edit self, slip: Slip) { _ = @refused.push_unique((slip.printed, slip.reason)) }
+
+pub fn Model.refused_lines(self) -> Text {
+  var lines = ""
+  for at, (line, reason) in @refused { lines.add("  {at + 1}: {reason}\n    | {line}\n") }
+  if lines.is_empty() { return "" }
+  "\nRefused lines, which may be warnings for any sector:\n" + lines
 }
 
 // A reason stands against the numbers that it cleared, for as long as they have no bulletin.
@@ -260,12 +281,11 @@ pub fn Model.brief(edit self, officer: Officer) -> Text {
     }
   }
 
-  if changes.is_empty() {
-    return page + "\nNo changes in your sectors.\n\n{@missing()}"
-  }
+  unknowns = @missing() + @refused_lines()
+  if changes.is_empty() { return page + "\nNo changes in your sectors.\n\n{unknowns}" }
 
   command = "navwarn ack {officer.name} {desk.sheet}"
-  page + "\n{@missing()}\nWhen you have read this sheet, acknowledge it with: {command}\n"
+  page + "\n{unknowns}\nWhen you have read this sheet, acknowledge it with: {command}\n"
 }
 
 fn numbers(warnings: [Warning]) -> Text { warnings.map(warning => warning.number()).join(", ") }
