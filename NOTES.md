@@ -18,9 +18,6 @@
   SG-2..199/27 are explained away, no number below 200 is listed as missing for the rest of the
   year. An explanation could instead lapse once a bulletin in its range arrives. A mistyped
   cancellation or revision number can't be taken back either.
-- **Should a sheet mention a bulletin that was refused?** Here only `ingest` reports it. After a
-  refused amendment or cancellation, the old wording stands, and the sheet says "No changes".
-  Refused lines could be kept, and shown until someone deals with them.
 - **Can a warning cover more than half the world?** Here each edge takes the short way round, so a
   box from 180W to 180E is just a line, and is listed as outside the sectors. It could be refused,
   or there could be an area that means everywhere.
@@ -38,12 +35,16 @@
 5. I only ever acknowledge what was on my own sheet, and never a wording that came in after it.
 6. If I was told of a warning, I'm told when it's canceled or leaves my sectors.
 7. Nothing that was saved is lost to a crash, or to a colleague's command at the same moment.
+8. Every line that `ingest` refused is on every officer's sheet.
 
 ## Other rules
 - Each series counts from 1 every year, so a center that starts in mid-year sees the earlier numbers
   as missing until it takes them in or explains them. A lost number can't be noticed until a higher
   one of its year arrives, and a lost amendment or cancellation can't be noticed at all.
-- Missing numbers are on every officer's sheet, and acknowledging doesn't clear them.
+- Missing numbers and refused lines are on every officer's sheet. They don't change its number, and
+  acknowledging doesn't clear them.
+- A refused line is saved without the ASCII space around it, with the reason that was first reported.
+  It's a repeat only if its bytes are the same, so two lines may print alike.
 - `missing` shows a reason against just the numbers that it cleared, and that still have no
   bulletin. A reason with no such number left isn't shown.
 - An amendment that arrives before its original is in force at once.
@@ -55,8 +56,8 @@
   One that reaches across both the prime meridian and the 180th is refused.
 - A sector whose boundary crosses itself at a point, even a corner, is refused. A warning's polygon
   is taken as it's drawn, and water that it circles twice is inside it.
-- A bulletin with an unknown field is refused. If one of its files can't be read, `ingest` takes in
-  nothing.
+- A bulletin with an unknown field is refused. If one of its files can't be read, `ingest` exits 2
+  and saves nothing, not even the lines that it has refused so far.
 - A warning that's announced and canceled between an officer's sheets is on neither.
 - A sheet gets a new number when its items change, and the old number can't then be acknowledged.
   Printing the same items again keeps the number.

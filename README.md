@@ -37,7 +37,9 @@ revision counts up from 1.
 
 A number is a series, a serial and a two-digit year, as in `SG-12/27` or `NAVAREA-XI-3/27`. A
 position is in degrees and minutes, with up to four decimal places. A line that can't be read is
-reported and left out, and the others are taken in.
+reported and refused, and the others are taken in. Since it may have been a warning, it's saved, and
+shown with its reason on every officer's sheet and by `missing`. Refused lines are numbered from 1
+as they arrive, and one that has been saved before isn't saved again.
 
 [examples/roster.json](examples/roster.json) shows a roster: each sector's corners in order, and
 each officer's sectors. [NOTES.md](NOTES.md) has the finer rules, and the open questions.

@@ -1,5 +1,6 @@
 // Bulletins as they arrive, each one a line of JSON.
 import json { Json }
+import system
 import unicode
 import ./geometry { Area }
 import ./numbers { Number }
@@ -46,8 +47,12 @@ pub fn parse(line: [u8]) -> Bulletin {
   }
 }
 
-pub data BadLine { line_number: Int, reason: Text }
+pub data BadLine { line_number: Int, text: Text, reason: Text }
 pub data Batch { bulletins: List<Bulletin> = [], bad_lines: List<BadLine> = [] }
+
+// The line without the space around it. Bytes that aren't UTF-8 are escaped as they are in a file's
+// name, and not replaced, so that a line can't be taken for a repeat of a different one.
+fn line_text(line: [u8]) -> Text { system.decode_file_name(line.trim()) }
 
 // Reads a file of bulletins. A bad line mustn't hold up the warnings around it.
 pub fn parse_all(contents: [u8]) -> Batch {
@@ -70,7 +75,12 @@ pub fn parse_all(contents: [u8]) -> Batch {
   for at, line in contents.lines() {
     if line.trim().is_empty() { continue }
     batch.bulletins.push(parse(line) catch refusal {
-      batch.bad_lines.push(BadLine { line_number: at + 1, reason: refusal.reason })
+      batch.bad_lines.push(BadLine {
+        line_number: at + 1,
+        text: line_text(line),
+        reason: refusal.reason,
+      })
+
       continue
     })
   }

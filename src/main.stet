@@ -4,7 +4,7 @@ import io
 import settings
 import system
 import ./briefing { Briefing }
-import ./bulletins { Bulletin, Words }
+import ./bulletins { BadLine, Bulletin, Words }
 import ./gaps { Span }
 import ./numbers { Number }
 import ./pages { Invocation }
@@ -40,7 +40,7 @@ type Command =
   | brief(officer: Text)  // print an officer's handover sheet
   | ack(officer: Text, sheet: Int, numbers: List<Number>)  // acknowledge a sheet, or some of it
   | list(officer: Text?)  // list the warnings in force, or those in an officer's sectors
-  | missing  // list the serial numbers that have been skipped
+  | missing  // list the serial numbers that have been skipped, and the refused lines
   | account(numbers: Span, reason: Words)  // explain why missing numbers will never arrive
 
 type Inputs = List<cli.FileOrDash> where it.size > 0
@@ -103,7 +103,7 @@ fn ingest(folder: Path, files: [cli.FileOrDash]) -> Outcome {
     every bulletin in pile { was_read(bulletin) }
   }
 
-  var received = List<Bulletin>(), exit_code: u8 = 0
+  var received = List<Bulletin>(), bad_lines = List<BadLine>(), exit_code: u8 = 0
   for at, file in files {
     invariant every done in files[..at] { read_input(done) returned _ }
     invariant every read_input(_) returned contents {
@@ -116,9 +116,11 @@ fn ingest(folder: Path, files: [cli.FileOrDash]) -> Outcome {
     }
 
     received.append(batch.bulletins)
+    bad_lines.append(batch.bad_lines)
   }
 
   output = store.change(folder, (edit station) => {
+    station.keep_refused(bad_lines)
     var receipt = ""
     for at, effect in station.receive(received) {
       receipt.add("{received[at].number}: {effect.text}\n")
@@ -179,7 +181,9 @@ fn list(folder: Path, officer: Str?) -> Text {
 
 fn missing(folder: Path) -> Text {
   station = store.load(folder)
-  pages.missing(station.register) + pages.explanations(station.register)
+  pages.missing(station.register)
+    + pages.refused_lines(station.refused)
+    + pages.explanations(station.register)
 }
 
 fn account(folder: Path, span: Span, reason: Words) -> Text {

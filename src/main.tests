@@ -142,7 +142,15 @@ test "a bad line is reported, and the others are taken in" with scenarios {
     expect outcome.exit_code == 1
     expect outcome.stderr
       == "navwarn: in:2: not taken in: \"number\": must be a warning number, such as SG-12/27\n"
-    expect output_of("missing").ends_with(":\n  SG-2/27\n")
+    expect output_of("missing") == """
+      Missing numbers, which may be warnings for any sector:
+        SG-2/27
+
+      Refused lines, which may be warnings for any sector:
+        1: "number": must be a warning number, such as SG-12/27
+          | \{"action":"cancel","number":"2"}
+
+      """
   })
 }
 
@@ -167,6 +175,14 @@ test "nothing is taken in if a file can't be read" with scenarios {
   with_station(() => {
     write_file("in", canceled("SG-3/27"))
     expect run_command("ingest in absent") == failure(2, "absent: no such file or folder")
+    expect output_of("missing") == "No numbers are missing.\n"
+  })
+}
+
+test "a run that can't read one of its files saves no refused line either" with scenarios {
+  with_station(() => {
+    write_file("in", canceled("SG-3"))
+    expect run_command("ingest in absent").exit_code == 2
     expect output_of("missing") == "No numbers are missing.\n"
   })
 }
@@ -547,6 +563,19 @@ test "an amendment that was refused is on the next sheet" with scenarios {
   })
 }
 
+test "refused lines don't change a sheet's number, and ack doesn't clear them" with scenarios {
+  with_station(() => {
+    _ = send(worded("SG-1/27", 0, "Wreck"))
+    _ = output_of("brief tan")
+    _ = send_refused(canceled("SG-1"))
+    expect output_of("brief tan").ends_with(
+      "\"SG-1\"}\n\nWhen you have read this sheet, acknowledge it with: navwarn ack tan 1\n"
+    )
+    expect output_of("ack tan 1") == "tan, sheet 1: acknowledged SG-1/27.\n"
+    expect output_of("brief tan").contains(refused_heading)
+  })
+}
+
 // Whatever ingest is given, each different line that it reports gets the next number and its
 // reason.
 fn expect_refusals_shown(lines: [List<u8>]) {
@@ -686,6 +715,7 @@ table Routine | arguments: Str {
   setup       | "setup swapped"
   amend       | "ingest amendment"
   cancel      | "ingest cancellation"
+  refuse      | "ingest garbled"
   brief       | "brief nair"
   ack_tan     | "ack tan 1"
   ack_lim     | "ack lim 2"
@@ -698,6 +728,7 @@ fn with_busy_station(scene: fn()) {
     write_file("swapped", roster_json.replace(`["west"]`, `["east"]`))
     write_file("amendment", worded("SG-2/27", 1, "Wreck marked") + worded("SG-5/27", 0, "Buoy"))
     write_file("cancellation", canceled("SG-2/27"))
+    write_file("garbled", canceled("SG-2") + canceled("SG-6/27"))
     _ = send(worded("SG-2/27", 0, "Wreck", "01-10N 103-50E"))
     _ = output_of("brief tan")
     _ = output_of("brief lim")

@@ -6,6 +6,7 @@ import ./briefing { Briefing }
 import ./bulletins { Wording }
 import ./geometry { Area }
 import ./numbers { Number }
+import ./refused_lines { RefusedLines }
 import ./register { Register, Version }
 import ./roster { Sector }
 import ./station { Station }
@@ -15,6 +16,18 @@ pub fn missing(register: Register) -> Text {
   if spans.is_empty() { return "No numbers are missing.\n" }
   "Missing numbers, which may be warnings for any sector:\n"
     + spans.map(span => "  {span}\n").join("")
+}
+
+pub fn refused_lines(refused: RefusedLines) -> Text {
+  var entries = ""
+  for at, line in refused.lines {
+    entries.add(
+      "  {at + 1}: {printf.replace_control_chars(line.reason)}\n{indented(quoted(line.text))}"
+    )
+  }
+
+  if entries.is_empty() { return "" }
+  "\nRefused lines, which may be warnings for any sector:\n" + entries
 }
 
 pub fn explanations(register: Register) -> Text {
@@ -79,7 +92,7 @@ pub fn sheet(station: Station, officer: Str, now: Moment, invocation: Invocation
   handover = station.handovers[officer]
   top = "HANDOVER SHEET for {officer}\nSectors: {names(sectors)}\nPrinted: {clock_time(now)}\n"
   middle = changes(station.register, handover.briefing, sectors)
-  var bottom = "\n" + missing(station.register)
+  var bottom = "\n" + missing(station.register) + refused_lines(station.refused)
   if not handover.briefing.waiting.is_empty() {
     command = invocation.command("ack", [officer, "{handover.sheet}"])
     bottom.add("\nWhen you have read this sheet, acknowledge it with: {command}\n")

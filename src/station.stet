@@ -1,10 +1,11 @@
 // Everything that's saved between commands, and the handover of sheets to officers.
 import json { Json }
 import ./briefing { Briefing, Notice }
-import ./bulletins { Bulletin, Words }
+import ./bulletins { BadLine, Bulletin, Words }
 import ./gaps { Span }
 import ./geometry { Area }
 import ./numbers { Number }
+import ./refused_lines { RefusedLines }
 import ./register { Effect, Register, Version, has_taken_in }
 import ./roster { Roster, Sector }
 
@@ -17,6 +18,7 @@ pub type Station {
   pub readonly register: Register = Register.new(),
   pub readonly handovers: Map<Text, Handover> = Map(),
   sheets_issued: Size = 0,
+  pub readonly refused: RefusedLines = RefusedLines.new(),
 }
   claim every _, handover in @handovers { handover.sheet <= @sheets_issued }
 
@@ -66,6 +68,8 @@ pub fn Station.receive(edit self, pile: [Bulletin]) -> List<Effect> {
 
   @register.receive_all(pile)
 }
+
+pub fn Station.keep_refused(edit self, bad_lines: [BadLine]) { @refused.add_all(bad_lines) }
 
 // Accounts for the numbers in `span` that are missing, and returns them.
 pub fn Station.account(edit self, span: Span, reason: Words) -> List<Span> {
