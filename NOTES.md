@@ -35,7 +35,8 @@
 5. I only ever acknowledge what was on my own sheet, and never a wording that came in after it.
 6. If I was told of a warning, I'm told when it's canceled or leaves my sectors.
 7. Nothing that was saved is lost to a crash, or to a colleague's command at the same moment.
-8. Every line that `ingest` refused is on every officer's sheet.
+8. Every line that `ingest` refused is on every officer's sheet until someone dismisses it.
+9. Dismissing changes no warning, missing number or acknowledgment.
 
 ## Other rules
 - Each series counts from 1 every year, so a center that starts in mid-year sees the earlier numbers
@@ -45,6 +46,7 @@
   acknowledging doesn't clear them.
 - A refused line is saved without the ASCII space around it, with the reason that was first reported.
   It's a repeat only if its bytes are the same, so two lines may print alike.
+- `dismiss` takes a range with 0 in it as malformed, as `account` does.
 - `missing` shows a reason against just the numbers that it cleared, and that still have no
   bulletin. A reason with no such number left isn't shown.
 - An amendment that arrives before its original is in force at once.

@@ -17,8 +17,9 @@ in their sectors.
     navwarn ack tan 2 SG-5/27                  # acknowledge only part of a sheet
     navwarn list                               # everything in force
     navwarn list nair                          # everything in force in Nair's sectors
-    navwarn missing                            # skipped numbers, as SG-4/27 or SG-3..7/27
+    navwarn missing                            # skipped numbers, as SG-3..7/27, and refused lines
     navwarn account SG-4/27 "Never issued"     # explain a number, or a range, that won't arrive
+    navwarn dismiss 1..9                       # clear refused lines, once they've been dealt with
 
 The state is one file in the folder that `--data` or `NAVWARN_DATA` names, or else in
 `./navwarn-data`. Officers who share that folder can run commands at the same time.
@@ -39,7 +40,9 @@ A number is a series, a serial and a two-digit year, as in `SG-12/27` or `NAVARE
 position is in degrees and minutes, with up to four decimal places. A line that can't be read is
 reported and refused, and the others are taken in. Since it may have been a warning, it's saved, and
 shown with its reason on every officer's sheet and by `missing`. Refused lines are numbered from 1
-as they arrive, and one that has been saved before isn't saved again.
+as they arrive, and one that has been saved before isn't saved again, even if it was
+dismissed. `dismiss 1` or `dismiss 1..9` clears those in its range that are waiting, for everyone,
+and never one that arrives later. Sending a corrected bulletin doesn't clear the line.
 
 [examples/roster.json](examples/roster.json) shows a roster: each sector's corners in order, and
 each officer's sectors. [NOTES.md](NOTES.md) has the finer rules, and the open questions.

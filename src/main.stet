@@ -8,6 +8,7 @@ import ./bulletins { BadLine, Bulletin, Words }
 import ./gaps { Span }
 import ./numbers { Number }
 import ./pages { Invocation }
+import ./refused_lines { LineRange }
 import ./register { Register }
 import ./roster
 import ./station { Refusal, Station }
@@ -42,6 +43,7 @@ type Command =
   | list(officer: Text?)  // list the warnings in force, or those in an officer's sectors
   | missing  // list the serial numbers that have been skipped, and the refused lines
   | account(numbers: Span, reason: Words)  // explain why missing numbers will never arrive
+  | dismiss(lines: LineRange)  // clear refused lines, such as 1 or 1..9, for everyone
 
 type Inputs = List<cli.FileOrDash> where it.size > 0
 
@@ -66,6 +68,7 @@ fn run(options: Options) -> Outcome {
     :list(officer) => Outcome { output: list(folder, officer) }
     :missing => Outcome { output: missing(folder) }
     :account(span, reason) => Outcome { output: account(folder, span, reason) }
+    :dismiss(range) => Outcome { output: dismiss(folder, range) }
   }
 }
 
@@ -190,6 +193,12 @@ fn account(folder: Path, span: Span, reason: Words) -> Text {
   store.change(folder, (edit station) => {
     explained = station.account(span, reason)
     explained.map(part => "{part}: accounted for\n").join("") + pages.missing(station.register)
+  })
+}
+
+fn dismiss(folder: Path, range: LineRange) -> Text {
+  store.change(folder, (edit station) => {
+    "Dismissed {station.dismiss(range).with_noun("line", "lines")}.\n"
   })
 }
 

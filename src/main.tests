@@ -576,6 +576,33 @@ test "refused lines don't change a sheet's number, and ack doesn't clear them" w
   })
 }
 
+test "dismiss clears lines for everyone and for good, but none that arrives later" with scenarios {
+  with_station(() => {
+    _ = send_refused(canceled("A") + canceled("B") + canceled("C"))
+    expect output_of("dismiss 2") == "Dismissed 1 line.\n"
+    expect run_command("dismiss 2") == failure(1, "no refused line numbered 2 is waiting")
+    expect output_of("dismiss 1..{Int.max_value()}") == "Dismissed 2 lines.\n"
+    expect run_command("dismiss 1..9") == failure(1, "no refused line numbered 1..9 is waiting")
+    expect output_of("missing") == "No numbers are missing.\n"
+    _ = send_refused(canceled("B") + canceled("D"))
+    expect output_of(each("brief tan", "brief lim", "missing")).cut_text(refused_heading).1 == """
+        4: "number": must be a warning number, such as SG-12/27
+          | \{"action":"cancel","number":"D"}
+
+      """
+  })
+}
+
+test "a malformed or backward range dismisses nothing" with scenarios {
+  with_station(() => {
+    _ = send_refused(canceled("A") + canceled("B"))
+    saved = read_file(state_file)
+    range =
+      each("2..1", "1..", "..2", "1..2..3", "1...2", "0", "-1", "+1", "1 2", "SG-1/27", "''", "")
+    expect run_command("dismiss {range}").exit_code == 2 and read_file(state_file) == saved
+  })
+}
+
 // Whatever ingest is given, each different line that it reports gets the next number and its
 // reason.
 fn expect_refusals_shown(lines: [List<u8>]) {
@@ -645,6 +672,12 @@ fn take_step(edit watch: Model, step: Step) {
         stdout: watch.missing(),
       }
     }
+    :dismiss(one, other) => {
+      (first, last) = (min(one, other), max(one, other))
+      command = "dismiss {first}..{last}"
+      page = watch.dismiss(first, last) else return expect_refused(command)
+      expect output_of(command) == page
+    }
     :brief(officer) => expect output_of("brief {officer.name}") == watch.brief(officer)
     :acknowledge(officer, only) => {
       command = "ack {officer.name} {watch.sheet_number(officer)} {only?.number() else ""}"
@@ -689,7 +722,7 @@ test "every page agrees with the model" (steps: List<Step>) with scenarios {
 fn random_step(edit rng: random.Rng) -> Step {
   warning = Warning.all[rng.below(4)]
   officer = Officer.all[rng.below(2)]
-  match rng.below(50) {
+  match rng.below(51) {
     0 => :cancel(warning)
     1..=4 => :swap_sectors
     5..=18 => :send(warning, rng.below(3), Saying.all[rng.below(3)], Place.all[rng.below(7)])
@@ -700,6 +733,7 @@ fn random_step(edit rng: random.Rng) -> Step {
     45 => :list(officer)
     46 => :list(none)
     47..=48 => :garble(Slip.all[rng.below(4)])
+    49 => :dismiss(rng.below(4) + 1, rng.below(4) + 1)
     else => :account(rng.below(7) + 1, rng.below(7) + 1)
   }
 }
@@ -720,6 +754,7 @@ table Routine | arguments: Str {
   ack_tan     | "ack tan 1"
   ack_lim     | "ack lim 2"
   account     | "account SG-1/27 Unused"
+  dismiss     | "dismiss 1..2"
   list        | "list"
 }
 
@@ -730,6 +765,7 @@ fn with_busy_station(scene: fn()) {
     write_file("cancellation", canceled("SG-2/27"))
     write_file("garbled", canceled("SG-2") + canceled("SG-6/27"))
     _ = send(worded("SG-2/27", 0, "Wreck", "01-10N 103-50E"))
+    _ = send_refused(canceled("SG-1"))
     _ = output_of("brief tan")
     _ = output_of("brief lim")
     scene()

@@ -60,12 +60,14 @@ const bad_number = `"number": must be a warning number, such as SG-12/27`
 
 pub type Revision = Int where 0 <= it <= 2
 pub type Serial = Int where 1 <= it <= 7
+pub type LineNumber = Int where 1 <= it <= 4
 pub type Officer = tan | lim
 
 pub type Step =
   | send(Warning, Revision, Saying, Place)
   | cancel(Warning)
   | garble(Slip)
+  | dismiss(LineNumber, LineNumber)
   | brief(Officer)
   | acknowledge(Officer, only: Warning?)
   | acknowledge_wrong_sheet(Officer)
@@ -86,6 +88,7 @@ pub type Model {
   pile: List<Step> = [],
   explained: List<(Text, List<Int>)> = [],  // each reason, and the serials of 2027 that it cleared
   refused: List<(Text, Text)> = [],         // each line as it's printed, and its reason
+  dismissed: List<Int> = [],
   desks: Map<Officer, Desk> = Map(),
   pub is_swapped: Bool = false,
 }
@@ -179,9 +182,29 @@ pub fn Model.missing(self) -> Text {
 
 pub fn Model.refuse(edit self, slip: Slip) { _ = @refused.push_unique((slip.printed, slip.reason)) }
 
+// Returns the confirmation, or none if it's refused.
+pub fn Model.dismiss(edit self, first: Int, last: Int) -> Text? {
+  var count = 0
+  for number in first..=last {
+    if number <= @refused.size and not @dismissed.has(number) {
+      @dismissed.push(number)
+      count += 1
+    }
+  }
+
+  match count {
+    0 => none
+    1 => "Dismissed 1 line.\n"
+    else => "Dismissed {count} lines.\n"
+  }
+}
+
 pub fn Model.refused_lines(self) -> Text {
   var lines = ""
-  for at, (line, reason) in @refused { lines.add("  {at + 1}: {reason}\n    | {line}\n") }
+  for at, (line, reason) in @refused {
+    if not @dismissed.has(at + 1) { lines.add("  {at + 1}: {reason}\n    | {line}\n") }
+  }
+
   if lines.is_empty() { return "" }
   "\nRefused lines, which may be warnings for any sector:\n" + lines
 }

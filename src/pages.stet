@@ -21,6 +21,7 @@ pub fn missing(register: Register) -> Text {
 pub fn refused_lines(refused: RefusedLines) -> Text {
   var entries = ""
   for at, line in refused.lines {
+    if line.is_dismissed { continue }
     entries.add(
       "  {at + 1}: {printf.replace_control_chars(line.reason)}\n{indented(quoted(line.text))}"
     )

@@ -5,7 +5,7 @@ import ./bulletins { BadLine, Bulletin, Words }
 import ./gaps { Span }
 import ./geometry { Area }
 import ./numbers { Number }
-import ./refused_lines { RefusedLines }
+import ./refused_lines { LineRange, RefusedLines }
 import ./register { Effect, Register, Version, has_taken_in }
 import ./roster { Roster, Sector }
 
@@ -71,6 +71,13 @@ pub fn Station.receive(edit self, pile: [Bulletin]) -> List<Effect> {
 
 pub fn Station.keep_refused(edit self, bad_lines: [BadLine]) { @refused.add_all(bad_lines) }
 
+// Dismisses the refused lines in `range` that are waiting, and returns how many there were.
+pub fn Station.dismiss(edit self, range: LineRange) -> Int {
+  count = @refused.dismiss(range)
+  if count == 0 { fail Refusal.none_to_dismiss(range) }
+  count
+}
+
 // Accounts for the numbers in `span` that are missing, and returns them.
 pub fn Station.account(edit self, span: Span, reason: Words) -> List<Span> {
   claim identical(self, Station { ..old self, register: @register })
@@ -103,6 +110,7 @@ pub type Refusal =
   | not_latest_sheet(officer: Text, sheet: Int)
   | not_waiting(number: Number, sheet: Int)
   | not_missing(span: Span)
+  | none_to_dismiss(range: LineRange)
 
 pub Refusal is Shown {
   fn text(self) -> Text {
@@ -113,6 +121,7 @@ pub Refusal is Shown {
       :not_waiting(number, sheet) =>
         "{number} isn't on sheet {sheet}, or has already been acknowledged"
       :not_missing(span) => "nothing in {span} is missing"
+      :none_to_dismiss(range) => "no refused line numbered {range} is waiting"
     }
   }
 }
