@@ -48,6 +48,29 @@ test "a roster that's missing or wrong saves nothing" with scenarios {
   })
 }
 
+// A roster in which Tan watches one sector, west.
+fn roster_with(corners: List<Text>) -> Text {
+  `{"sectors": {"west": ` + json.encode(corners) + `}, "officers": {"tan": ["west"]}}`
+}
+
+test "a sector with two corners of one side swapped, or with no area, is refused" with scenarios {
+  with_tool(() => {
+    corners: List<Text> = match each(0..3) {
+      0 => [
+        "01-00N 103-30E", "01-00N 104-00E", "01-00N 103-45E", "01-20N 104-00E", "01-20N 103-30E",
+      ]
+      1 => ["01-00N 103-30E", "01-00N 103-45E", "01-00N 104-00E"]
+      else => ["01-00N 103-30E", "01-00N 103-30E", "01-00N 103-30E"]
+    }
+
+    write_file("wrong", roster_with(corners))
+    outcome = run_command("setup wrong")
+    expect (outcome.exit_code, outcome.stdout) == (1, "")
+    expect outcome.stderr.starts_with("navwarn: the roster is refused: sector west ")
+    expect read_file(state_file) is none
+  })
+}
+
 test "a damaged state is never overwritten" with scenarios {
   with_tool(() => {
     _ = output_of("setup roster.json")
