@@ -9,11 +9,6 @@
 - **Which wording is current if two bulletins give one revision different words or areas?** Here
   both are, and both are shown as a conflict until a higher revision settles it.
 - **Does a temporary warning lapse by itself?** Here it doesn't. Only a cancellation ends it.
-- **May a sector's boundary touch or run along itself?** Here it may, so that a sector can go round
-  an island. So corners that are out of order are only noticed if the boundary crosses itself at a
-  point, and a sector whose corners are all on one line is accepted. Swapping two corners of one
-  straight side drops part of the sector, and its warnings, with no sign. `setup` could refuse a
-  boundary that doubles straight back, but that would also refuse a jetty drawn with no width.
 - **Can an explanation be taken back?** Here it can't. If SG-200/27 is a slip for SG-2/27, and
   SG-2..199/27 are explained away, no number below 200 is listed as missing for the rest of the
   year. An explanation could instead lapse once a bulletin in its range arrives. A mistyped
@@ -56,8 +51,8 @@
 - A boundary counts as touching, so a warning on the line between two sectors is in both.
 - A polygon's edges are straight in latitude and longitude, and take the short way round the world.
   One that reaches across both the prime meridian and the 180th is refused.
-- A sector whose boundary crosses itself at a point, even a corner, is refused. A warning's polygon
-  is taken as it's drawn, and water that it circles twice is inside it.
+- A sector whose boundary crosses itself is refused even if it does so exactly at a corner. A
+  warning's polygon may cross itself or double back, and water that it circles twice is inside it.
 - A bulletin with an unknown field is refused. If one of its files can't be read, `ingest` exits 2
   and saves nothing, not even the lines that it has refused so far.
 - A warning that's announced and canceled between an officer's sheets is on neither.

@@ -45,7 +45,13 @@ dismissed. `dismiss 1` or `dismiss 1..9` clears those in its range that are wait
 and never one that arrives later. Sending a corrected bulletin doesn't clear the line.
 
 [examples/roster.json](examples/roster.json) shows a roster: each sector's corners in order, and
-each officer's sectors. [NOTES.md](NOTES.md) has the finer rules, and the open questions.
+each officer's sectors. `setup` refuses a sector whose boundary crosses itself or turns straight back
+along the edge that it came by, or whose corners are all one place. So a jetty needs some width. A
+corner that's repeated in a row counts once, and the last joins the first. A boundary may otherwise
+touch or run along itself, to go round an island. **Other misordered corners may go unnoticed,** and
+drop part of a sector with its warnings, so check a new sector on a chart.
+
+[NOTES.md](NOTES.md) has the finer rules, and the open questions.
 
 ## What's proved
 
@@ -95,7 +101,8 @@ end with the state that's handed over to be saved.
 
 ## What's only tested
 
-- Reading bulletins and rosters, and refusing a sector that crosses itself.
+- Reading bulletins and rosters, and refusing a sector that crosses itself, turns back or is one
+  place.
 - Printing. Whole sheets, lists, confirmations and explanations from the real commands are compared
   with a model over thousands of steps, with several texts, points, polygons and missing numbers.
   The commands that pages print are run as they stand, with odd names and other folders.

@@ -51,17 +51,20 @@ pub fn Area.touches(self, other: Area) -> Bool {
 
 // Whether the boundary passes through itself, as it does if corners are listed out of order.
 pub fn Area.crosses_itself(self) -> Bool {
-  boundary = edges(@outline(0)).filter(edge => edge.from != edge.to)
-  bends = List.filled_by(boundary.size, at => Bend {
-    before: boundary[at].from,
-    at: boundary[at].to,
-    after: boundary[(at + 1) % boundary.size].to,
-  })
-
+  boundary = @boundary()
+  bends = bends_of(boundary)
   boundary.any(edge => boundary.any(other => edge.straddles(other) and other.straddles(edge)))
     or bends.any(bend => bends.any(other => bend.crosses(other)))
     or bends.any(bend => boundary.any(edge => bend.crosses_edge(edge)))
 }
+
+// Whether the boundary turns straight back along the edge that it came by, at any corner.
+pub fn Area.doubles_back(self) -> Bool { bends_of(@boundary()).any(bend => bend.is_reversal()) }
+
+pub fn Area.is_one_place(self) -> Bool { @boundary().is_empty() }
+
+// The edges that have some length, so a corner that's repeated in a row counts once.
+fn Area.boundary(self) -> List<Edge> { edges(@outline(0)).filter(edge => edge.from != edge.to) }
 
 // A place on a flat chart that repeats the world to the east and to the west.
 data Point { x: ChartX, y: Latitude }
@@ -219,6 +222,20 @@ fn Edge.meets(self, other: Edge) -> Bool {
 
 // The boundary's path through one corner.
 data Bend { before: Point, at: Point, after: Point }
+
+fn bends_of(boundary: [Edge]) -> List<Bend> {
+  List.filled_by(boundary.size, at => Bend {
+    before: boundary[at].from,
+    at: boundary[at].to,
+    after: boundary[(at + 1) % boundary.size].to,
+  })
+}
+
+// Whether the corners before and after lie in the very same direction from this one.
+fn Bend.is_reversal(self) -> Bool {
+  Edge { from: @before, to: @at }.side(@after) == 0
+    and (@before.x - @at.x) * (@after.x - @at.x) + (@before.y - @at.y) * (@after.y - @at.y) > 0
+}
 
 // 1 if the point is to the left of the path, -1 if it's to the right, and 0 if it's along it.
 fn Bend.side(self, point: Point) -> Int {

@@ -71,6 +71,20 @@ test "a sector with two corners of one side swapped, or with no area, is refused
   })
 }
 
+// It has a corner in the middle of a side, runs both ways along a cut, and ends where it began.
+const round_an_island: List<Text> = [
+  "01-00N 103-30E", "01-00N 103-45E", "01-00N 104-00E", "01-20N 104-00E", "01-20N 103-30E",
+  "01-10N 103-30E", "01-10N 103-40E", "01-15N 103-50E", "01-05N 103-50E", "01-10N 103-40E",
+  "01-10N 103-30E", "01-00N 103-30E",
+]
+
+test "a sector may go round an island" with scenarios {
+  with_tool(() => {
+    write_file("island", roster_with(round_an_island))
+    expect output_of("setup island") == "Saved 1 sector and 1 officer.\n"
+  })
+}
+
 test "a damaged state is never overwritten" with scenarios {
   with_tool(() => {
     _ = output_of("setup roster.json")

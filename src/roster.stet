@@ -24,8 +24,19 @@ pub data Refusal { reason: Text }
 pub fn parse(source: [u8]) -> Roster {
   roster = json.decode_strict<Roster>(source) catch e { fail Refusal { reason: "{e}" } }
   for name, corners in roster.sectors {
-    if Area.polygon(corners).crosses_itself() {
+    area = Area.polygon(corners)
+    if area.crosses_itself() {
       fail Refusal { reason: "sector {name} crosses itself: list its corners in order around it" }
+    }
+
+    if area.doubles_back() {
+      fail Refusal {
+        reason: "sector {name} turns straight back: list its corners in order, and give it some width",
+      }
+    }
+
+    if area.is_one_place() {
+      fail Refusal { reason: "sector {name} has all its corners in one place" }
     }
   }
 
