@@ -600,6 +600,17 @@ test "an amendment that was refused is on the next sheet" with scenarios {
   })
 }
 
+const all_longitudes = `{"action":"announce","number":"SG-2/27","text":"GPS unreliable.","area":`
+  + `{"polygon":["60-00S 180-00W","60-00S 180-00E","60-00N 180-00E","60-00N 180-00W"]}}`
+
+test "a warning for all longitudes is refused, and so is on every sheet" with scenarios {
+  with_station(() => {
+    outcome = send_refused(all_longitudes)
+    expect outcome.stderr.contains("180") and outcome.stdout == "No numbers are missing.\n"
+    expect output_of("brief {each("tan", "lim")}").contains("| {all_longitudes}\n")
+  })
+}
+
 test "refused lines don't change a sheet's number, and ack doesn't clear them" with scenarios {
   with_station(() => {
     _ = send(worded("SG-1/27", 0, "Wreck"))
