@@ -1,3 +1,5 @@
+import ./geometry { Corners }
+import ./positions { Position, degree }
 import ./samples { cancel, word }
 
 const buoy = `"number":"SG-1/27","text":"Buoy unlit","area":{"point":"01-10N 103-45E"}`
@@ -35,4 +37,51 @@ test "an amendment has to give its revision" {
 test "a bulletin that's cut short is refused" {
   line = "\{\"action\":\"announce\",{buoy}}"
   expect parse(line[..each(0..line.size)]) fails Refusal { .. }
+}
+
+// The two spellings of the 180th meridian, its neighbors, and some others.
+table Meridian | east: Int {
+  west_180     | -180
+  west_179     | -179
+  west_90      | -90
+  prime        | 0
+  east_104     | 104
+  east_179     | 179
+  east_180     | 180
+}
+
+type Parallel = Int where -90 <= it <= 90
+type Drawing = List<(Meridian, Parallel)> where 3 <= it.size <= 6
+
+fn position(east: Int, north: Int) -> Position {
+  Position { north: north * degree, east: east * degree }
+}
+
+fn polygon_line(corners: List<Position>) -> Text {
+  action = each(`"announce"`, `"amend","revision":1`)
+  area = "\{\"polygon\":{json.encode(corners)}}"
+  "\{\"action\":{action},\"number\":\"SG-1/27\",\"text\":\"Works\",\"area\":{area}}"
+}
+
+test "a box that's taken in covers some water between its sides" {
+  (west, east) = (each(Meridian.all).east, each(Meridian.all).east)
+  if west == east { return }
+  corners = [position(west, -60), position(east, -60), position(east, 60), position(west, 60)]
+  start = each(0..4)
+  bulletin = parse(polygon_line(corners[start..] + corners[..start])) catch _ { return }
+  :word(_, wording) = bulletin.action else panic("it has words")
+  spots = List.filled_by(360, at => Position { north: 0, east: (at - 180) * degree + degree / 2 })
+  expect spots.any(spot => wording.area.touches(:point(spot)))
+}
+
+test "a polygon is refused just if its way round the world is unclear" (drawing: Drawing) {
+  corners = drawing.map(((meridian, north)) => position(meridian.east, north))
+  var is_unclear = Corners.of(corners) is none
+  for at, (meridian, _) in drawing {
+    ends = (meridian, drawing[(at + 1) % drawing.size].0)
+    if ends is (:west_180, :east_180) | (:east_180, :west_180) { is_unclear = true }
+  }
+
+  verdict = refusal(polygon_line(corners))
+  expect if is_unclear { verdict.contains("180") } else { verdict == "accepted" }
 }
