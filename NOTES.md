@@ -13,9 +13,6 @@
   SG-2..199/27 are explained away, no number below 200 is listed as missing for the rest of the
   year. An explanation could instead lapse once a bulletin in its range arrives. A mistyped
   cancellation or revision number can't be taken back either.
-- **Can a warning cover more than half the world?** Here each edge takes the short way round, so a
-  box from 180W to 180E is just a line, and is listed as outside the sectors. It could be refused,
-  or there could be an area that means everywhere.
 - **Should a state that was edited by hand be refused?** Here it's accepted if it's well formed, so
   an officer whose sector is misspelled there loses its warnings. A checksum would catch that, but
   would also stop a repair by hand.
@@ -50,7 +47,8 @@
   order in which they first arrived.
 - A boundary counts as touching, so a warning on the line between two sectors is in both.
 - A polygon's edges are straight in latitude and longitude, and take the short way round the world.
-  One that reaches across both the prime meridian and the 180th is refused.
+  One that reaches across both the prime meridian and the 180th is refused, and so is a bulletin's
+  that has an edge from 180-00W to 180-00E, or back.
 - A sector whose boundary crosses itself is refused even if it does so exactly at a corner. A
   warning's polygon may cross itself or double back, and water that it circles twice is inside it.
 - A bulletin with an unknown field is refused. If one of its files can't be read, `ingest` exits 2

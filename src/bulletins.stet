@@ -20,10 +20,15 @@ pub type Action = word(revision: Revision, wording: Wording) | cancel
 type Line = announce(Announcement) | amend(Amendment) | cancel(Cancellation)
 Line is Json { tag = :member("action") }
 
-data Announcement { number: Number, text: Words, area: Area }
-data Amendment { number: Number, revision: LaterRevision, text: Words, area: Area }
+data Announcement { number: Number, text: Words, area: SentArea }
+data Amendment { number: Number, revision: LaterRevision, text: Words, area: SentArea }
 data Cancellation { number: Number }
 type LaterRevision = Int where it >= 1
+
+// This isn't a rule of Area, since a state that was saved earlier may have such a warning.
+type SentArea = Area
+  where not it.joins_180w_to_180e(),
+    "can't have an edge between 180-00W and 180-00E, which are the same meridian"
 
 pub data Refusal { reason: Text }
 

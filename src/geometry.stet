@@ -66,6 +66,13 @@ pub fn Area.is_one_place(self) -> Bool { @boundary().is_empty() }
 // The edges that have some length, so a corner that's repeated in a row counts once.
 fn Area.boundary(self) -> List<Edge> { edges(@outline(0)).filter(edge => edge.from != edge.to) }
 
+// Whether an edge joins 180W to 180E. It may be meant to go round the world, but it takes the short
+// way, and so has no width.
+pub fn Area.joins_180w_to_180e(self) -> Bool {
+  self is :polygon(corners)
+    and any_side(corners, (from, to) => (from.east - to.east).abs() == full_turn)
+}
+
 // A place on a flat chart that repeats the world to the east and to the west.
 data Point { x: ChartX, y: Latitude }
 type ChartX = Int where -2 * full_turn <= it <= 2 * full_turn
