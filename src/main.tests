@@ -611,6 +611,72 @@ test "a warning for all longitudes is refused, and so is on every sheet" with sc
   })
 }
 
+test "refused lines are shown, sent again and dismissed, and the sector is as it was"
+    with scenarios {
+  with_tool(() => {
+    write_file("island", roster_with(round_an_island))
+    _ = output_of("setup island")
+    adrift = worded("SG-1/27", 1, "Buoy adrift.", "01-05N 103-60E").trim()
+    unlit = worded("SG-1/27", 0, "Buoy unlit.", "01-05N 103-58E")
+    expect send_refused("{adrift}\n{unlit}  {adrift} \n{canceled("SG-1")}").stdout
+      == "SG-1/27: now in force\nNo numbers are missing.\n"
+    expect output_of("missing") == """
+      No numbers are missing.
+
+      Refused lines, which may be warnings for any sector:
+        1: "area.point": must be a position such as 01-12.34N 103-45.6E, with up to 4 decimal places
+          | {adrift}
+        2: "number": must be a warning number, such as SG-12/27
+          | \{"action":"cancel","number":"SG-1"}
+
+      """
+    expect output_of("dismiss 1") == "Dismissed 1 line.\n"
+    expect send_refused("{adrift}\n{all_longitudes}\n").stdout == "No numbers are missing.\n"
+    expect output_of("dismiss 1..9") == "Dismissed 2 lines.\n"
+    expect output_of("list tan") == """
+      1 warning in force in west.
+
+      SG-1/27, in west
+        | Buoy unlit.
+        Point: 01-05.00N 103-58.00E
+
+      """
+  })
+}
+
+// Saved before refused lines were kept, with a sector and a warning that would now be refused.
+const earlier_state = `
+  {"roster":{"sectors":{"west":["01-00.00N 103-30.00E","01-00.00N 104-00.00E",
+  "01-00.00N 103-45.00E","01-20.00N 104-00.00E","01-20.00N 103-30.00E"]},
+  "officers":{"tan":["west"]}},"register":{"warnings":{"SG-1/27":{"is_canceled":false,"latest":
+  {"revision":0,"wordings":[{"text":"Wreck","area":{"point":"01-10.00N 103-35.00E"}}]}},
+  "SG-2/27":{"is_canceled":false,"latest":{"revision":0,"wordings":[{"text":"GPS unreliable.",
+  "area":{"polygon":["60-00.00S 180-00.00W","60-00.00S 180-00.00E","60-00.00N 180-00.00E",
+  "60-00.00N 180-00.00W"]}}]}}},"explanations":[]},"handovers":{"tan":{"sheet":1,"briefing":
+  {"acknowledged":{},"waiting":{"SG-1/27":{"in_force":{"revision":0,"wordings":[{"text":"Wreck",
+  "area":{"point":"01-10.00N 103-35.00E"}}]}}}}}},"sheets_issued":1}
+  `
+
+test "a state that was saved earlier opens, and behaves as it did" with scenarios {
+  with_tool(() => {
+    write_file(state_file, earlier_state)
+    expect output_of("brief tan").ends_with("""
+      103-35.00E
+
+      No numbers are missing.
+
+      When you have read this sheet, acknowledge it with: navwarn ack tan 1
+
+      """)
+    expect output_of("ack tan 1") == "tan, sheet 1: acknowledged SG-1/27.\n"
+    expect output_of("list").contains("SG-2/27, outside the sectors\n")
+    expect send(canceled("SG-2/27")).starts_with("SG-2/27: canceled\n")
+    _ = send_refused(canceled("SG-3"))
+    _ = output_of("setup roster.json")
+    expect output_of("brief tan").contains("{refused_heading}  1: ")
+  })
+}
+
 test "refused lines don't change a sheet's number, and ack doesn't clear them" with scenarios {
   with_station(() => {
     _ = send(worded("SG-1/27", 0, "Wreck"))

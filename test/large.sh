@@ -37,3 +37,16 @@ expect_lines 1 '^  SG-3/27, SG-5/27, .*, SG-199999/27$'
 "$PROGRAM" brief tan > out
 expect_lines 1 'No changes in your sectors'
 expect_lines 1 '^  SG-'
+
+# A feed in the wrong format is refused whole, twice over.
+sed 's/announce/declare/' bulletins.jsonl > wrong.jsonl
+code=0
+"$PROGRAM" ingest wrong.jsonl wrong.jsonl > /dev/null 2> out || code=$?
+[ "$code" = 1 ] || { echo "expected exit code 1, but got $code"; exit 1; }
+expect_lines 200000 'not taken in'
+"$PROGRAM" brief tan > out
+expect_lines 100000 '^    | .*declare'
+"$PROGRAM" dismiss 2..9223372036854775807 > out
+expect_lines 1 '^Dismissed 99,999 lines.$'
+"$PROGRAM" missing > out
+expect_lines 1 '^    | .*declare'
