@@ -29,6 +29,7 @@
 7. Nothing that was saved is lost to a crash, or to a colleague's command at the same moment.
 8. Every line that `ingest` refused is on every officer's sheet until someone dismisses it.
 9. Dismissing changes no warning, missing number or acknowledgment.
+10. Only `setup` changes the sectors or who watches them.
 
 ## Other rules
 - Each series counts from 1 every year, so a center that starts in mid-year sees the earlier numbers

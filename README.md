@@ -91,7 +91,7 @@ end with the state that's handed over to be saved.
 - A canceled warning stays canceled, a wording only gives way to a higher revision, and no number
   or explanation is forgotten.
 - What an officer has acknowledged only changes to what their sheet said.
-- `setup` changes only the roster.
+- `setup` changes only the roster, and no other command changes the sectors or who watches them.
 
 ## What's checked on every run
 

@@ -19,6 +19,15 @@ claim before store.encode(now) {
   last store.decode returned found and if found is some(was) { now.may_follow(was) }
 }
 
+// The roster that's saved is the one that was read, unless the command line said `setup`. This is
+// about the state and not about a method, so it holds whichever way a command goes about it.
+claim before store.encode(now) {
+  (any cli.read<Options>(_, _, _, _, _) returned options { options.command is :setup(_) })
+    or (last store.decode returned found
+      and found is some(was)
+      and identical(now.roster, was.roster))
+}
+
 claim never uses files except [files.read, store.set_up, store.change]
 
 // No other command acknowledges a warning, accounts for a number, or takes in a bulletin. These

@@ -69,6 +69,10 @@ pub fn load(folder: Path) -> Station {
 
 // Saves what `apply` does, unless it fails, and only then returns its report.
 pub fn change<E>(folder: Path, apply: readonly fn(edit Station) -> Text fails E) -> Text {
+  // `apply` reads no other state, which would pass for the one that's being replaced in the claims
+  // that compare what's saved with what was last read.
+  claim load never called
+
   var report = ""
   io.update(state_file(folder), contents => {
     var station = decode(folder, contents) else fail Unusable.not_set_up("{folder}")
