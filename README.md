@@ -87,10 +87,21 @@ end with the state that's handed over to be saved.
   covers just the chosen items, as that sheet worded them, and changes nothing for a colleague.
   Only `ack` acknowledges. That it passes on what was typed is only tested.
 
+**Refused lines**
+- When `ingest` saves, the state has every line of its files that isn't blank and doesn't read as a
+  bulletin. Lines are told apart by their exact bytes, less the space around them. That the reason
+  is the one reported, and that a repeat isn't saved again, are only tested.
+- The page that `brief` makes has an entry for each refused line that hasn't been dismissed. What
+  the entry spells out, that dismissed lines are left off, and the page of `missing` are only tested.
+- `dismiss` clears just the waiting lines in its range, and changes no warning, missing number or
+  acknowledgment. Reading the range, the count that it prints and when it refuses are only tested.
+
 **Every command, including any that's added later**
 - A canceled warning stays canceled, a wording only gives way to a higher revision, and no number
   or explanation is forgotten.
 - What an officer has acknowledged only changes to what their sheet said.
+- A refused line keeps its number, text and reason. It's only dismissed by a `dismiss` whose range
+  has it, and then stays so.
 - `setup` changes only the roster, and no other command changes the sectors or who watches them.
 
 ## What's checked on every run
@@ -102,12 +113,14 @@ end with the state that's handed over to be saved.
 ## What's only tested
 
 - Reading bulletins and rosters, and refusing a sector that crosses itself, turns back or is one
-  place.
+  place, and a bulletin with an edge from 180W to 180E.
 - Printing. Whole sheets, lists, confirmations and explanations from the real commands are compared
-  with a model over thousands of steps, with several texts, points, polygons and missing numbers.
+  with a model over thousands of steps, with several texts, points, polygons, missing numbers and
+  refused lines.
   The commands that pages print are run as they stand, with odd names and other folders.
-- Saving: that a state is written and reads back the same, commands at the same time, and a kill, a
-  power cut or a failing disk at each step.
+- Saving: that a state is written and reads back the same, that an earlier one opens, commands at
+  the same time, and a kill, a power cut or a failing disk at each step.
 - That the proof's idea of touching is the usual one: it's compared with a model that uses other
   methods, on shapes from a meter across to an ocean.
-- Size: each command on 100,000 warnings.
+- Size: each command on 100,000 warnings, and `ingest`, `brief`, `dismiss` and `missing` on as many
+  refused lines.

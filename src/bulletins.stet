@@ -57,7 +57,11 @@ pub data Batch { bulletins: List<Bulletin> = [], bad_lines: List<BadLine> = [] }
 
 // The line without the space around it. Bytes that aren't UTF-8 are escaped as they are in a file's
 // name, and not replaced, so that a line can't be taken for a repeat of a different one.
-fn line_text(line: [u8]) -> Text { system.decode_file_name(line.trim()) }
+fn line_text(line: [u8]) -> Text {
+  claim system.encode_file_name(result) is some(bytes) and bytes == line.trim()
+
+  system.decode_file_name(line.trim())
+}
 
 // Reads a file of bulletins. A bad line mustn't hold up the warnings around it.
 pub fn parse_all(contents: [u8]) -> Batch {
@@ -73,6 +77,12 @@ pub fn parse_all(contents: [u8]) -> Batch {
   }
 
   // No line goes without a word.
+  claim every line in all {
+    line.trim().is_empty()
+      or parse(line) returns _
+      or any bad in result.bad_lines { bad.text == line_text(line) }
+  }
+
   claim result.bulletins.size + result.bad_lines.size
     == all.count(line => not line.trim().is_empty())
 

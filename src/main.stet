@@ -28,6 +28,17 @@ claim before store.encode(now) {
       and identical(now.roster, was.roster))
 }
 
+// No refused line is saved as dismissed unless it was already, or the command line dismissed it.
+claim before store.encode(now) {
+  last store.decode returned found and every number: Int {
+    not now.refused.is_dismissed(number)
+      or (found is some(was) and was.refused.is_dismissed(number))
+      or any cli.read<Options>(_, _, _, _, _) returned options {
+        options.command is :dismiss(range) and range.has(number)
+      }
+  }
+}
+
 claim never uses files except [files.read, store.set_up, store.change]
 
 // No other command acknowledges a warning, accounts for a number, or takes in a bulletin. These
@@ -110,6 +121,13 @@ fn ingest(folder: Path, files: [cli.FileOrDash]) -> Outcome {
       }
   }
 
+  // It has every line that was refused, too.
+  claim before store.encode(now) {
+    every read_input(_) returned contents {
+      every bad in bulletins.parse_all(contents).bad_lines { now.refused.has(bad.text) }
+    }
+  }
+
   // Nothing else is taken in.
   claim before Station.receive(_, pile) {
     every bulletin in pile { was_read(bulletin) }
@@ -120,6 +138,10 @@ fn ingest(folder: Path, files: [cli.FileOrDash]) -> Outcome {
     invariant every done in files[..at] { read_input(done) returned _ }
     invariant every read_input(_) returned contents {
       every bulletin in bulletins.parse_all(contents).bulletins { received.has(bulletin) }
+    }
+
+    invariant every read_input(_) returned contents {
+      every bad in bulletins.parse_all(contents).bad_lines { bad_lines.has(bad) }
     }
 
     batch = bulletins.parse_all(read_input(file))
@@ -206,6 +228,19 @@ fn account(folder: Path, span: Span, reason: Words) -> Text {
 }
 
 fn dismiss(folder: Path, range: LineRange) -> Text {
+  // It clears just the lines in the range that were there, and changes nothing else.
+  claim if succeeds { store.change returned _ }
+  claim before store.encode(now) {
+    last store.decode returned found
+      and found is some(was)
+      and identical(now.register, was.register)
+      and identical(now.handovers, was.handovers)
+      and now.refused.lines.size == was.refused.lines.size
+      and every number: Int {
+        now.refused.is_waiting(number) == (was.refused.is_waiting(number) and not range.has(number))
+      }
+  }
+
   store.change(folder, (edit station) => {
     "Dismissed {station.dismiss(range).with_noun("line", "lines")}.\n"
   })

@@ -6,7 +6,7 @@ import ./briefing { Briefing }
 import ./bulletins { Wording }
 import ./geometry { Area }
 import ./numbers { Number }
-import ./refused_lines { RefusedLines }
+import ./refused_lines { RefusedLine, RefusedLines }
 import ./register { Register, Version }
 import ./roster { Sector }
 import ./station { Station }
@@ -19,16 +19,25 @@ pub fn missing(register: Register) -> Text {
 }
 
 pub fn refused_lines(refused: RefusedLines) -> Text {
+  claim shows_refused(result, refused)
+
   var entries = ""
   for at, line in refused.lines {
-    if line.is_dismissed { continue }
-    entries.add(
-      "  {at + 1}: {printf.replace_control_chars(line.reason)}\n{indented(quoted(line.text))}"
-    )
+    if not line.is_dismissed { entries.add(refused_entry(at + 1, line)) }
   }
 
   if entries.is_empty() { return "" }
   "\nRefused lines, which may be warnings for any sector:\n" + entries
+}
+
+spec fn shows_refused(page: [u8], refused: RefusedLines) -> Bool {
+  every at, line in refused.lines {
+    line.is_dismissed or page.contains(refused_entry(at + 1, line))
+  }
+}
+
+fn refused_entry(number: Int, line: RefusedLine) -> Text {
+  "  {number}: {printf.replace_control_chars(line.reason)}\n{indented(quoted(line.text))}"
 }
 
 pub fn explanations(register: Register) -> Text {
@@ -88,6 +97,9 @@ pub fn sheet(station: Station, officer: Str, now: Moment, invocation: Invocation
       shows(result, station.handovers[officer].briefing, number, station.sectors_of(officer))
     }
   }
+
+  // So is each refused line that hasn't been dismissed.
+  claim if succeeds { shows_refused(result, station.refused) }
 
   sectors = station.sectors_of(officer)
   handover = station.handovers[officer]

@@ -34,9 +34,11 @@ pub Station is Json { is_saved = true }
 
 // What every command has to keep, whatever it's for.
 pub spec fn Station.may_follow(self, was: Station) -> Bool {
-  @register.keeps_all_of(was.register) and every officer: Text {
-    every number: Number { @keeps_briefing(was, officer, number) }
-  }
+  @register.keeps_all_of(was.register)
+    and @refused.keeps_all_of(was.refused)
+    and every officer: Text {
+      every number: Number { @keeps_briefing(was, officer, number) }
+    }
 }
 
 // What an officer has acknowledged only changes to what their sheet said, and that's the only way
@@ -73,6 +75,8 @@ pub fn Station.keep_refused(edit self, bad_lines: [BadLine]) { @refused.add_all(
 
 // Dismisses the refused lines in `range` that are waiting, and returns how many there were.
 pub fn Station.dismiss(edit self, range: LineRange) -> Int {
+  claim identical(self, Station { ..old self, refused: @refused })
+
   count = @refused.dismiss(range)
   if count == 0 { fail Refusal.none_to_dismiss(range) }
   count
@@ -160,6 +164,7 @@ spec fn concerns(roster: Roster, officer: Str, version: Version) -> Bool {
 pub fn Station.brief(edit self, officer: Str) {
   claim succeeds == @roster.officers.has(officer)
   claim identical(@register, old @register) and identical(@roster, old @roster)
+  claim @refused == old @refused
 
   // A warning in the officer's sectors is on the sheet, unless they've acknowledged these words.
   claim if succeeds {
@@ -265,6 +270,7 @@ pub fn Station.brief(edit self, officer: Str) {
 // chosen, and returns their numbers.
 pub fn Station.acknowledge(edit self, officer: Str, sheet: Int, chosen: [Number]) -> List<Number> {
   claim identical(@register, old @register) and identical(@roster, old @roster)
+  claim @refused == old @refused
   claim succeeds
     == (@roster.officers.has(officer)
       and (old @handovers).get(officer) is some(latest)

@@ -48,7 +48,8 @@ pub fn set_up(folder: Path, roster: Roster) {
       and (found is none
         or (found is some(was)
           and identical(now.register, was.register)
-          and identical(now.handovers, was.handovers)))
+          and identical(now.handovers, was.handovers)
+          and identical(now.refused, was.refused)))
   }
 
   io.make_folders(folder)
