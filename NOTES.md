@@ -1,21 +1,10 @@
 # Notes
 
 ## Open questions about the spec
-- **What does a bulletin look like?** The spec gives no format. Here it's a line of JSON, an
-  amendment restates the whole warning, and revision numbers put amendments in order. A real feed
-  needs converting to that.
-- **What accounts for a skipped number?** Here, any bulletin about it, or a recorded explanation,
-  such as "never issued". An explanation never hides a warning.
-- **Which wording is current if two bulletins give one revision different words or areas?** Here
-  both are, and both are shown as a conflict until a higher revision settles it.
 - **Does a temporary warning lapse by itself?** Here it doesn't. Only a cancellation ends it.
-- **Can an explanation be taken back?** Here it can't. If SG-200/27 is a slip for SG-2/27, and
-  SG-2..199/27 are explained away, no number below 200 is listed as missing for the rest of the
-  year. An explanation could instead lapse once a bulletin in its range arrives. A mistyped
-  cancellation or revision number can't be taken back either.
-- **Should a state that was edited by hand be refused?** Here it's accepted if it's well formed, so
-  an officer whose sector is misspelled there loses its warnings. A checksum would catch that, but
-  would also stop a repair by hand.
+- **Does rule 8 cover an `ingest` that stops at a file that it can't read?** Here it doesn't. That
+  run exits 2 and saves nothing, so the lines that it had already reported as refused, like its good
+  ones, only reach the sheets when it's run again. It could save just the refused lines.
 
 ## Rules that must always hold
 1. A canceled warning stays canceled, even if its original or an amendment arrives later.
@@ -37,23 +26,26 @@
   one of its year arrives, and a lost amendment or cancellation can't be noticed at all.
 - Missing numbers and refused lines are on every officer's sheet. They don't change its number, and
   acknowledging doesn't clear them.
-- A refused line is saved without the ASCII space around it, with the reason that was first reported.
+- A refused line is saved without the ASCII space around it, and with the first reason reported.
   It's a repeat only if its bytes are the same, so two lines may print alike.
 - `dismiss` takes a range with 0 in it as malformed, as `account` does.
+- Any bulletin about a skipped number accounts for it, and so does an explanation, which never hides
+  a warning. An explanation, a cancellation or a revision number can't be taken back.
 - `missing` shows a reason against just the numbers that it cleared, and that still have no
   bulletin. A reason with no such number left isn't shown.
 - An amendment that arrives before its original is in force at once.
 - Every higher revision needs a new acknowledgment, even if its words and area are the same.
-- A warning with conflicting wordings touches a sector if any of them does. They're printed in the
-  order in which they first arrived.
+- If two bulletins give one revision different words or areas, both stand, and are shown as a
+  conflict until a higher revision settles it. The warning touches a sector if any of them does.
+  They're printed in the order in which they first arrived.
 - A boundary counts as touching, so a warning on the line between two sectors is in both.
 - A polygon's edges are straight in latitude and longitude, and take the short way round the world.
   One that reaches across both the prime meridian and the 180th is refused, and so is a bulletin's
   that has an edge from 180-00W to 180-00E, or back.
 - A sector whose boundary crosses itself is refused even if it does so exactly at a corner. A
   warning's polygon may cross itself or double back, and water that it circles twice is inside it.
-- A bulletin with an unknown field is refused. If one of its files can't be read, `ingest` exits 2
-  and saves nothing, not even the lines that it has refused so far.
+- A bulletin with an unknown field is refused. If one of its files can't be read, `ingest` saves
+  nothing.
 - A warning that's announced and canceled between an officer's sheets is on neither.
 - A sheet gets a new number when its items change, and the old number can't then be acknowledged.
   Printing the same items again keeps the number.
@@ -63,4 +55,6 @@
   acknowledged too.
 - An officer is known by their exact name, and gets their acknowledgments back if they're taken off
   the roster and put on again. There's no sign-in: anyone who can write the state can acknowledge.
-- Only `setup` starts a new state. A state that's damaged is reported, and never overwritten.
+- Only `setup` starts a new state. A state that's damaged is reported, and never overwritten. An
+  edit by hand is accepted if it's well formed.
+- A sector or a warning that's already in the state stays as it is, even if it would now be refused.

@@ -21,6 +21,9 @@ in their sectors.
     navwarn account SG-4/27 "Never issued"     # explain a number, or a range, that won't arrive
     navwarn dismiss 1..9                       # clear refused lines, once they've been dealt with
 
+**An explanation is permanent, so check a large gap first.** If SG-200/27 is a slip for SG-2/27, and
+you explain away SG-2..199/27, that year's later gaps below 200 are never listed.
+
 The state is one file in the folder that `--data` or `NAVWARN_DATA` names, or else in
 `./navwarn-data`. Officers who share that folder can run commands at the same time.
 
@@ -92,7 +95,8 @@ end with the state that's handed over to be saved.
   bulletin. Lines are told apart by their exact bytes, less the space around them. That the reason
   is the one reported, and that a repeat isn't saved again, are only tested.
 - The page that `brief` makes has an entry for each refused line that hasn't been dismissed. What
-  the entry spells out, that dismissed lines are left off, and the page of `missing` are only tested.
+  the entry spells out, that dismissed lines are left off, and the page that `missing` makes are
+  only tested.
 - `dismiss` clears just the waiting lines in its range, and changes no warning, missing number or
   acknowledgment. Reading the range, the count that it prints and when it refuses are only tested.
 
