@@ -43,16 +43,16 @@ A number is a series, a serial and a two-digit year, as in `SG-12/27` or `NAVARE
 position is in degrees and minutes, with up to four decimal places. A line that can't be read is
 reported and refused, and the others are taken in. Since it may have been a warning, it's saved, and
 shown with its reason on every officer's sheet and by `missing`. Refused lines are numbered from 1
-as they arrive, and one that has been saved before isn't saved again, even if it was
-dismissed. `dismiss 1` or `dismiss 1..9` clears those in its range that are waiting, for everyone,
-and never one that arrives later. Sending a corrected bulletin doesn't clear the line.
+as they arrive, and one that has been saved before isn't saved again, even if it was dismissed.
+`dismiss 1` or `dismiss 1..9` clears those in its range that are waiting, for everyone, and never
+one that arrives later. Sending a corrected bulletin doesn't clear the line.
 
 [examples/roster.json](examples/roster.json) shows a roster: each sector's corners in order, and
-each officer's sectors. `setup` refuses a sector whose boundary crosses itself or turns straight back
-along the edge that it came by, or whose corners are all one place. So a jetty needs some width. A
-corner that's repeated in a row counts once, and the last joins the first. A boundary may otherwise
-touch or run along itself, to go round an island. **Other misordered corners may go unnoticed,** and
-drop part of a sector with its warnings, so check a new sector on a chart.
+each officer's sectors. `setup` refuses a sector whose boundary crosses itself or turns straight
+back along the edge that it came by, or whose corners are all one place. So a jetty needs some
+width. A corner that's repeated in a row counts once, and the last joins the first. A boundary may
+otherwise touch or run along itself, to go round an island. **Other misordered corners may go
+unnoticed,** and drop part of a sector with its warnings, so check a new sector on a chart.
 
 [NOTES.md](NOTES.md) has the finer rules, and the open questions.
 

@@ -31,7 +31,7 @@ pub fn parse(source: [u8]) -> Roster {
 
     if area.doubles_back() {
       fail Refusal {
-        reason: "sector {name} turns straight back: list its corners in order, and give it some width",
+        reason: "sector {name} turns straight back: put its corners in order, or widen it",
       }
     }
 
