@@ -1,31 +1,36 @@
 # Notes
 
 ## Open questions about the spec
-- **Does a temporary warning lapse by itself?** Here it doesn't. Only a cancellation ends it.
-- **Does rule 8 cover an `ingest` that stops at a file that it can't read?** Here it doesn't. That
-  run exits 2 and saves nothing, so the lines that it had already reported as refused, like its good
-  ones, only reach the sheets when it's run again. It could save just the refused lines.
+- **Does an officer who has acknowledged a warning's end hear any more of it while it stays ended?**
+  Here they don't, whether it's then canceled or reworded, since it's no hazard either way. It could
+  come back under CANCELED, or under ENDED in its new words.
 
 ## Rules that must always hold
 1. A canceled warning stays canceled, even if its original or an amendment arrives later.
-2. The warnings in force, and their wording, don't depend on the order in which bulletins arrive,
-   or on how often.
+2. The warnings in force at a given time, and their wording, don't depend on the order in which
+   bulletins arrive, or on how often.
 3. Every skipped serial number is listed until it's accounted for.
 4. A warning that touches my sector is on every sheet of mine until I acknowledge its current
    wording.
-5. I only ever acknowledge what was on my own sheet, and never a wording that came in after it.
-6. If I was told of a warning, I'm told when it's canceled or leaves my sectors.
+5. I only ever acknowledge what my own sheet said, however much time has passed since, and never a
+   wording that came in after it.
+6. If I was told of a warning, I'm told when it ends, is canceled or leaves my sectors.
 7. Nothing that was saved is lost to a crash, or to a colleague's command at the same moment.
-8. Every line that `ingest` refused is on every officer's sheet until someone dismisses it.
+8. Every line that `ingest` refused is on every officer's sheet until someone dismisses it. An
+   `ingest` that stops at a file that it can't read saves nothing, and so doesn't count.
 9. Dismissing changes no warning, missing number or acknowledgment.
 10. Only `setup` changes the sectors or who watches them.
+11. Time alone never ends a warning for good. What's in force depends only on the bulletins and this
+    run's time, whatever times earlier runs had.
+12. If I acknowledged a warning as not yet started, I'm told when it has started, unless it's gone
+    by then.
 
 ## Other rules
 - Each series counts from 1 every year, so a center that starts in mid-year sees the earlier numbers
   as missing until it takes them in or explains them. A lost number can't be noticed until a higher
   one of its year arrives, and a lost amendment or cancellation can't be noticed at all.
-- Missing numbers and refused lines are on every officer's sheet. They don't change its number, and
-  acknowledging doesn't clear them.
+- Missing numbers and refused lines are on every officer's sheet. They and the next 24 hours don't
+  change its number, and acknowledging doesn't clear them.
 - A refused line is saved without the ASCII space around it, and with the first reason reported.
   It's a repeat only if its bytes are the same, so two lines may print alike.
 - `dismiss` takes a range with 0 in it as malformed, as `account` does.
@@ -35,9 +40,22 @@
   bulletin. A reason with no such number left isn't shown.
 - An amendment that arrives before its original is in force at once.
 - Every higher revision needs a new acknowledgment, even if its words and area are the same.
-- If two bulletins give one revision different words or areas, both stand, and are shown as a
-  conflict until a higher revision settles it. The warning touches a sector if any of them does.
-  They're printed in the order in which they first arrived.
+- If two bulletins give one revision different words, areas or times, both stand, and are shown as a
+  conflict until a higher revision settles it. The warning touches a sector if any of them does, and
+  runs from their earliest start to their latest end, with any gap between them. They're printed in
+  the order in which they first arrived.
+- A `from` or `until` of `null` is refused, as is a cancellation that has either. `--now` takes just
+  the times that a bulletin may have. Without it, the clock is read once, as the run begins.
+- `ingest` says "already ended" of a warning as that line left it, even if a later line extends it.
+- An amendment or a conflicting wording can extend an ended warning. It's then NEW to anyone who
+  acknowledged its end.
+- When a run's time is earlier again, a warning that was acknowledged as started or ended, and now
+  hasn't, is NEW. So is one that was waiting under STARTED or ENDED, and is again just as the
+  officer acknowledged it. One whose acknowledged wording has changed is AMENDED, whatever the time.
+- CANCELED comes ahead of ENDED, and ENDED ahead of NO LONGER IN YOUR SECTORS, when several apply.
+  None of them marks a warning as not yet started.
+- The next 24 hours have one start and one end for a warning whose wordings conflict, each with the
+  text of every wording, even if the texts are the same.
 - A boundary counts as touching, so a warning on the line between two sectors is in both.
 - A polygon's edges are straight in latitude and longitude, and take the short way round the world.
   One that reaches across both the prime meridian and the 180th is refused, and so is a bulletin's
@@ -46,13 +64,14 @@
   warning's polygon may cross itself or double back, and water that it circles twice is inside it.
 - A bulletin with an unknown field is refused. If one of its files can't be read, `ingest` saves
   nothing.
-- A warning that's announced and canceled between an officer's sheets is on neither.
+- A warning that's announced and then canceled or ended between an officer's sheets is on neither.
 - A sheet gets a new number when its items change, and the old number can't then be acknowledged.
-  Printing the same items again keeps the number.
+  Printing the same items again keeps the number. An item has changed if it starts or ends while
+  it's waiting, or if it's reworded while it's under ENDED.
 - Each folder numbers its own sheets. So the command at the foot of a sheet or a confirmation names
   the folder, as it was given, if `--data` or `NAVWARN_DATA` chose it.
-- Cancellations and warnings that have left an officer's sectors stay on the sheet until they're
-  acknowledged too.
+- Cancellations, ends and warnings that have left an officer's sectors stay on the sheet until
+  they're acknowledged too.
 - An officer is known by their exact name, and gets their acknowledgments back if they're taken off
   the roster and put on again. There's no sign-in: anyone who can write the state can acknowledge.
 - Only `setup` starts a new state. A state that's damaged is reported, and never overwritten. An
