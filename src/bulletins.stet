@@ -4,11 +4,12 @@ import system
 import unicode
 import ./geometry { Area }
 import ./numbers { Number }
+import ./times { Time }
 
 pub type Words = Text where not unicode.trim(it).is_empty(), "can't be blank"
 
-// What a warning says, and where. An officer has to acknowledge a change to either.
-pub data Wording { text: Words, area: Area }
+// What a warning says, where and when. An officer has to acknowledge a change to any of those.
+pub data Wording { text: Words, area: Area, from: Time? = none, until: Time? = none }
 pub Wording is Json
 
 // The announcement is revision 0, and each amendment has a higher one than the last.
@@ -20,8 +21,20 @@ pub type Action = word(revision: Revision, wording: Wording) | cancel
 type Line = announce(Announcement) | amend(Amendment) | cancel(Cancellation)
 Line is Json { tag = :member("action") }
 
-data Announcement { number: Number, text: Words, area: SentArea }
-data Amendment { number: Number, revision: LaterRevision, text: Words, area: SentArea }
+data Announcement { number: Number, text: Words, area: SentArea, from: Time?, until: Time? }
+Announcement is Json { null_is_none = false }
+
+data Amendment {
+  number: Number,
+  revision: LaterRevision,
+  text: Words,
+  area: SentArea,
+  from: Time?,
+  until: Time?,
+}
+
+Amendment is Json { null_is_none = false }
+
 data Cancellation { number: Number }
 type LaterRevision = Int where it >= 1
 
@@ -40,16 +53,20 @@ pub fn parse(line: [u8]) -> Bulletin {
   }
 
   match decoded {
-    :announce(Announcement { number, text, area }) => Bulletin {
-      number,
-      action: :word(0, Wording { text, area }),
-    }
-    :amend(Amendment { number, revision, text, area }) => Bulletin {
-      number,
-      action: :word(revision, Wording { text, area }),
-    }
+    :announce(Announcement { number, text, area, from, until }) =>
+      worded(number, 0, Wording { text, area, from, until })
+    :amend(Amendment { number, revision, text, area, from, until }) =>
+      worded(number, revision, Wording { text, area, from, until })
     :cancel(Cancellation { number }) => Bulletin { number, action: :cancel }
   }
+}
+
+fn worded(take number: Number, revision: Revision, take wording: Wording) -> Bulletin {
+  if wording.from is some(from) and wording.until is some(until) and until.moment <= from.moment {
+    fail Refusal { reason: `"until": must be after the warning's start` }
+  }
+
+  Bulletin { number, action: :word(revision, wording) }
 }
 
 pub data BadLine { line_number: Int, text: Text, reason: Text }

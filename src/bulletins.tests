@@ -39,6 +39,41 @@ test "a bulletin that's cut short is refused" {
   expect parse(line[..each(0..line.size)]) fails Refusal { .. }
 }
 
+fn timed_line(fields: Str) -> Text {
+  "\{\"action\":{each(`"announce"`, `"amend","revision":1`)},{buoy},{fields}}"
+}
+
+fn times_of(line: Str) -> (Text?, Text?) {
+  :word(_, wording) = parse(line).action else panic("it has words")
+  (wording.from.map(from => "{from}"), wording.until.map(until => "{until}"))
+}
+
+test "a wording may have a start, an end or both" {
+  (from, until) = ("2027-01-20T16:00Z", "2027-01-20T16:01Z")
+  expect times_of(timed_line("\"from\":\"{from}\"")) == (from, none)
+  expect times_of(timed_line("\"until\":\"{until}\"")) == (none, until)
+  expect times_of(timed_line("\"until\":\"{until}\",\"from\":\"{from}\"")) == (from, until)
+}
+
+test "a time that can't be read is refused by its field's name" {
+  field = each(`"from"`, `"until"`)
+  value = each(`"2027-01-20T16:00"`, `"2027-02-30T16:00Z"`, `""`, "2027", "true", "[]")
+  expect refusal(timed_line("{field}:{value}")).starts_with("{field}: must be ")
+  expect refusal(timed_line("{field}:null")) == "{field}: is null"
+}
+
+test "an end that isn't after the start is refused" {
+  until = each(`"2027-01-20T16:00Z"`, `"2027-01-20T15:59Z"`, `"2026-12-31T23:00Z"`)
+  expect refusal(timed_line(`"from":"2027-01-20T16:00Z","until":` + until))
+    == `"until": must be after the warning's start`
+}
+
+test "a cancellation can't be put off to a later time" {
+  expect parse(`{"action":"cancel","number":"SG-1/27","from":"2027-01-20T16:00Z"}`) fails Refusal {
+    ..,
+  }
+}
+
 // The two spellings of the 180th meridian, its neighbors, and some others.
 table Meridian | east: Int {
   west_180     | -180

@@ -756,6 +756,40 @@ test "refused lines that differ only in what can't be printed are each shown" wi
   ])
 }
 
+// Gives a bulletin's line these times, which are days of January 2027 such as 20T16:00.
+fn timed(line: Str, from: Str? = none, until: Str? = none) -> Text {
+  var fields = ""
+  if from is some(day) { fields.add("\"from\":\"2027-01-{day}Z\",") }
+  if until is some(day) { fields.add("\"until\":\"2027-01-{day}Z\",") }
+  "\{{fields}{line[1..]}"
+}
+
+test "times are part of the wording, and are printed after the place" with scenarios {
+  with_station(() => {
+    works = worded("SG-1/27", 0, "Works")
+    _ = send(timed(works, from: "20T16:00", until: "22T09:00"))
+    expect send(timed(works, from: "20T16:00", until: "22T09:00")).contains("already received")
+    expect send(timed(works, from: "20T16:00")).contains("CONFLICT")
+    expect output_of("list") == """
+      1 warning in force.
+
+      SG-1/27, in west
+        CONFLICTING WORDING 1 of 2:
+        | Works
+        Point: 01-10.00N 103-45.00E
+        From:  2027-01-20 16:00 UTC
+        Until: 2027-01-22 09:00 UTC
+        CONFLICTING WORDING 2 of 2:
+        | Works
+        Point: 01-10.00N 103-45.00E
+        From:  2027-01-20 16:00 UTC
+
+      """
+    _ = send(worded("SG-1/27", 1, "Works"))
+    expect output_of("list").ends_with("in west\n  | Works\n  Point: 01-10.00N 103-45.00E\n")
+  })
+}
+
 fn bulletin_line(warning: Warning, revision: Int, saying: Saying, place: Place) -> Text {
   action = if revision == 0 { `"announce"` } else { `"amend","revision":` + "{revision}" }
   wording = "\"text\":{saying.sent},\"area\":{place.site().sent}"

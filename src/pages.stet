@@ -1,7 +1,6 @@
 // The text that officers read.
 import printf
 import shlex
-import time
 import ./briefing { Briefing }
 import ./bulletins { Wording }
 import ./geometry { Area }
@@ -10,6 +9,7 @@ import ./refused_lines { RefusedLine, RefusedLines }
 import ./register { Register, Version }
 import ./roster { Sector }
 import ./station { Station }
+import ./times
 
 pub fn missing(register: Register) -> Text {
   spans = register.missing()
@@ -103,7 +103,7 @@ pub fn sheet(station: Station, officer: Str, now: Moment, invocation: Invocation
 
   sectors = station.sectors_of(officer)
   handover = station.handovers[officer]
-  top = "HANDOVER SHEET for {officer}\nSectors: {names(sectors)}\nPrinted: {clock_time(now)}\n"
+  top = "HANDOVER SHEET for {officer}\nSectors: {names(sectors)}\nPrinted: {times.printed(now)}\n"
   middle = changes(station.register, handover.briefing, sectors)
   var bottom = "\n" + missing(station.register) + refused_lines(station.refused)
   if not handover.briefing.waiting.is_empty() {
@@ -209,11 +209,6 @@ fn item(register: Register, briefing: Briefing, number: Number, sectors: [Sector
 
 fn indented(text: Str) -> Text { text.lines().map(line => "  {line}\n").join("") }
 
-fn clock_time(moment: Moment) -> Text {
-  clock = time.time_of_day(moment)
-  "{time.date(moment)} {clock.hour.zero_pad(2)}:{clock.minute.zero_pad(2)} UTC"
-}
-
 fn names(sectors: [Sector]) -> Text { sectors.map(sector => sector.name).join(", ") }
 
 fn entry(number: Number, version: Version, sectors: [Sector]) -> Text {
@@ -238,7 +233,12 @@ fn wordings(version: Version) -> Text {
   text
 }
 
-fn described(wording: Wording) -> Text { quoted(wording.text) + location(wording.area) }
+fn described(wording: Wording) -> Text {
+  var text = quoted(wording.text) + location(wording.area)
+  if wording.from is some(from) { text.add("  From:  {times.printed(from.moment)}\n") }
+  if wording.until is some(until) { text.add("  Until: {times.printed(until.moment)}\n") }
+  text
+}
 
 // Each line has a bar and no control characters, so that a bulletin can't pass for part of the
 // page, or erase any of it.
