@@ -5,7 +5,7 @@ import ./register { Register, Version }
 import ./roster { Sector }
 
 // Where a warning stands, as seen from an officer's sectors.
-pub type Notice = in_force(Version) | canceled | outside
+pub type Notice = in_force(Version) | ended(Version) | canceled | outside
 pub Notice is Json
 
 pub type Briefing {
@@ -20,9 +20,10 @@ pub Briefing is Json
 
 pub fn Briefing.new() -> Briefing { Briefing {} }
 
-pub fn notice_of(register: Register, sectors: [Sector], number: Number) -> Notice {
+pub fn notice_of(register: Register, sectors: [Sector], number: Number, now: Moment) -> Notice {
   if register.is_canceled(number) { return :canceled }
-  version = register.in_force(number) else return :outside
+  version = register.latest(number) else return :outside
+  if version.has_ended(now) { return :ended(version) }
   if version.touches_any(sectors) { :in_force(version) } else { :outside }
 }
 
@@ -30,17 +31,22 @@ pub fn notice_of(register: Register, sectors: [Sector], number: Number) -> Notic
 fn Briefing.is_due(self, number: Number, notice: Notice) -> Bool {
   @waiting.has(number) or match notice {
     :in_force(version) => @acknowledged.get(number) != version
-    :canceled | :outside => @acknowledged.has(number)
+    :ended(_) | :canceled | :outside => @acknowledged.has(number)
   }
 }
 
 // The items that a sheet would have if it were printed now.
-pub fn Briefing.due(self, register: Register, sectors: [Sector]) -> Map<Number, Notice> {
+pub fn Briefing.due(
+  self,
+  register: Register,
+  sectors: [Sector],
+  now: Moment,
+) -> Map<Number, Notice> {
   claim every number: Number {
     result.get(number)
       == if register.warnings.has(number)
-          and @is_due(number, notice_of(register, sectors, number)) {
-            some(notice_of(register, sectors, number))
+          and @is_due(number, notice_of(register, sectors, number, now)) {
+            some(notice_of(register, sectors, number, now))
           } else {
             none
           }
@@ -48,7 +54,7 @@ pub fn Briefing.due(self, register: Register, sectors: [Sector]) -> Map<Number, 
 
   var notices = Map<Number, Notice>()
   for number, _ in register.warnings {
-    notice = notice_of(register, sectors, number)
+    notice = notice_of(register, sectors, number, now)
     if @is_due(number, notice) { notices[number] = notice }
   }
 
@@ -56,11 +62,11 @@ pub fn Briefing.due(self, register: Register, sectors: [Sector]) -> Map<Number, 
 }
 
 // Records what a new sheet tells the officer.
-pub fn Briefing.tell(edit self, register: Register, sectors: [Sector]) {
+pub fn Briefing.tell(edit self, register: Register, sectors: [Sector], now: Moment) {
   claim identical(@acknowledged, old @acknowledged)
-  claim identical(@waiting, (old self).due(register, sectors))
+  claim identical(@waiting, (old self).due(register, sectors, now))
 
-  @waiting = @due(register, sectors)
+  @waiting = @due(register, sectors, now)
 }
 
 // Acknowledges those of these numbers that are waiting. The wording comes from the sheet and not
@@ -82,7 +88,7 @@ pub fn Briefing.acknowledge(edit self, numbers: [Number]) {
   for number in numbers {
     match @waiting.swap_remove(number) else continue {
       :in_force(version) => @acknowledged[number] = version
-      :canceled | :outside => _ = @acknowledged.swap_remove(number)
+      :ended(_) | :canceled | :outside => _ = @acknowledged.swap_remove(number)
     }
   }
 }
@@ -90,6 +96,6 @@ pub fn Briefing.acknowledge(edit self, numbers: [Number]) {
 pub spec fn Notice.version(self) -> Version? {
   match self {
     :in_force(version) => version
-    :canceled | :outside => none
+    :ended(_) | :canceled | :outside => none
   }
 }

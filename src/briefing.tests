@@ -16,9 +16,10 @@ fn Watch.acknowledge(edit self) { @briefing.acknowledge([number("SG-1/27")]) }
 // Prints a sheet, and returns what it says of SG-1/27.
 fn Watch.brief(edit self) -> Text {
   sectors = roster.parse(roster_json).all_sectors().filter(sector => sector.name == @sector)
-  @briefing.tell(@register, sectors)
+  @briefing.tell(@register, sectors, Moment.epoch())
   match @briefing.waiting.get(number("SG-1/27")) else return "nothing" {
     :in_force(version) => version.wordings.map(wording => "{wording.text}").join(" or ")
+    :ended(_) => "ended"
     :canceled => "canceled"
     :outside => "outside"
   }

@@ -12,6 +12,10 @@ pub type Words = Text where not unicode.trim(it).is_empty(), "can't be blank"
 pub data Wording { text: Words, area: Area, from: Time? = none, until: Time? = none }
 pub Wording is Json
 
+pub fn Wording.has_ended(self, now: Moment) -> Bool {
+  @until is some(until) and until.moment <= now
+}
+
 // The announcement is revision 0, and each amendment has a higher one than the last.
 pub type Revision = Int where it >= 0
 

@@ -13,6 +13,7 @@ import ./register { Register }
 import ./roster
 import ./station { Refusal, Station }
 import ./store
+import ./times { Time }
 
 // Whatever a command saves keeps all that it has to of the state that it read.
 claim before store.encode(now) {
@@ -50,10 +51,13 @@ claim never uses Register.receive except [ingest]
 // Keeps the navigation warnings in force, and briefs each watch officer on what has changed.
 data Options {
   folder: cli.File?,  // where the state is kept (default: $NAVWARN_DATA, or ./navwarn-data)
+  now: Time?,  // run as if it were this time, such as 2027-01-20T16:00Z (default: the clock's)
   command: Command,
 }
 
-Options is cli.Cli { folder as "--data FOLDER", command as "COMMAND" }
+Options is cli.Cli {
+  folder as "--data FOLDER", now as "--now TIME", command as "COMMAND"
+}
 
 type Command =
   | setup(roster: cli.File)  // set or replace the sectors and officers
@@ -78,14 +82,15 @@ fn run(options: Options) -> Outcome {
   named_folder = options.folder?.path() else settings.path("NAVWARN_DATA")
   folder = named_folder else "navwarn-data"
   invocation = Invocation { named_folder: named_folder?.display() }
+  now = options.now?.moment else Clock.now()
   match options.command {
     :setup(file) => Outcome { output: set_up(folder, file.path()) }
-    :ingest(files) => ingest(folder, files)
-    :brief(officer) => Outcome { output: brief(folder, officer, invocation) }
+    :ingest(files) => ingest(folder, files, now)
+    :brief(officer) => Outcome { output: brief(folder, officer, now, invocation) }
     :ack(officer, sheet, chosen) => Outcome {
-      output: acknowledge(folder, officer, sheet, chosen, invocation),
+      output: acknowledge(folder, officer, sheet, chosen, now, invocation),
     }
-    :list(officer) => Outcome { output: list(folder, officer) }
+    :list(officer) => Outcome { output: list(folder, officer, now) }
     :missing => Outcome { output: missing(folder) }
     :account(span, reason) => Outcome { output: account(folder, span, reason) }
     :dismiss(range) => Outcome { output: dismiss(folder, range) }
@@ -109,22 +114,22 @@ spec fn was_read(bulletin: Bulletin) -> Bool {
   any read_input(_) returned contents { bulletins.parse_all(contents).bulletins.has(bulletin) }
 }
 
-fn ingest(folder: Path, files: [cli.FileOrDash]) -> Outcome {
+fn ingest(folder: Path, files: [cli.FileOrDash], now: Moment) -> Outcome {
   // Every file is read, and what's saved has taken in each bulletin in them.
   claim if succeeds { store.change returned _ }
-  claim before store.encode(now) {
+  claim before store.encode(saved) {
     (every file in files { read_input(file) returned _ })
       and every read_input(_) returned contents {
         every bulletin in bulletins.parse_all(contents).bulletins {
-          now.register.reflects(bulletin)
+          saved.register.reflects(bulletin)
         }
       }
   }
 
   // It has every line that was refused, too.
-  claim before store.encode(now) {
+  claim before store.encode(saved) {
     every read_input(_) returned contents {
-      every bad in bulletins.parse_all(contents).bad_lines { now.refused.has(bad.text) }
+      every bad in bulletins.parse_all(contents).bad_lines { saved.refused.has(bad.text) }
     }
   }
 
@@ -157,7 +162,7 @@ fn ingest(folder: Path, files: [cli.FileOrDash]) -> Outcome {
     station.keep_refused(bad_lines)
     var receipt = ""
     for at, effect in station.receive(received) {
-      receipt.add("{received[at].number}: {effect.text}\n")
+      receipt.add(pages.receipt(received[at], effect, now))
     }
 
     receipt + pages.missing(station.register)
@@ -166,25 +171,25 @@ fn ingest(folder: Path, files: [cli.FileOrDash]) -> Outcome {
   Outcome { output, exit_code }
 }
 
-fn brief(folder: Path, officer: Str, invocation: Invocation) -> Text {
+fn brief(folder: Path, officer: Str, now: Moment, invocation: Invocation) -> Text {
   // The page is this officer's, is up to date, and is made from the very state that's saved.
   claim before store.encode(saved) {
-    last pages.sheet(shown, reader, _, _) returned _
+    last pages.sheet(shown, reader, printed_at, _) returned _
+      and printed_at == now
       and identical(shown, saved)
       and reader == officer
   }
 
   claim before store.encode(saved) {
-    any Station.brief(briefed, reader) returned _ {
-      identical(briefed, saved) and reader == officer
+    any Station.brief(briefed, reader, briefed_at) returned _ {
+      identical(briefed, saved) and reader == officer and briefed_at == now
     }
   }
 
   claim if succeeds { last pages.sheet returned page and page == result }
 
-  now = Clock.now()
   store.change(folder, (edit station) => {
-    station.brief(officer)
+    station.brief(officer, now)
     pages.sheet(station, officer, now, invocation)
   })
 }
@@ -194,15 +199,16 @@ fn acknowledge(
   officer: Str,
   sheet: Int,
   chosen: [Number],
+  now: Moment,
   invocation: Invocation,
 ) -> Text {
   store.change(folder, (edit station) => {
     acknowledged = station.acknowledge(officer, sheet, chosen)
-    pages.acknowledgment(station, officer, acknowledged, invocation)
+    pages.acknowledgment(station, officer, acknowledged, now, invocation)
   })
 }
 
-fn list(folder: Path, officer: Str?) -> Text {
+fn list(folder: Path, officer: Str?, now: Moment) -> Text {
   station = store.load(folder)
   sectors = if officer is some(name) {
     station.sectors_of(name)
@@ -210,7 +216,7 @@ fn list(folder: Path, officer: Str?) -> Text {
     station.roster.all_sectors()
   }
 
-  pages.in_force(station.register, sectors, only_touching: officer is not none)
+  pages.in_force(station.register, sectors, now, only_touching: officer is not none)
 }
 
 fn missing(folder: Path) -> Text {

@@ -790,6 +790,130 @@ test "times are part of the wording, and are printed after the place" with scena
   })
 }
 
+// Runs a command at a time in January 2027, such as 20T16:00.
+fn output_at(day: Str, command: Str, input: Str = "") -> Text {
+  output_of("--now 2027-01-{day}Z {command}", input)
+}
+
+// The headings and first lines of Tan's sheet at that time, and the number that it ends with.
+fn outline(day: Str) -> Text {
+  output_at(day, "brief tan")
+    .lines()
+    .filter(line => line.starts_with("== ") or line.starts_with("SG-") or line.starts_with("When"))
+    .map(line => line.cut_text("navwarn ack tan ").1 else line)
+    .join(" / ")
+}
+
+// Tan reads sheet 1 on the 10th, with works that run from `from` until 09:00 on the 22nd.
+fn with_works(from: Str?, scene: fn()) {
+  with_station(() => {
+    _ = send(timed(worded("SG-1/27", 0, "Works"), from, until: "22T09:00"))
+    _ = outline("10T00:00")
+    scene()
+  })
+}
+
+test "--now replaces the clock, and printed commands don't repeat it" with scenarios {
+  with_station(() => {
+    _ = send(worded("SG-1/27", 0, "Wreck"))
+    sheet =
+      output_of(each("--now 2099-12-31T23:59Z brief tan", "brief tan --now=2099-12-31T23:59Z"))
+    expect sheet.contains("\nPrinted: 2099-12-31 23:59 UTC\n") and suggested(sheet) == "ack tan 1"
+    expect output_of("brief tan").contains("\nPrinted: 2027-03-01 09:00 UTC\n")
+  })
+}
+
+test "a malformed --now does nothing" with scenarios {
+  with_station(() => {
+    saved = read_file(state_file)
+    now = each("2027-01-20T16:00", "2027-02-30T16:00Z", "2100-01-01T00:00Z", "''")
+    outcome = run_command("--now {now} {each("brief tan", "missing")}")
+    expect (outcome.exit_code, outcome.stdout) == (2, "") and outcome.stderr.contains("--now")
+    expect read_file(state_file) == saved
+  })
+}
+
+test "a warning ends on the minute, by the clock too, and its number isn't missing" with scenarios {
+  with_works(none, () => {
+    _ = send(canceled("SG-2/27"))
+    expect output_at("22T09:00", "list") == "0 warnings in force.\n"
+    expect output_at("22T08:59", "list").starts_with("1 warning in force.\n")
+    expect output_of("list tan") == "0 warnings in force in west.\n"
+    expect output_of("missing") == "No numbers are missing.\n"
+  })
+}
+
+test "ingest says that a warning has already ended, as each line leaves it" with scenarios {
+  with_station(() => {
+    lines = [
+      (0, "20T16:00"),
+      (1, "20T16:01"),
+      (2, "20T15:00"),
+      (2, "20T15:00"),
+      (2, "19T00:00"),
+    ].map(((revision, until)) => timed(worded("SG-1/27", revision, "Works"), until: until))
+    expect output_at("20T16:00", "ingest -", lines.join("") + lines[0] + canceled("SG-1/27")) == """
+      SG-1/27: already ended
+      SG-1/27: amended
+      SG-1/27: already ended
+      SG-1/27: no change, already received
+      SG-1/27: CONFLICT: another bulletin words this revision differently, so both stand
+      SG-1/27: no change, a later revision has been received
+      SG-1/27: canceled
+      No numbers are missing.
+
+      """
+  })
+}
+
+test "an end is on the sheets of those who were told, until they acknowledge it" with scenarios {
+  with_works(none, () => {
+    if each(true, false) { _ = output_of("ack tan 1") }
+    for _ in 0..2 {
+      expect outline("22T09:00") == "== ENDED (1) == / SG-1/27, in west / 2"
+    }
+
+    _ = send(timed(worded("SG-1/27", 1, "Works done", in_east), until: "21T00:00"))
+    expect outline("22T09:00") == "== ENDED (1) == / SG-1/27, revision 1, outside the sectors / 3"
+    expect output_at("22T09:00", "ack tan 3") == "tan, sheet 3: acknowledged SG-1/27.\n"
+    expect outline("22T09:00") == ""
+    expect output_at("22T09:00", "brief nair").contains(no_changes)
+  })
+}
+
+test "a cancellation comes ahead of an end, and can't be extended" with scenarios {
+  with_works(none, () => {
+    _ = send(canceled("SG-1/27"))
+    expect outline("23T00:00") == "== CANCELED (1) == / SG-1/27, in west / 2"
+    _ = output_of("ack tan 2")
+    _ = send(timed(worded("SG-1/27", 1, "Works"), until: "30T00:00"))
+    expect outline("23T00:00") == ""
+  })
+}
+
+test "a warning that's extended is new to those who acknowledged its end" with scenarios {
+  (has_acknowledged, heading) = each((true, "NEW"), (false, "AMENDED"))
+  with_works(none, () => {
+    _ = output_of("ack tan 1")
+    _ = outline("23T00:00")
+    _ = send(timed(worded("SG-1/27", each(0, 1), "Works"), until: "30T00:00"))
+    if has_acknowledged {
+      expect output_at("23T00:00", "ack tan 2").contains("Still to acknowledge: SG-1/27.")
+    }
+
+    expect outline("23T00:00").starts_with("== {heading} (1) == / SG-1/27")
+  })
+}
+
+test "a clock that was fast doesn't end a warning for good" with scenarios {
+  with_works(none, () => {
+    _ = output_of("ack tan 1")
+    _ = outline("23T00:00")
+    if each(true, false) { _ = output_at("23T00:00", "ack tan 2") }
+    expect outline("11T00:00") == "== NEW (1) == / SG-1/27, in west / 3"
+  })
+}
+
 fn bulletin_line(warning: Warning, revision: Int, saying: Saying, place: Place) -> Text {
   action = if revision == 0 { `"announce"` } else { `"amend","revision":` + "{revision}" }
   wording = "\"text\":{saying.sent},\"area\":{place.site().sent}"

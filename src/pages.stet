@@ -2,14 +2,21 @@
 import printf
 import shlex
 import ./briefing { Briefing }
-import ./bulletins { Wording }
+import ./bulletins { Bulletin, Wording }
 import ./geometry { Area }
 import ./numbers { Number }
 import ./refused_lines { RefusedLine, RefusedLines }
-import ./register { Register, Version }
+import ./register { Effect, Register, Version }
 import ./roster { Sector }
 import ./station { Station }
 import ./times
+
+// What `ingest` says of a bulletin. One that's new or amends its warning is then its only wording.
+pub fn receipt(bulletin: Bulletin, effect: Effect, now: Moment) -> Text {
+  has_ended = bulletin.action is :word(_, wording) and wording.has_ended(now)
+  said = if has_ended and effect is :new | :amended { "already ended" } else { effect.text }
+  "{bulletin.number}: {said}\n"
+}
 
 pub fn missing(register: Register) -> Text {
   spans = register.missing()
@@ -54,10 +61,10 @@ pub fn explanations(register: Register) -> Text {
 }
 
 // Lists the warnings in force. With `only_touching`, it leaves out those outside these sectors.
-pub fn in_force(register: Register, sectors: [Sector], only_touching: Bool) -> Text {
+pub fn in_force(register: Register, sectors: [Sector], now: Moment, only_touching: Bool) -> Text {
   var entries = "", count = 0
   for number in register.warnings.keys().sorted() {
-    version = register.in_force(number) else continue
+    version = register.in_force(number, now) else continue
     if only_touching and not version.touches_any(sectors) { continue }
     entries.add("\n" + entry(number, version, sectors))
     count += 1
@@ -85,6 +92,7 @@ fn Invocation.command(self, name: Str, operands: [Text]) -> Text {
 table Section | heading: Str {
   new         | "NEW"
   amended     | "AMENDED"
+  ended       | "ENDED"
   canceled    | "CANCELED"
   outside     | "NO LONGER IN YOUR SECTORS"
 }
@@ -117,7 +125,7 @@ pub fn sheet(station: Station, officer: Str, now: Moment, invocation: Invocation
 
 spec fn shows(page: [u8], briefing: Briefing, number: Number, sectors: [Sector]) -> Bool {
   opaque
-  if briefing.waiting.get(number) is some(:in_force(version)) {
+  if briefing.waiting.get(number) is some(:in_force(version) | :ended(version)) {
     page.contains(entry(number, version, sectors))
   }
 }
@@ -168,12 +176,13 @@ pub fn acknowledgment(
   station: Station,
   officer: Str,
   numbers: [Number],
+  now: Moment,
   invocation: Invocation,
 ) -> Text {
   handover = station.handovers[officer]
   done = if numbers.is_empty() { "nothing was waiting" } else { "acknowledged {listed(numbers)}" }
   page = "{officer}, sheet {handover.sheet}: {done}.\n"
-  due = handover.briefing.due(station.register, station.sectors_of(officer)).keys()
+  due = handover.briefing.due(station.register, station.sectors_of(officer), now).keys()
   if due.is_empty() { return page }
   page + "Still to acknowledge: {listed(due)}. Run: {invocation.command("brief", [officer])}\n"
 }
@@ -183,6 +192,7 @@ fn listed(numbers: [Number]) -> Text { numbers.sorted().map(number => "{number}"
 fn section_of(briefing: Briefing, number: Number) -> Section {
   match briefing.waiting[number] {
     :in_force(_) => if replaced_version(briefing, number) is none { :new } else { :amended }
+    :ended(_) => :ended
     :canceled => :canceled
     :outside => :outside
   }
@@ -198,7 +208,7 @@ fn item(register: Register, briefing: Briefing, number: Number, sectors: [Sector
   claim shows(result, briefing, number, sectors)
 
   version = match briefing.waiting[number] {
-    :in_force(told) => told
+    :in_force(told) | :ended(told) => told
     :canceled | :outside => register.latest(number) else panic("it was on a sheet, so it has words")
   }
 

@@ -22,6 +22,14 @@ pub fn Version.touches_any(self, sectors: [Sector]) -> Bool {
   sectors.any(sector => @touches(sector.area))
 }
 
+// The latest end of any wording, or none if one of them has none.
+pub fn Version.end(self) -> Moment? {
+  if @wordings.any(wording => wording.until is none) { return none }
+  @wordings.filter_map(wording => wording.until?.moment).max()
+}
+
+pub fn Version.has_ended(self, now: Moment) -> Bool { @end() is some(end) and end <= now }
+
 // `latest` is none if only the cancellation has arrived.
 pub data Warning { is_canceled: Bool = false, latest: Version? = none }
 pub Warning is Json
@@ -64,12 +72,21 @@ pub fn Register.latest(self, number: Number) -> Version? {
   warning.latest
 }
 
-// The warning's current wording, or none if it's canceled or has never been heard of.
-pub fn Register.in_force(self, number: Number) -> Version? {
-  claim result == if @is_canceled(number) { none } else { @latest(number) }
+pub fn Register.has_ended(self, number: Number, now: Moment) -> Bool {
+  @warnings.get(number) is some(warning)
+    and warning.latest is some(version)
+    and version.has_ended(now)
+}
+
+// The warning's current wording, or none if it's canceled, has ended or has never been heard of.
+// An end is worked out afresh and never saved, since this run's clock may be wrong.
+pub fn Register.in_force(self, number: Number, now: Moment) -> Version? {
+  claim result
+    == if @is_canceled(number) or @has_ended(number, now) { none } else { @latest(number) }
 
   warning = try @warnings.get(number)
-  if warning.is_canceled { none } else { warning.latest }
+  version = try warning.latest
+  if warning.is_canceled or version.has_ended(now) { none } else { version }
 }
 
 pub spec fn Register.is_missing(self, number: Number) -> Bool {
@@ -257,13 +274,14 @@ pub fn Register.receive_all(edit self, pile: [Bulletin]) -> List<Effect> {
   effects
 }
 
-// The same bulletins, in any order and however often each comes, leave the same warnings in force,
-// in the same words, and the same numbers missing.
+// The same bulletins, in any order and however often each comes, leave the same warnings in force
+// at any time, in the same words, and the same numbers missing.
 pub fn order_is_irrelevant(
   start: Register,
   first: [Bulletin],
   second: [Bulletin],
   number: Number,
+  now: Moment,
 ) -> ProofOnly<Bool> {
   proved require every bulletin in first { second.has(bulletin) }
   proved require every bulletin in second { first.has(bulletin) }
@@ -274,7 +292,7 @@ pub fn order_is_irrelevant(
   _ = other.receive_all(second)
   (one_gaps, other_gaps) = (one.missing(), other.missing())
   proof_only(
-    say_the_same(one.in_force(number), other.in_force(number))
+    say_the_same(one.in_force(number, now), other.in_force(number, now))
       and is_listed(one_gaps, number) == is_listed(other_gaps, number)
   )
 }

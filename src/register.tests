@@ -1,7 +1,7 @@
 import ./samples { cancel, number, word, wording }
 
 fn texts_in_force(register: Register, name: Str) -> List<Text> {
-  version = register.in_force(number(name)) else return []
+  version = register.in_force(number(name), Moment.epoch()) else return []
   version.wordings.map(each_wording => "{each_wording.text}").sorted()
 }
 
@@ -12,14 +12,14 @@ test "a warning is announced, amended and canceled" {
   expect register.receive(word("SG-1/27", 1, "missing")) == :amended
   expect texts_in_force(register, "SG-1/27") == ["missing"]
   expect register.receive(cancel("SG-1/27")) == :canceled
-  expect register.in_force(number("SG-1/27")) is none
+  expect register.in_force(number("SG-1/27"), Moment.epoch()) is none
 }
 
 test "a canceled warning stays canceled when its original or an amendment arrives later" {
   var register = Register()
   expect register.receive(cancel("SG-1/27")) == :canceled
   expect register.receive(word("SG-1/27", each(0, 5), "unlit")) == :already_canceled
-  expect register.in_force(number("SG-1/27")) is none
+  expect register.in_force(number("SG-1/27"), Moment.epoch()) is none
 }
 
 test "an amendment that overtakes its original stands" {

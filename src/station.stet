@@ -161,7 +161,7 @@ spec fn concerns(roster: Roster, officer: Str, version: Version) -> Bool {
 
 // Brings the officer's sheet up to date. It keeps its number if its items are the same, so that
 // printing it again doesn't spoil the copy that the officer is reading.
-pub fn Station.brief(edit self, officer: Str) {
+pub fn Station.brief(edit self, officer: Str, now: Moment) {
   claim succeeds == @roster.officers.has(officer)
   claim identical(@register, old @register) and identical(@roster, old @roster)
   claim @refused == old @refused
@@ -169,7 +169,7 @@ pub fn Station.brief(edit self, officer: Str) {
   // A warning in the officer's sectors is on the sheet, unless they've acknowledged these words.
   claim if succeeds {
     every number: Number {
-      if @register.in_force(number) is some(version) and concerns(@roster, officer, version) {
+      if @register.in_force(number, now) is some(version) and concerns(@roster, officer, version) {
         @on_sheet(officer, number) == :in_force(version)
           or @acknowledged(officer, number) == version
       }
@@ -180,18 +180,23 @@ pub fn Station.brief(edit self, officer: Str) {
   claim if succeeds {
     every number: Number {
       if @on_sheet(officer, number) is some(:in_force(version)) {
-        @register.in_force(number) == version and concerns(@roster, officer, version)
+        @register.in_force(number, now) == version and concerns(@roster, officer, version)
       }
     }
   }
 
-  // Nothing is called canceled unless it is, or outside while it's in force in their sectors.
+  // Nothing is called canceled or ended unless it is, or outside while it's in force in their
+  // sectors. What has ended is given in its latest words.
   claim if succeeds {
     every number: Number {
       match @on_sheet(officer, number) {
         some(:canceled) => @register.is_canceled(number)
+        some(:ended(version)) => not @register.is_canceled(number)
+          and @register.has_ended(number, now)
+          and @register.latest(number) == version
         some(:outside) => not @register.is_canceled(number)
-          and not (@register.in_force(number) is some(version)
+          and not @register.has_ended(number, now)
+          and not (@register.in_force(number, now) is some(version)
             and concerns(@roster, officer, version))
         else => true
       }
@@ -204,7 +209,7 @@ pub fn Station.brief(edit self, officer: Str) {
     every number: Number {
       if (old self).on_sheet(officer, number) is not none {
         @on_sheet(officer, number) is not none or not @register.warnings.has(number)
-      } else if @on_sheet(officer, number) is some(:canceled | :outside) {
+      } else if @on_sheet(officer, number) is some(:ended(_) | :canceled | :outside) {
         @acknowledged(officer, number) is not none
       } else {
         true
@@ -215,7 +220,7 @@ pub fn Station.brief(edit self, officer: Str) {
   // What they've acknowledged doesn't come back while it stays as it is.
   claim if succeeds {
     every number: Number {
-      if @register.in_force(number) is some(version)
+      if @register.in_force(number, now) is some(version)
           and concerns(@roster, officer, version)
           and @acknowledged(officer, number) == version
           and (old self).on_sheet(officer, number) is none {
@@ -224,14 +229,17 @@ pub fn Station.brief(edit self, officer: Str) {
     }
   }
 
-  // An officer who knew of a warning is told that it's canceled, or that it has left their sectors.
+  // An officer who knew of a warning is told that it's canceled, or else that it has ended, or else
+  // that it has left their sectors.
   claim if succeeds {
     every number: Number {
       if (old self).on_sheet(officer, number) is not none
           or @acknowledged(officer, number) is not none {
         if @register.is_canceled(number) {
           @on_sheet(officer, number) == :canceled
-        } else if @register.in_force(number) is some(version)
+        } else if @register.has_ended(number, now) {
+          @on_sheet(officer, number) is some(:ended(_))
+        } else if @register.in_force(number, now) is some(version)
             and not concerns(@roster, officer, version) {
           @on_sheet(officer, number) == :outside
         } else {
@@ -259,7 +267,7 @@ pub fn Station.brief(edit self, officer: Str) {
   sectors = @sectors_of(officer)
   previous: read Handover? = @handovers.get(officer)
   var briefing = previous?.briefing else Briefing()
-  briefing.tell(@register, sectors)
+  briefing.tell(@register, sectors, now)
   if previous is some(same) and same.briefing.waiting == briefing.waiting { return }
 
   @sheets_issued += 1
@@ -288,7 +296,7 @@ pub fn Station.acknowledge(edit self, officer: Str, sheet: Int, chosen: [Number]
           and (chosen.is_empty() or chosen.has(number)) {
         @on_sheet(officer, number) is none and match notice {
           :in_force(version) => @acknowledged(officer, number) == version
-          :canceled | :outside => @acknowledged(officer, number) is none
+          :ended(_) | :canceled | :outside => @acknowledged(officer, number) is none
         }
       } else {
         @on_sheet(officer, number) == (old self).on_sheet(officer, number)
