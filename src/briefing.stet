@@ -4,13 +4,17 @@ import ./numbers { Number }
 import ./register { Register, Version }
 import ./roster { Sector }
 
-// Where a warning stands, as seen from an officer's sectors.
-pub type Notice = in_force(Version) | ended(Version) | canceled | outside
+// Where a warning stands, as seen from an officer's sectors. One that hasn't started counts as in
+// force too, but has its own case, so that acknowledging it doesn't acknowledge its start.
+pub type Notice = not_started(Version) | in_force(Version) | ended(Version) | canceled | outside
 pub Notice is Json
 
 pub type Briefing {
   // The wording that the officer has acknowledged, for each warning that they take to be in force.
   pub readonly acknowledged: Map<Number, Version> = Map(),
+
+  // Those of them that were marked as not yet started.
+  pub readonly awaiting_start: Set<Number> = Set(),
 
   // What their latest sheet said, less the items that they've acknowledged.
   pub readonly waiting: Map<Number, Notice> = Map(),
@@ -20,17 +24,24 @@ pub Briefing is Json
 
 pub fn Briefing.new() -> Briefing { Briefing {} }
 
+// What the officer last acknowledged of a warning, if they take it to be in force.
+pub fn Briefing.belief(self, number: Number) -> Notice? {
+  version = try @acknowledged.get(number)
+  if @awaiting_start.has(number) { :not_started(version) } else { :in_force(version) }
+}
+
 pub fn notice_of(register: Register, sectors: [Sector], number: Number, now: Moment) -> Notice {
   if register.is_canceled(number) { return :canceled }
   version = register.latest(number) else return :outside
   if version.has_ended(now) { return :ended(version) }
-  if version.touches_any(sectors) { :in_force(version) } else { :outside }
+  if not version.touches_any(sectors) { return :outside }
+  if version.has_started(now) { :in_force(version) } else { :not_started(version) }
 }
 
 // An item that's waiting stays even if the facts change back, since the officer may have read it.
 fn Briefing.is_due(self, number: Number, notice: Notice) -> Bool {
   @waiting.has(number) or match notice {
-    :in_force(version) => @acknowledged.get(number) != version
+    :not_started(_) | :in_force(_) => @belief(number) != notice
     :ended(_) | :canceled | :outside => @acknowledged.has(number)
   }
 }
@@ -64,38 +75,47 @@ pub fn Briefing.due(
 // Records what a new sheet tells the officer.
 pub fn Briefing.tell(edit self, register: Register, sectors: [Sector], now: Moment) {
   claim identical(@acknowledged, old @acknowledged)
+  claim identical(@awaiting_start, old @awaiting_start)
   claim identical(@waiting, (old self).due(register, sectors, now))
 
   @waiting = @due(register, sectors, now)
 }
 
-// Acknowledges those of these numbers that are waiting. The wording comes from the sheet and not
-// from the register, which may have moved on since.
+// Acknowledges those of these numbers that are waiting. The wording and the mark come from the
+// sheet and not from the register or the clock, which may have moved on since.
 pub fn Briefing.acknowledge(edit self, numbers: [Number]) {
   claim every number: Number {
     @waiting.get(number) == if numbers.has(number) { none } else { (old @waiting).get(number) }
   }
 
   claim every number: Number {
-    @acknowledged.get(number)
+    @belief(number)
       == if numbers.has(number) and (old @waiting).get(number) is some(notice) {
-        notice.version()
+        notice.once_acknowledged()
       } else {
-        (old @acknowledged).get(number)
+        (old self).belief(number)
       }
   }
 
   for number in numbers {
-    match @waiting.swap_remove(number) else continue {
-      :in_force(version) => @acknowledged[number] = version
+    notice = @waiting.swap_remove(number) else continue
+    if notice is :not_started(_) {
+      _ = @awaiting_start.add(number)
+    } else {
+      _ = @awaiting_start.swap_remove(number)
+    }
+
+    match take notice {
+      :not_started(version) | :in_force(version) => @acknowledged[number] = version
       :ended(_) | :canceled | :outside => _ = @acknowledged.swap_remove(number)
     }
   }
 }
 
-pub spec fn Notice.version(self) -> Version? {
+// What an officer believes after they acknowledge this.
+pub spec fn Notice.once_acknowledged(self) -> Notice? {
   match self {
-    :in_force(version) => version
+    :not_started(_) | :in_force(_) => self
     :ended(_) | :canceled | :outside => none
   }
 }

@@ -19,6 +19,7 @@ fn Watch.brief(edit self) -> Text {
   @briefing.tell(@register, sectors, Moment.epoch())
   match @briefing.waiting.get(number("SG-1/27")) else return "nothing" {
     :in_force(version) => version.wordings.map(wording => "{wording.text}").join(" or ")
+    :not_started(_) => "not started"
     :ended(_) => "ended"
     :canceled => "canceled"
     :outside => "outside"

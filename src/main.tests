@@ -914,6 +914,73 @@ test "a clock that was fast doesn't end a warning for good" with scenarios {
   })
 }
 
+const early_works = "SG-1/27, in west, not yet started"
+
+test "a warning is in force before it starts, and is marked until that minute" with scenarios {
+  with_works("20T16:00", () => {
+    expect output_at("20T15:59", "list").starts_with("1 warning in force.\n\n{early_works}\n")
+    expect output_at("20T16:00", "list").contains("\nSG-1/27, in west\n")
+    expect outline("20T15:59") == "== NEW (1) == / {early_works} / 1"
+    expect outline("20T16:00") == "== NEW (1) == / SG-1/27, in west / 2"
+    expect run_command("ack tan 1").exit_code == 1
+  })
+}
+
+test "acknowledging the mark doesn't acknowledge the start, however late it's done" with scenarios {
+  with_works("20T16:00", () => {
+    (day, is_late) = each(("10T00:00", false), ("21T00:00", true))
+    expect output_at(day, "ack tan 1").contains("Still to acknowledge: SG-1/27.") == is_late
+    expect outline("20T15:59") == ""
+    expect outline("20T16:00") == "== STARTED (1) == / SG-1/27, in west / 2"
+    _ = output_at("23T00:00", "ack tan 2")
+    expect outline("21T00:00") == ""
+    expect outline("23T00:00") == "== ENDED (1) == / SG-1/27, in west / 3"
+  })
+}
+
+test "a start comes under AMENDED if the wording has changed too" with scenarios {
+  with_works("20T16:00", () => {
+    _ = output_of("ack tan 1")
+    _ = send(timed(worded("SG-1/27", 1, "Works"), from: "19T00:00"))
+    amended = "== AMENDED (1) == / SG-1/27, revision 1, in west"
+    expect outline("18T00:00") == "{amended}, not yet started / 2"
+    expect outline("19T00:00") == "{amended} / 3"
+    expect output_at("19T00:00", "brief tan").contains("""
+        From:  2027-01-19 00:00 UTC
+        This replaces what you acknowledged:
+          | Works
+          Point: 01-10.00N 103-45.00E
+          From:  2027-01-20 16:00 UTC
+          Until: 2027-01-22 09:00 UTC
+      """)
+  })
+}
+
+test "a warning that's gone before it starts isn't marked" with scenarios {
+  (line, expected) = each(
+    (canceled("SG-1/27"), "== CANCELED (1) == / SG-1/27, in west / 2"),
+    (
+      timed(worded("SG-1/27", 1, "Works", in_east), from: "20T16:00"),
+      "== NO LONGER IN YOUR SECTORS (1) == / SG-1/27, revision 1, outside the sectors / 2",
+    ),
+  )
+  with_works("20T16:00", () => {
+    _ = output_of("ack tan 1")
+    _ = send(line)
+    expect outline(each("11T00:00", "21T00:00")) == expected
+  })
+}
+
+test "a clock that was fast doesn't hide the real start" with scenarios {
+  with_works("20T16:00", () => {
+    _ = outline(each("21T00:00", "23T00:00"))
+    _ = output_of("ack tan 2")
+    expect outline("11T00:00") == "== NEW (1) == / {early_works} / 3"
+    _ = output_of("ack tan 3")
+    expect outline("20T16:00") == "== STARTED (1) == / SG-1/27, in west / 4"
+  })
+}
+
 fn bulletin_line(warning: Warning, revision: Int, saying: Saying, place: Place) -> Text {
   action = if revision == 0 { `"announce"` } else { `"amend","revision":` + "{revision}" }
   wording = "\"text\":{saying.sent},\"area\":{place.site().sent}"

@@ -66,7 +66,7 @@ pub fn in_force(register: Register, sectors: [Sector], now: Moment, only_touchin
   for number in register.warnings.keys().sorted() {
     version = register.in_force(number, now) else continue
     if only_touching and not version.touches_any(sectors) { continue }
-    entries.add("\n" + entry(number, version, sectors))
+    entries.add("\n" + entry(number, version, sectors, is_early: not version.has_started(now)))
     count += 1
   }
 
@@ -92,6 +92,7 @@ fn Invocation.command(self, name: Str, operands: [Text]) -> Text {
 table Section | heading: Str {
   new         | "NEW"
   amended     | "AMENDED"
+  started     | "STARTED"
   ended       | "ENDED"
   canceled    | "CANCELED"
   outside     | "NO LONGER IN YOUR SECTORS"
@@ -125,8 +126,11 @@ pub fn sheet(station: Station, officer: Str, now: Moment, invocation: Invocation
 
 spec fn shows(page: [u8], briefing: Briefing, number: Number, sectors: [Sector]) -> Bool {
   opaque
-  if briefing.waiting.get(number) is some(:in_force(version) | :ended(version)) {
-    page.contains(entry(number, version, sectors))
+  match briefing.waiting.get(number) {
+    some(:not_started(version)) => page.contains(entry(number, version, sectors, is_early: true))
+    some(:in_force(version) | :ended(version)) =>
+      page.contains(entry(number, version, sectors, is_early: false))
+    some(:canceled | :outside) | none => true
   }
 }
 
@@ -191,7 +195,9 @@ fn listed(numbers: [Number]) -> Text { numbers.sorted().map(number => "{number}"
 
 fn section_of(briefing: Briefing, number: Number) -> Section {
   match briefing.waiting[number] {
-    :in_force(_) => if replaced_version(briefing, number) is none { :new } else { :amended }
+    :not_started(_) | :in_force(_) if replaced_version(briefing, number) is not none => :amended
+    :in_force(_) if briefing.belief(number) is some(:not_started(_)) => :started
+    :not_started(_) | :in_force(_) => :new
     :ended(_) => :ended
     :canceled => :canceled
     :outside => :outside
@@ -201,18 +207,21 @@ fn section_of(briefing: Briefing, number: Number) -> Section {
 // What the officer acknowledged before, if this item changes it.
 fn replaced_version(briefing: Briefing, number: Number) -> Version? {
   earlier = try briefing.acknowledged.get(number)
-  if briefing.waiting[number] is :in_force(version) and version != earlier { earlier } else { none }
+  match briefing.waiting[number] {
+    :not_started(version) | :in_force(version) if version != earlier => earlier
+    else => none
+  }
 }
 
 fn item(register: Register, briefing: Briefing, number: Number, sectors: [Sector]) -> Text {
   claim shows(result, briefing, number, sectors)
 
   version = match briefing.waiting[number] {
-    :in_force(told) | :ended(told) => told
+    :not_started(told) | :in_force(told) | :ended(told) => told
     :canceled | :outside => register.latest(number) else panic("it was on a sheet, so it has words")
   }
 
-  text = entry(number, version, sectors)
+  text = entry(number, version, sectors, is_early: briefing.waiting[number] is :not_started(_))
   earlier = replaced_version(briefing, number) else return text
   text + "  This replaces what you acknowledged:\n" + indented(wordings(earlier))
 }
@@ -221,13 +230,14 @@ fn indented(text: Str) -> Text { text.lines().map(line => "  {line}\n").join("")
 
 fn names(sectors: [Sector]) -> Text { sectors.map(sector => sector.name).join(", ") }
 
-fn entry(number: Number, version: Version, sectors: [Sector]) -> Text {
+fn entry(number: Number, version: Version, sectors: [Sector], is_early: Bool) -> Text {
   claim result.starts_with("{number}") and result.ends_with(wordings(version))
 
   touched = sectors.filter(sector => version.touches(sector.area))
   place = if touched.is_empty() { "outside the sectors" } else { "in {names(touched)}" }
   revision = if version.revision == 0 { "" } else { ", revision {version.revision}" }
-  "{number}{revision}, {place}\n{wordings(version)}"
+  mark = if is_early { ", not yet started" } else { "" }
+  "{number}{revision}, {place}{mark}\n{wordings(version)}"
 }
 
 fn wordings(version: Version) -> Text {

@@ -22,6 +22,14 @@ pub fn Version.touches_any(self, sectors: [Sector]) -> Bool {
   sectors.any(sector => @touches(sector.area))
 }
 
+// The earliest start of any wording, or none if one of them has none.
+pub fn Version.start(self) -> Moment? {
+  if @wordings.any(wording => wording.from is none) { return none }
+  @wordings.filter_map(wording => wording.from?.moment).min()
+}
+
+pub fn Version.has_started(self, now: Moment) -> Bool { (@start() else now) <= now }
+
 // The latest end of any wording, or none if one of them has none.
 pub fn Version.end(self) -> Moment? {
   if @wordings.any(wording => wording.until is none) { return none }

@@ -48,10 +48,10 @@ spec fn Station.keeps_briefing(self, was: Station, officer: Str, number: Number)
     else return @acknowledged(officer, number) == was.acknowledged(officer, number)
 
   if @on_sheet(officer, number) is none and was.register.warnings.has(number) {
-    @acknowledged(officer, number) == notice.version()
+    @acknowledged(officer, number) == notice.once_acknowledged()
   } else {
     @acknowledged(officer, number) == was.acknowledged(officer, number)
-      or @acknowledged(officer, number) == notice.version()
+      or @acknowledged(officer, number) == notice.once_acknowledged()
   }
 }
 
@@ -141,9 +141,9 @@ pub fn Station.sectors_of(self, officer: Str) -> List<Sector> {
   @roster.sectors_of(officer) else fail Refusal.unknown_officer(officer)
 }
 
-spec fn Station.acknowledged(self, officer: Str, number: Number) -> Version? {
+spec fn Station.acknowledged(self, officer: Str, number: Number) -> Notice? {
   handover = try @handovers.get(officer)
-  handover.briefing.acknowledged.get(number)
+  handover.briefing.belief(number)
 }
 
 spec fn Station.on_sheet(self, officer: Str, number: Number) -> Notice? {
@@ -159,6 +159,11 @@ spec fn concerns(roster: Roster, officer: Str, version: Version) -> Bool {
   }
 }
 
+// What an officer has to know of a warning that's in force in their sectors.
+spec fn standing(version: Version, now: Moment) -> Notice {
+  if version.has_started(now) { :in_force(version) } else { :not_started(version) }
+}
+
 // Brings the officer's sheet up to date. It keeps its number if its items are the same, so that
 // printing it again doesn't spoil the copy that the officer is reading.
 pub fn Station.brief(edit self, officer: Str, now: Moment) {
@@ -166,21 +171,25 @@ pub fn Station.brief(edit self, officer: Str, now: Moment) {
   claim identical(@register, old @register) and identical(@roster, old @roster)
   claim @refused == old @refused
 
-  // A warning in the officer's sectors is on the sheet, unless they've acknowledged these words.
+  // A warning in the officer's sectors is on the sheet, unless they've acknowledged these words,
+  // as started if it has and as not yet started if it hasn't.
   claim if succeeds {
     every number: Number {
       if @register.in_force(number, now) is some(version) and concerns(@roster, officer, version) {
-        @on_sheet(officer, number) == :in_force(version)
-          or @acknowledged(officer, number) == version
+        @on_sheet(officer, number) == standing(version, now)
+          or @acknowledged(officer, number) == standing(version, now)
       }
     }
   }
 
-  // Nothing on the sheet is called in force unless it is, in those words, in their sectors.
+  // Nothing on the sheet is called in force unless it is, in those words, in their sectors. It's
+  // marked just if it hasn't started.
   claim if succeeds {
     every number: Number {
-      if @on_sheet(officer, number) is some(:in_force(version)) {
-        @register.in_force(number, now) == version and concerns(@roster, officer, version)
+      if @on_sheet(officer, number) is some(:not_started(version) | :in_force(version)) {
+        @register.in_force(number, now) == version
+          and concerns(@roster, officer, version)
+          and @on_sheet(officer, number) == standing(version, now)
       }
     }
   }
@@ -222,7 +231,7 @@ pub fn Station.brief(edit self, officer: Str, now: Moment) {
     every number: Number {
       if @register.in_force(number, now) is some(version)
           and concerns(@roster, officer, version)
-          and @acknowledged(officer, number) == version
+          and @acknowledged(officer, number) == standing(version, now)
           and (old self).on_sheet(officer, number) is none {
         @on_sheet(officer, number) is none
       }
@@ -295,7 +304,7 @@ pub fn Station.acknowledge(edit self, officer: Str, sheet: Int, chosen: [Number]
       if (old self).on_sheet(officer, number) is some(notice)
           and (chosen.is_empty() or chosen.has(number)) {
         @on_sheet(officer, number) is none and match notice {
-          :in_force(version) => @acknowledged(officer, number) == version
+          :not_started(_) | :in_force(_) => @acknowledged(officer, number) == notice
           :ended(_) | :canceled | :outside => @acknowledged(officer, number) is none
         }
       } else {
