@@ -981,6 +981,69 @@ test "a clock that was fast doesn't hide the real start" with scenarios {
   })
 }
 
+const ahead_heading = "In the next 24 hours:\n"
+
+test "a sheet lists the next 24 hours in its own sectors, by time and then number" with scenarios {
+  with_station(() => {
+    _ = send(
+      [
+        timed(
+          worded("SG-10/27", 0, `Cable works.\nWide berth.`),
+          from: "20T16:01",
+          until: "21T16:00",
+        ),
+        timed(worded("SG-9/27", 0, "Diving"), from: "20T16:00", until: "20T16:01"),
+        timed(worded("SG-1/27", 0, "Too far off"), from: "21T16:01"),
+        timed(worded("SG-2/27", 0, "Elsewhere", in_east), until: "21T00:00"),
+        timed(worded("SG-3/27", 0, "Called off"), from: "21T00:00") + canceled("SG-3/27"),
+        timed(worded("SG-4/27", 0, "Survey", in_east), from: "21T01:00", until: "21T02:00"),
+        timed(worded("SG-4/27", 0, "Dredging"), from: "21T03:00", until: "21T04:00"),
+      ].join("")
+    )
+    _ = outline("20T16:00")
+    if each(true, false) { _ = output_of("ack tan 1") }
+    expect output_at("20T16:00", "brief tan").contains("""
+
+
+      In the next 24 hours:
+        2027-01-20 16:01 UTC: SG-9/27 ends
+          | Diving
+        2027-01-20 16:01 UTC: SG-10/27 starts
+          | Cable works.
+          | Wide berth.
+        2027-01-21 01:00 UTC: SG-4/27 starts
+          | Survey
+          | Dredging
+        2027-01-21 04:00 UTC: SG-4/27 ends
+          | Survey
+          | Dredging
+        2027-01-21 16:00 UTC: SG-10/27 ends
+          | Cable works.
+          | Wide berth.
+
+      Missing numbers
+      """)
+  })
+}
+
+test "the next 24 hours don't change a sheet's number, and ack doesn't clear them" with scenarios {
+  with_works("20T16:00", () => {
+    expect not output_at("19T15:59", "brief tan").contains(ahead_heading)
+    sheet = output_at("19T16:00", "brief tan")
+    expect sheet.contains(ahead_heading) and suggested(sheet) == "ack tan 1"
+    expect output_at("19T16:00", "ack tan 1") == "tan, sheet 1: acknowledged SG-1/27.\n"
+    expect output_at("19T16:00", "brief tan").ends_with("""
+      {no_changes}
+      In the next 24 hours:
+        2027-01-20 16:00 UTC: SG-1/27 starts
+          | Works
+
+      No numbers are missing.
+
+      """)
+  })
+}
+
 fn bulletin_line(warning: Warning, revision: Int, saying: Saying, place: Place) -> Text {
   action = if revision == 0 { `"announce"` } else { `"amend","revision":` + "{revision}" }
   wording = "\"text\":{saying.sent},\"area\":{place.site().sent}"

@@ -1,6 +1,7 @@
 // The text that officers read.
 import printf
 import shlex
+import ./ahead { Event }
 import ./briefing { Briefing }
 import ./bulletins { Bulletin, Wording }
 import ./geometry { Area }
@@ -114,7 +115,10 @@ pub fn sheet(station: Station, officer: Str, now: Moment, invocation: Invocation
   handover = station.handovers[officer]
   top = "HANDOVER SHEET for {officer}\nSectors: {names(sectors)}\nPrinted: {times.printed(now)}\n"
   middle = changes(station.register, handover.briefing, sectors)
-  var bottom = "\n" + missing(station.register) + refused_lines(station.refused)
+  var bottom = "\n"
+    + watch_ahead(station.register, sectors, now)
+    + missing(station.register)
+    + refused_lines(station.refused)
   if not handover.briefing.waiting.is_empty() {
     command = invocation.command("ack", [officer, "{handover.sheet}"])
     bottom.add("\nWhen you have read this sheet, acknowledge it with: {command}\n")
@@ -172,6 +176,19 @@ fn items(register: Register, briefing: Briefing, numbers: [Number], sectors: [Se
   var text = ""
   for number in numbers { text.add("\n" + item(register, briefing, number, sectors)) }
   text
+}
+
+fn watch_ahead(register: Register, sectors: [Sector], now: Moment) -> Text {
+  var entries = ""
+  for event in ahead.events(register, sectors, now) { entries.add(event_entry(register, event)) }
+  if entries.is_empty() { return "" }
+  "In the next 24 hours:\n" + entries + "\n"
+}
+
+fn event_entry(register: Register, event: Event) -> Text {
+  version = register.latest(event.number) else panic("it's in force, so it has words")
+  texts = version.wordings.map(wording => indented(quoted(wording.text))).join("")
+  "  {times.printed(event.at)}: {event.number} {event.change.name}\n{texts}"
 }
 
 // Confirms an acknowledgment, and names what it didn't cover, such as a bulletin that came in while
