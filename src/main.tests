@@ -6,7 +6,7 @@ import server/scenarios {
   write_file,
 }
 import shlex
-import ./model { Model, Officer, Place, Saying, Serial, Slip, Step, Warning }
+import ./model { Instant, Model, Officer, Place, Saying, Serial, Slip, Step, Term, Warning }
 import ./roster { Name }
 import ./samples { roster_json }
 
@@ -1044,9 +1044,17 @@ test "the next 24 hours don't change a sheet's number, and ack doesn't clear the
   })
 }
 
-fn bulletin_line(warning: Warning, revision: Int, saying: Saying, place: Place) -> Text {
+fn bulletin_line(
+  warning: Warning,
+  revision: Int,
+  saying: Saying,
+  place: Place,
+  term: Term,
+) -> Text {
   action = if revision == 0 { `"announce"` } else { `"amend","revision":` + "{revision}" }
-  wording = "\"text\":{saying.sent},\"area\":{place.site().sent}"
+  var wording = "\"text\":{saying.sent},\"area\":{place.site().sent}"
+  if term.from is some(from) { wording.add(",\"from\":\"{from.sent()}\"") }
+  if term.until is some(until) { wording.add(",\"until\":\"{until.sent()}\"") }
   "\{\"action\":{action},\"number\":\"{warning.number()}\",{wording}}\n"
 }
 
@@ -1058,14 +1066,16 @@ fn expect_refused(command: Str) {
 
 // Runs a command, and compares what it prints with the model.
 fn take_step(edit watch: Model, step: Step) {
+  now = if watch.clock is some(instant) { "--now {instant.sent()}" } else { "" }
   match step {
-    :send(warning, revision, saying, place) => {
-      watch.receive(step)
-      expect send(bulletin_line(warning, revision, saying, place)).cut('\n').1 == watch.missing()
+    :send(warning, revision, saying, place, term) => {
+      receipt = watch.receive(warning, step)
+      line = bulletin_line(warning, revision, saying, place, term)
+      expect output_of("{now} ingest -", line) == receipt + watch.missing()
     }
     :cancel(warning) => {
-      watch.receive(step)
-      expect send(canceled(warning.number())).cut('\n').1 == watch.missing()
+      receipt = watch.receive(warning, step)
+      expect output_of("{now} ingest -", canceled(warning.number())) == receipt + watch.missing()
     }
     :garble(slip) => {
       watch.refuse(slip)
@@ -1080,15 +1090,15 @@ fn take_step(edit watch: Model, step: Step) {
       page = watch.dismiss(first, last) else return expect_refused(command)
       expect output_of(command) == page
     }
-    :brief(officer) => expect output_of("brief {officer.name}") == watch.brief(officer)
+    :brief(officer) => expect output_of("{now} brief {officer.name}") == watch.brief(officer)
     :acknowledge(officer, only) => {
-      command = "ack {officer.name} {watch.sheet_number(officer)} {only?.number() else ""}"
+      command = "{now} ack {officer.name} {watch.sheet_number(officer)} {only?.number() else ""}"
       page = watch.acknowledge(officer, only) else return expect_refused(command)
       expect output_of(command) == page
     }
     :acknowledge_wrong_sheet(officer) =>
       expect_refused("ack {officer.name} {(watch.sheet_number(officer) - 1).abs()}")
-    :list(officer) => expect output_of("list {officer?.name else ""}") == watch.list(officer)
+    :list(officer) => expect output_of("{now} list {officer?.name else ""}") == watch.list(officer)
     :account(one, other) => {
       (first, last) = (min(one, other), max(one, other))
       reason = "Unused from {first} to {last}"
@@ -1096,6 +1106,7 @@ fn take_step(edit watch: Model, step: Step) {
       if not watch.account(first, last, reason) { return expect_refused(command) }
       expect output_of(command).ends_with(": accounted for\n" + watch.missing())
     }
+    :set_clock(instant) => watch.clock = instant
     :swap_sectors => {
       watch.is_swapped = not watch.is_swapped
       _ = output_of(if watch.is_swapped { "setup swapped" } else { "setup roster.json" })
@@ -1121,13 +1132,14 @@ test "every page agrees with the model" (steps: List<Step>) with scenarios {
 }
 
 // Cancellations are rare here, since a few early ones would leave nothing more to happen.
-fn random_step(edit rng: random.Rng) -> Step {
+fn random_step(edit rng: random.Rng, has_times: Bool) -> Step {
   warning = Warning.all[rng.below(4)]
   officer = Officer.all[rng.below(2)]
-  match rng.below(51) {
+  term = if has_times { Term.all[rng.below(6)] } else { Term.always }
+  match rng.below(if has_times { 63 } else { 51 }) {
     0 => :cancel(warning)
     1..=4 => :swap_sectors
-    5..=18 => :send(warning, rng.below(3), Saying.all[rng.below(3)], Place.all[rng.below(7)])
+    5..=18 => :send(warning, rng.below(3), Saying.all[rng.below(3)], Place.all[rng.below(7)], term)
     19..=32 => :brief(officer)
     33..=37 => :acknowledge(officer, warning)
     38..=43 => :acknowledge(officer, none)
@@ -1136,14 +1148,21 @@ fn random_step(edit rng: random.Rng) -> Step {
     46 => :list(none)
     47..=48 => :garble(Slip.all[rng.below(4)])
     49 => :dismiss(rng.below(4) + 1, rng.below(4) + 1)
-    else => :account(rng.below(7) + 1, rng.below(7) + 1)
+    50 => :account(rng.below(7) + 1, rng.below(7) + 1)
+    else => :set_clock(Instant.all[rng.below(6)])
   }
 }
 
 test "every page agrees with the model over long watches" with scenarios {
   set_time_limit(120s)
   var rng = random.new(each(0..100))
-  play(List.filled_by(72, _ => random_step(edit rng)))
+  play(List.filled_by(72, _ => random_step(edit rng, has_times: false)))
+}
+
+test "every page agrees with the model over long watches whose clock jumps about" with scenarios {
+  set_time_limit(120s)
+  var rng = random.new(each(0..100))
+  play(List.filled_by(90, _ => random_step(edit rng, has_times: true)))
 }
 
 // Commands that may run at the same time, or be cut off, in `with_busy_station`.

@@ -48,6 +48,28 @@ pub fn Place.site(self) -> Site {
   }
 }
 
+// Times that are a minute or a day apart, and a minute more or less than a day.
+pub table Instant | minute: Int | day: Str     | clock: Str {
+  yesterday       | -1440       | "2027-02-28" | "09:00"
+  today           | 0           | "2027-03-01" | "09:00"
+  today_later     | 1           | "2027-03-01" | "09:01"
+  tomorrow        | 1440        | "2027-03-02" | "09:00"
+  tomorrow_later  | 1441        | "2027-03-02" | "09:01"
+  next_week       | 10_080      | "2027-03-08" | "09:00"
+}
+
+pub fn Instant.sent(self) -> Text { "{@day}T{@clock}Z" }
+fn Instant.printed(self) -> Text { "{@day} {@clock} UTC" }
+
+pub table Term | from: Instant?        | until: Instant? {
+  always       | none                  | none
+  ending       | none                  | some(:tomorrow)
+  starting     | some(:tomorrow_later) | none
+  brief        | some(:today)          | some(:today_later)
+  one_day      | some(:today_later)    | some(:tomorrow_later)
+  long         | some(:tomorrow)       | some(:next_week)
+}
+
 // A line that can't be read, how a page shows it, and why it's refused. The first two are one line.
 pub table Slip | sent: Str                               | printed: Str                          | reason: Str {
   no_year      | `{"action":"cancel","number":"SG-2"}`   | `{"action":"cancel","number":"SG-2"}` | bad_number
@@ -64,7 +86,7 @@ pub type LineNumber = Int where 1 <= it <= 4
 pub type Officer = tan | lim
 
 pub type Step =
-  | send(Warning, Revision, Saying, Place)
+  | send(Warning, Revision, Saying, Place, Term)
   | cancel(Warning)
   | garble(Slip)
   | dismiss(LineNumber, LineNumber)
@@ -74,13 +96,15 @@ pub type Step =
   | list(Officer?)
   | account(Serial, Serial)
   | swap_sectors
+  | set_clock(Instant?)
 
-data Version { revision: Int, wordings: List<(Saying, Place)> }
-type Notice = in_force(Version) | canceled | outside
+data Version { revision: Int, wordings: List<(Saying, Place, Term)> }
+data Told { version: Version, has_started: Bool }
+type Notice = in_force(Told) | ended(Version) | canceled | outside
 
 data Desk {
   sheet: Int = 0,
-  believed: Map<Warning, Version> = Map(),
+  believed: Map<Warning, Told> = Map(),
   unread: Map<Warning, Notice> = Map(),
 }
 
@@ -91,18 +115,41 @@ pub type Model {
   dismissed: List<Int> = [],
   desks: Map<Officer, Desk> = Map(),
   pub is_swapped: Bool = false,
+  pub clock: Instant? = none,  // what --now says, if it's given
 }
 
 pub fn Model.new() -> Model { Model {} }
 
-pub fn Model.receive(edit self, bulletin: Step) { @pile.push(bulletin) }
+fn Model.now(self) -> Instant { @clock else :today }
+
+// Returns the line that `ingest` prints for it.
+pub fn Model.receive(edit self, warning: Warning, bulletin: Step) -> Text {
+  (was_canceled, is_repeat) = (@pile.has(:cancel(warning)), @pile.has(bulletin))
+  before = @latest(warning)
+  @pile.push(bulletin)
+  said = match (bulletin, before) {
+    _ if was_canceled => "no change, stays canceled"
+    (:cancel(_), _) => "canceled"
+    (:send(_, revision, _, _, _), some(was)) if revision < was.revision =>
+      "no change, a later revision has been received"
+    _ if is_repeat => "no change, already received"
+    (:send(_, revision, _, _, _), some(was)) if revision == was.revision =>
+      "CONFLICT: another bulletin words this revision differently, so both stand"
+    _ if @in_force(warning) is none => "already ended"
+    (_, none) => "now in force"
+    else => "amended"
+  }
+
+  "{warning.number()}: {said}\n"
+}
 
 fn Model.latest(self, warning: Warning) -> Version? {
   for revision in reverse 0..3 {
-    var wordings = List<(Saying, Place)>()
+    var wordings = List<(Saying, Place, Term)>()
     for step in @pile {
-      if step is :send(about, given, saying, place) and (about, given) == (warning, revision) {
-        _ = wordings.push_unique((saying, place))
+      if step is :send(about, given, saying, place, term)
+          and (about, given) == (warning, revision) {
+        _ = wordings.push_unique((saying, place, term))
       }
     }
 
@@ -117,13 +164,30 @@ fn Model.sector(self, officer: Officer) -> Text {
 }
 
 fn Version.is_in(self, sector: Text) -> Bool {
-  @wordings.any(((_, place)) => place.site().sectors.has(sector))
+  @wordings.any(((_, place, _)) => place.site().sectors.has(sector))
+}
+
+fn Version.has_started(self, minute: Int) -> Bool {
+  @wordings.any(
+    ((_, _, term)) => term.from is none or (term.from is some(from) and from.minute <= minute)
+  )
+}
+
+fn Version.has_ended(self, minute: Int) -> Bool {
+  @wordings.all(((_, _, term)) => term.until is some(until) and until.minute <= minute)
+}
+
+fn Model.in_force(self, warning: Warning) -> Told? {
+  version = try @latest(warning)
+  if @pile.has(:cancel(warning)) or version.has_ended(@now().minute) { return none }
+  Told { version, has_started: version.has_started(@now().minute) }
 }
 
 fn Model.truth(self, officer: Officer, warning: Warning) -> Notice {
   if @pile.has(:cancel(warning)) { return :canceled }
   version = @latest(warning) else return :outside
-  if version.is_in(@sector(officer)) { :in_force(version) } else { :outside }
+  told = @in_force(warning) else return :ended(version)
+  if version.is_in(@sector(officer)) { :in_force(told) } else { :outside }
 }
 
 fn Model.desk(self, officer: Officer) -> Desk { @desks.get(officer) else Desk {} }
@@ -135,7 +199,7 @@ fn Model.changes(self, officer: Officer) -> Map<Warning, Notice> {
   var changes = Map<Warning, Notice>()
   for warning in Warning.all {
     truth = @truth(officer, warning)
-    in_force = if truth is :in_force(version) { some(version) } else { none }
+    in_force = if truth is :in_force(told) { some(told) } else { none }
     if in_force != desk.believed.get(warning) or desk.unread.has(warning) {
       changes[warning] = truth
     }
@@ -231,37 +295,59 @@ pub fn Model.account(edit self, first: Int, last: Int, reason: Str) -> Bool {
 
 fn Version.lines(self, indent: Str) -> Text {
   var text = ""
-  for at, (saying, place) in @wordings {
+  for at, (saying, place, term) in @wordings {
     if @wordings.size > 1 {
       text.add("{indent}CONFLICTING WORDING {at + 1} of {@wordings.size}:\n")
     }
 
     for line in saying.printed { text.add("{indent}| {line}\n") }
     for line in place.site().printed { text.add("{indent}{line}\n") }
+    if term.from is some(from) { text.add("{indent}From:  {from.printed()}\n") }
+    if term.until is some(until) { text.add("{indent}Until: {until.printed()}\n") }
   }
 
   text
 }
 
-fn entry(warning: Warning, version: Version, sectors: [Text]) -> Text {
+fn entry(warning: Warning, version: Version, sectors: [Text], has_started: Bool) -> Text {
   revision = if version.revision > 0 { ", revision {version.revision}" } else { "" }
   touched = sectors.filter(sector => version.is_in(sector)).join(", ")
   place = if touched.is_empty() { "outside the sectors" } else { "in {touched}" }
-  "\n{warning.number()}{revision}, {place}\n{version.lines("  ")}"
+  mark = if has_started { "" } else { ", not yet started" }
+  "\n{warning.number()}{revision}, {place}{mark}\n{version.lines("  ")}"
 }
 
 pub fn Model.list(self, officer: Officer?) -> Text {
   sectors: List<Text> = if officer is some(one) { [@sector(one)] } else { ["west", "east"] }
   var entries = List<Text>()
   for warning in Warning.all {
-    version = @latest(warning) else continue
-    if not @pile.has(:cancel(warning)) and (officer is none or version.is_in(sectors[0])) {
-      entries.push(entry(warning, version, sectors))
+    told = @in_force(warning) else continue
+    if officer is none or told.version.is_in(sectors[0]) {
+      entries.push(entry(warning, told.version, sectors, told.has_started))
     }
   }
 
   place = if officer is none { "" } else { " in {sectors[0]}" }
   "{entries.size.with_noun("warning", "warnings")} in force{place}.\n{entries.join("")}"
+}
+
+// A warning starts or ends at a time if it has done so then, and hadn't a minute before.
+fn Model.watch_ahead(self, officer: Officer) -> Text {
+  var lines = ""
+  for at in Instant.all.filter(at => 0 < at.minute - @now().minute <= 24 * 60) {
+    for warning in Warning.all {
+      :in_force(Told { version, .. }) = @truth(officer, warning) else continue
+      starts = version.has_started(at.minute) and not version.has_started(at.minute - 1)
+      ends = version.has_ended(at.minute) and not version.has_ended(at.minute - 1)
+      if not (starts or ends) { continue }
+      lines.add("  {at.printed()}: {warning.number()} {if starts { "starts" } else { "ends" }}\n")
+      for (saying, _, _) in version.wordings {
+        for line in saying.printed { lines.add("    | {line}\n") }
+      }
+    }
+  }
+
+  if lines.is_empty() { "" } else { "In the next 24 hours:\n{lines}\n" }
 }
 
 // Returns the page. What `acknowledge` records is what this printed.
@@ -276,39 +362,44 @@ pub fn Model.brief(edit self, officer: Officer) -> Text {
   @desks[officer] = desk
 
   var sections = Map<Text, List<Text>>()
-  for heading in ["NEW", "AMENDED", "CANCELED", "NO LONGER IN YOUR SECTORS"] {
+  for heading in ["NEW", "AMENDED", "STARTED", "ENDED", "CANCELED", "NO LONGER IN YOUR SECTORS"] {
     sections[heading] = []
   }
 
   for warning, notice in changes {
     version = @latest(warning) else panic("only a warning with words is ever on a sheet")
-    text = entry(warning, version, [@sector(officer)])
+    has_started = not (notice is :in_force(told) and not told.has_started)
+    text = entry(warning, version, [@sector(officer)], has_started)
     if notice is :canceled {
       sections["CANCELED"].push(text)
+    } else if notice is :ended(_) {
+      sections["ENDED"].push(text)
     } else if notice is :outside {
       sections["NO LONGER IN YOUR SECTORS"].push(text)
-    } else if desk.believed.get(warning) is some(earlier) and earlier != version {
+    } else if desk.believed.get(warning) is some(earlier) and earlier.version != version {
       sections["AMENDED"].push(
-        "{text}  This replaces what you acknowledged:\n{earlier.lines("    ")}"
+        "{text}  This replaces what you acknowledged:\n{earlier.version.lines("    ")}"
       )
+    } else if has_started and desk.believed.get(warning)?.has_started == false {
+      sections["STARTED"].push(text)
     } else {
       sections["NEW"].push(text)
     }
   }
 
   var page = "HANDOVER SHEET for {officer.name}\nSectors: {@sector(officer)}\n"
-  page.add("Printed: 2027-03-01 09:00 UTC\n")
+  page.add("Printed: {@now().printed()}\n")
   for heading, texts in sections {
     if not texts.is_empty() {
       page.add("\n== {heading} ({texts.size}) ==\n{texts.join("")}")
     }
   }
 
-  unknowns = @missing() + @refused_lines()
-  if changes.is_empty() { return page + "\nNo changes in your sectors.\n\n{unknowns}" }
+  bottom = @watch_ahead(officer) + @missing() + @refused_lines()
+  if changes.is_empty() { return page + "\nNo changes in your sectors.\n\n{bottom}" }
 
   command = "navwarn ack {officer.name} {desk.sheet}"
-  page + "\n{unknowns}\nWhen you have read this sheet, acknowledge it with: {command}\n"
+  page + "\n{bottom}\nWhen you have read this sheet, acknowledge it with: {command}\n"
 }
 
 fn numbers(warnings: [Warning]) -> Text { warnings.map(warning => warning.number()).join(", ") }
