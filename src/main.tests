@@ -1044,6 +1044,154 @@ test "the next 24 hours don't change a sheet's number, and ack doesn't clear the
   })
 }
 
+fn with_until(line: Str, until: Str) -> Text { "\{\"until\":\"{until}\",{line[1..]}" }
+
+test "works start, end, conflict and are extended over three weeks" with scenarios {
+  with_tool(() => {
+    write_file("west", roster_with([
+      "01-00N 103-30E", "01-00N 104-00E", "01-20N 104-00E", "01-20N 103-30E",
+    ]))
+    expect output_of("setup west") == "Saved 1 sector and 1 officer.\n"
+    (cable_at, dredging_at) = ("01-10N 103-40E", "01-05N 103-50E")
+    diving = worded("SG-2/27", 0, "Diving.", "01-12N 103-45E")
+    first = timed(worded("SG-1/27", 0, "Cable works.", cable_at), "11T00:00", "12T00:01")
+      + timed(diving, until: "10T12:00")
+      + timed(worded("SG-3/27", 0, "Dredging.", dredging_at), until: "10T00:00")
+    expect output_at("10T00:00", "ingest -", first) == """
+      SG-1/27: now in force
+      SG-2/27: now in force
+      SG-3/27: already ended
+      No numbers are missing.
+
+      """
+    expect output_at("10T00:00", "brief tan") == """
+      HANDOVER SHEET for tan
+      Sectors: west
+      Printed: 2027-01-10 00:00 UTC
+
+      == NEW (2) ==
+
+      SG-1/27, in west, not yet started
+        | Cable works.
+        Point: 01-10.00N 103-40.00E
+        From:  2027-01-11 00:00 UTC
+        Until: 2027-01-12 00:01 UTC
+
+      SG-2/27, in west
+        | Diving.
+        Point: 01-12.00N 103-45.00E
+        Until: 2027-01-10 12:00 UTC
+
+      In the next 24 hours:
+        2027-01-10 12:00 UTC: SG-2/27 ends
+          | Diving.
+        2027-01-11 00:00 UTC: SG-1/27 starts
+          | Cable works.
+
+      No numbers are missing.
+
+      When you have read this sheet, acknowledge it with: navwarn ack tan 1
+
+      """
+    expect output_at("11T00:00", "ack tan 1") == """
+      tan, sheet 1: acknowledged SG-1/27, SG-2/27.
+      Still to acknowledge: SG-1/27, SG-2/27. Run: navwarn brief tan
+
+      """
+    expect output_at("11T00:00", "brief tan") == """
+      HANDOVER SHEET for tan
+      Sectors: west
+      Printed: 2027-01-11 00:00 UTC
+
+      == STARTED (1) ==
+
+      SG-1/27, in west
+        | Cable works.
+        Point: 01-10.00N 103-40.00E
+        From:  2027-01-11 00:00 UTC
+        Until: 2027-01-12 00:01 UTC
+
+      == ENDED (1) ==
+
+      SG-2/27, in west
+        | Diving.
+        Point: 01-12.00N 103-45.00E
+        Until: 2027-01-10 12:00 UTC
+
+      No numbers are missing.
+
+      When you have read this sheet, acknowledge it with: navwarn ack tan 2
+
+      """
+
+    second = with_until(worded("SG-3/27", 1, "Dredging.", dredging_at), "2027-02-01T00:00Z")
+      + timed(diving, until: "20T12:00")
+      + canceled("SG-1/27")
+      + with_until(worded("SG-1/27", 1, "Cable works.", cable_at), "2027-03-01T00:00Z")
+      + with_until(worded("SG-4/27", 0, "Survey.", cable_at), "2027-01-20T16:00")
+    outcome = run_command("--now 2027-01-11T00:00Z ingest -", input: second)
+    expect outcome.exit_code == 1 and outcome.stderr.contains(`-:5: not taken in: "until": `)
+    expect outcome.stdout == """
+      SG-3/27: amended
+      SG-2/27: CONFLICT: another bulletin words this revision differently, so both stand
+      SG-1/27: canceled
+      SG-1/27: no change, stays canceled
+      No numbers are missing.
+
+      """
+    expect output_of("--now 2027-02-01T00:00Z list") == "0 warnings in force.\n"
+    expect output_at("20T11:59", "list tan") == """
+      2 warnings in force in west.
+
+      SG-2/27, in west
+        CONFLICTING WORDING 1 of 2:
+        | Diving.
+        Point: 01-12.00N 103-45.00E
+        Until: 2027-01-10 12:00 UTC
+        CONFLICTING WORDING 2 of 2:
+        | Diving.
+        Point: 01-12.00N 103-45.00E
+        Until: 2027-01-20 12:00 UTC
+
+      SG-3/27, revision 1, in west
+        | Dredging.
+        Point: 01-05.00N 103-50.00E
+        Until: 2027-02-01 00:00 UTC
+
+      """
+  })
+}
+
+// Saved before warnings had times. Tan has acknowledged SG-1/27, and sheet 2 has the other two.
+const timeless_state = `
+  {"roster":{"sectors":{"west":["01-00.00N 103-30.00E","01-00.00N 104-00.00E",
+  "01-20.00N 104-00.00E","01-20.00N 103-30.00E"]},"officers":{"tan":["west"]}},
+  "register":{"warnings":{"SG-1/27":{"is_canceled":false,"latest":{"revision":0,
+  "wordings":[{"text":"Works until 1 Jan 2027.","area":{"point":"01-10.00N 103-40.00E"}}]}},
+  "SG-2/27":{"is_canceled":true,"latest":{"revision":0,
+  "wordings":[{"text":"Works until 1 Jan 2027.","area":{"point":"01-10.00N 103-40.00E"}}]}},
+  "SG-3/27":{"is_canceled":false,"latest":{"revision":0,
+  "wordings":[{"text":"Works until 1 Jan 2027.","area":{"point":"01-10.00N 103-40.00E"}}]}}},
+  "explanations":[]},"handovers":{"tan":{"sheet":2,
+  "briefing":{"acknowledged":{"SG-1/27":{"revision":0,
+  "wordings":[{"text":"Works until 1 Jan 2027.","area":{"point":"01-10.00N 103-40.00E"}}]},
+  "SG-2/27":{"revision":0,"wordings":[{"text":"Works until 1 Jan 2027.",
+  "area":{"point":"01-10.00N 103-40.00E"}}]}},"waiting":{"SG-2/27":"canceled",
+  "SG-3/27":{"in_force":{"revision":0,"wordings":[{"text":"Works until 1 Jan 2027.",
+  "area":{"point":"01-10.00N 103-40.00E"}}]}}}}}},"sheets_issued":2,"refused":{"lines":[]}}
+  `
+
+test "a state that was saved before warnings had times is the same at any time" with scenarios {
+  with_tool(() => {
+    write_file(state_file, timeless_state)
+    now = "--now {each("2000-01-01T00:00Z", "2099-12-31T23:59Z")}"
+    expect output_of("{now} list").starts_with("2 warnings in force.\n\nSG-1/27, in west\n")
+    expect suggested(output_of("{now} brief tan")) == "ack tan 2"
+    expect output_of("{now} ack tan 2") == "tan, sheet 2: acknowledged SG-2/27, SG-3/27.\n"
+    expect output_of("{now} brief tan").ends_with("{no_changes}\nNo numbers are missing.\n")
+  })
+}
+
 fn bulletin_line(
   warning: Warning,
   revision: Int,
@@ -1172,6 +1320,7 @@ table Routine | arguments: Str {
   cancel      | "ingest cancellation"
   refuse      | "ingest garbled"
   brief       | "brief nair"
+  brief_early | "--now 2027-01-10T00:00Z brief tan"
   ack_tan     | "ack tan 1"
   ack_lim     | "ack lim 2"
   account     | "account SG-1/27 Unused"
@@ -1182,7 +1331,10 @@ table Routine | arguments: Str {
 fn with_busy_station(scene: fn()) {
   with_station(() => {
     write_file("swapped", roster_json.replace(`["west"]`, `["east"]`))
-    write_file("amendment", worded("SG-2/27", 1, "Wreck marked") + worded("SG-5/27", 0, "Buoy"))
+    write_file(
+      "amendment",
+      worded("SG-2/27", 1, "Wreck marked") + timed(worded("SG-5/27", 0, "Buoy"), from: "10T12:00"),
+    )
     write_file("cancellation", canceled("SG-2/27"))
     write_file("garbled", canceled("SG-2") + canceled("SG-6/27"))
     _ = send(worded("SG-2/27", 0, "Wreck", "01-10N 103-50E"))

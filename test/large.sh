@@ -50,3 +50,21 @@ expect_lines 100000 '^    | .*declare'
 expect_lines 1 '^Dismissed 99,999 lines.$'
 "$PROGRAM" missing > out
 expect_lines 1 '^    | .*declare'
+
+# Every warning is amended to run for twelve hours.
+sed 's/"announce"/"amend","revision":1,"from":"2027-01-20T06:00Z","until":"2027-01-20T18:00Z"/' \
+  bulletins.jsonl > timed.jsonl
+"$PROGRAM" --now 2027-01-20T00:00Z ingest timed.jsonl > out
+expect_lines 100000 ': amended$'
+"$PROGRAM" --now 2027-01-20T00:00Z list > out
+expect_lines 100000 ', not yet started$'
+"$PROGRAM" --now 2027-01-20T00:00Z brief tan > out
+expect_lines 50000 ' starts$'
+expect_lines 50000 ' ends$'
+"$PROGRAM" --now 2027-01-20T00:00Z ack tan 2 > out
+"$PROGRAM" --now 2027-01-20T06:00Z brief tan > out
+expect_lines 1 '^== STARTED (50000) ==$'
+"$PROGRAM" --now 2027-01-20T18:00Z brief tan > out
+expect_lines 1 '^== ENDED (50000) ==$'
+"$PROGRAM" --now 2027-01-20T18:00Z ack tan 4 > out
+expect_lines 0 'Still to acknowledge'
