@@ -29,6 +29,24 @@ claim before store.encode(now) {
       and identical(now.roster, was.roster))
 }
 
+// Time alone never ends a warning for good: no command but `ingest` changes what's saved of one,
+// and none is saved as canceled unless it was already, or its cancellation was read.
+claim before store.encode(now) {
+  last store.decode returned found
+    and if found is some(was) {
+      identical(now.register.warnings, was.register.warnings)
+        or any cli.read<Options>(_, _, _, _, _) returned options { options.command is :ingest(_) }
+    }
+}
+
+claim before store.encode(now) {
+  last store.decode returned found and every number: Number {
+    not now.register.is_canceled(number)
+      or (found is some(was) and was.register.is_canceled(number))
+      or was_read(Bulletin { number, action: :cancel })
+  }
+}
+
 // No refused line is saved as dismissed unless it was already, or the command line dismissed it.
 claim before store.encode(now) {
   last store.decode returned found and every number: Int {
@@ -140,6 +158,7 @@ fn ingest(folder: Path, files: [cli.FileOrDash], now: Moment) -> Outcome {
 
   var received = List<Bulletin>(), bad_lines = List<BadLine>(), exit_code: u8 = 0
   for at, file in files {
+    invariant every bulletin in received { was_read(bulletin) }
     invariant every done in files[..at] { read_input(done) returned _ }
     invariant every read_input(_) returned contents {
       every bulletin in bulletins.parse_all(contents).bulletins { received.has(bulletin) }

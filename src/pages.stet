@@ -111,6 +111,11 @@ pub fn sheet(station: Station, officer: Str, now: Moment, invocation: Invocation
   // So is each refused line that hasn't been dismissed.
   claim if succeeds { shows_refused(result, station.refused) }
 
+  // And each start and end in the next 24 hours.
+  claim if succeeds {
+    shows_ahead(result, station.register, station.sectors_of(officer), now)
+  }
+
   sectors = station.sectors_of(officer)
   handover = station.handovers[officer]
   top = "HANDOVER SHEET for {officer}\nSectors: {names(sectors)}\nPrinted: {times.printed(now)}\n"
@@ -178,9 +183,23 @@ fn items(register: Register, briefing: Briefing, numbers: [Number], sectors: [Se
   text
 }
 
+spec fn shows_ahead(page: [u8], register: Register, sectors: [Sector], now: Moment) -> Bool {
+  every event: Event {
+    if ahead.is_ahead(event, register, sectors, now) { page.contains(event_entry(register, event)) }
+  }
+}
+
 fn watch_ahead(register: Register, sectors: [Sector], now: Moment) -> Text {
+  claim shows_ahead(result, register, sectors, now)
+
   var entries = ""
-  for event in ahead.events(register, sectors, now) { entries.add(event_entry(register, event)) }
+  events = ahead.events(register, sectors, now)
+  for at, event in events {
+    invariant every done in events[..at] { entries.contains(event_entry(register, done)) }
+
+    entries.add(event_entry(register, event))
+  }
+
   if entries.is_empty() { return "" }
   "In the next 24 hours:\n" + entries + "\n"
 }

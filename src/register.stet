@@ -28,7 +28,15 @@ pub fn Version.start(self) -> Moment? {
   @wordings.filter_map(wording => wording.from?.moment).min()
 }
 
-pub fn Version.has_started(self, now: Moment) -> Bool { (@start() else now) <= now }
+pub fn Version.has_started(self, now: Moment) -> Bool {
+  // One of the conflicting wordings is enough. Only an edit by hand leaves a version with none.
+  claim result
+    == (@wordings.is_empty() or any wording in @wordings {
+      if wording.from is some(from) { from.moment <= now }
+    })
+
+  (@start() else now) <= now
+}
 
 // The latest end of any wording, or none if one of them has none.
 pub fn Version.end(self) -> Moment? {
@@ -36,7 +44,14 @@ pub fn Version.end(self) -> Moment? {
   @wordings.filter_map(wording => wording.until?.moment).max()
 }
 
-pub fn Version.has_ended(self, now: Moment) -> Bool { @end() is some(end) and end <= now }
+pub fn Version.has_ended(self, now: Moment) -> Bool {
+  // It doesn't end while any of the conflicting wordings has still to.
+  claim result
+    == (not @wordings.is_empty()
+      and every wording in @wordings { wording.until is some(until) and until.moment <= now })
+
+  @end() is some(end) and end <= now
+}
 
 // `latest` is none if only the cancellation has arrived.
 pub data Warning { is_canceled: Bool = false, latest: Version? = none }
@@ -298,11 +313,25 @@ pub fn order_is_irrelevant(
   var one = copy start, other = copy start
   _ = one.receive_all(first)
   _ = other.receive_all(second)
+  prove one.is_canceled(number) == other.is_canceled(number)
+  prove say_the_same(one.latest(number), other.latest(number))
+  proof end_together(one.latest(number), other.latest(number), now)
+
   (one_gaps, other_gaps) = (one.missing(), other.missing())
   proof_only(
     say_the_same(one.in_force(number, now), other.in_force(number, now))
       and is_listed(one_gaps, number) == is_listed(other_gaps, number)
   )
+}
+
+proof fn end_together(first: Version?, second: Version?, now: Moment) {
+  require say_the_same(first, second)
+  claim if first is some(a) and second is some(b) { a.has_ended(now) == b.has_ended(now) }
+
+  if first is some(a) and second is some(b) {
+    prove every wording in a.wordings { b.wordings.has(wording) }
+    prove every wording in b.wordings { a.wordings.has(wording) }
+  }
 }
 
 spec fn say_the_same(first: Version?, second: Version?) -> Bool {

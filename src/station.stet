@@ -258,6 +258,18 @@ pub fn Station.brief(edit self, officer: Str, now: Moment) {
     }
   }
 
+  // An officer who takes a warning to be still to come isn't left thinking so once it has started,
+  // whatever else has become of it.
+  claim if succeeds {
+    every number: Number {
+      if @acknowledged(officer, number) is some(:not_started(_))
+          and @register.latest(number) is some(version)
+          and version.has_started(now) {
+        @on_sheet(officer, number) is some(:in_force(_) | :ended(_) | :canceled | :outside)
+      }
+    }
+  }
+
   // Printing acknowledges nothing, and leaves colleagues' sheets alone.
   claim every number: Number {
     @acknowledged(officer, number) == (old self).acknowledged(officer, number)
