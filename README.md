@@ -54,6 +54,26 @@ width. A corner that's repeated in a row counts once, and the last joins the fir
 otherwise touch or run along itself, to go round an island. **Other misordered corners may go
 unnoticed,** and drop part of a sector with its warnings, so check a new sector on a chart.
 
+## Temporary warnings
+
+An announcement or an amendment may have `"from"`, `"until"` or both, in UTC and in exactly this
+form, in the years 2000 to 2099. They're part of the wording, so an amendment has to restate them.
+Dates in a warning's text aren't read.
+
+    {"action":"announce","number":"SG-2/27","text":"Cable works.","area":{"point":"01-10N 103-40E"},"from":"2027-01-20T16:00Z","until":"2027-01-22T09:00Z"}
+
+- Before `from`, the warning is in force, and is marked "not yet started". An officer who
+  acknowledges it with that mark gets it again under STARTED, or AMENDED if it has been reworded.
+- At `until`, it's no longer in force. An officer who was told of it gets it under ENDED, and others
+  never see it. `ingest` says "already ended" of one that arrives too late. An amendment can extend
+  it, unless it's canceled.
+- Each sheet lists the starts and ends of the next 24 hours in the officer's sectors, whether or not
+  the warnings have been acknowledged.
+
+`--now` replaces the clock for one run, as in `navwarn --now 2027-01-20T16:00Z list`. **It isn't a
+preview:** `brief` still issues a sheet, which replaces the officer's last one, and `ack` still
+saves. If a later run's time is earlier, what was acknowledged too soon comes back under NEW.
+
 [NOTES.md](NOTES.md) has the finer rules, and the open questions.
 
 ## What's proved
@@ -65,11 +85,20 @@ end with the state that's handed over to be saved.
 - `ingest` takes in every line of its files that reads as a bulletin, and nothing else. Reading
   the files, and whether a line is read as its sender meant it, are only tested.
 - A cancellation cancels its warning, and nothing else does. A warning's highest revision stands.
-- The same bulletins, in any order and however often each comes, leave the same warnings in force,
-  in the same words, and the same numbers missing. A repeat doesn't change its warning at all.
+- The same bulletins, in any order and however often each comes, leave the same warnings in force
+  at any time, in the same words, and the same numbers missing. A repeat doesn't change its warning
+  at all.
 - The missing numbers are exactly those below a known number of their series and year that have
   neither a bulletin nor an explanation. Only `account` explains one. It clears just the missing
   numbers in its range, changes no warning, and can't cover a number above the highest one known.
+
+**Times**
+- A warning has started once any of its wordings has, and has ended once all of them have. It's in
+  force just if it has a wording, isn't canceled and hasn't ended at this run's time. Reading a
+  time, and taking the run's from `--now` or the clock, are only tested.
+- The page that `brief` makes has an entry for each start and end in the next 24 hours of a warning
+  in force in the officer's sectors. Their order, what they spell out and that the page has no
+  others are only tested.
 
 **Sectors**
 - A warning is found to touch a sector exactly when they have a place in common, however small, and
@@ -79,16 +108,22 @@ end with the state that's handed over to be saved.
 
 **Sheets**
 - A warning in force that touches an officer's sector is on their sheet unless they've acknowledged
-  its current wording.
+  its current wording, as started if it has and as not yet started if it hasn't.
 - If an officer has a warning on their sheet, or has acknowledged it as in force, their next sheet
-  says so if it has been canceled or has left their sectors.
-- A sheet calls a warning in force, canceled or outside their sectors only if it is.
-- The page that `brief` makes has an entry for each wording that acknowledging it would record.
-  That an entry spells out the right number, words and area is only tested. So is the rest of the
-  page: the headings, the canceled and outside items, the missing numbers and the closing command.
+  says so if it has been canceled, or else has ended, or else has left their sectors. No other
+  officer's sheet does.
+- If they've acknowledged it as not yet started, and it has started, their next sheet has it without
+  that mark, or says that it's gone.
+- A sheet calls a warning in force, not yet started, ended, canceled or outside their sectors only
+  if it is.
+- The page that `brief` makes has an entry for each wording that acknowledging it would record, and
+  for each end that it reports. That an entry spells out the right number, mark, words, area and
+  times is only tested. So is the rest of the page: the headings and which one an item is under,
+  the canceled and outside items, the missing numbers and the closing command.
 - An acknowledgment needs the number of that officer's latest sheet, which no colleague's has. It
-  covers just the chosen items, as that sheet worded them, and changes nothing for a colleague.
-  Only `ack` acknowledges. That it passes on what was typed is only tested.
+  covers just the chosen items, as that sheet worded and marked them, whatever the time is now, and
+  changes nothing for a colleague. Only `ack` acknowledges. That it passes on what was typed is only
+  tested.
 
 **Refused lines**
 - When `ingest` saves, the state has every line of its files that isn't blank and doesn't read as a
@@ -103,6 +138,8 @@ end with the state that's handed over to be saved.
 **Every command, including any that's added later**
 - A canceled warning stays canceled, a wording only gives way to a higher revision, and no number
   or explanation is forgotten.
+- Only `ingest` changes what's saved of a warning, and none is saved as canceled unless its
+  cancellation was read. So a run at the wrong time can't cancel one.
 - What an officer has acknowledged only changes to what their sheet said.
 - A refused line keeps its number, text and reason. It's only dismissed by a `dismiss` whose range
   has it, and then stays so.
@@ -119,12 +156,12 @@ end with the state that's handed over to be saved.
 - Reading bulletins and rosters, and refusing a sector that crosses itself, turns back or is one
   place, and a bulletin with an edge from 180W to 180E.
 - Printing. Whole sheets, lists, confirmations and explanations from the real commands are compared
-  with a model over thousands of steps, with several texts, points, polygons, missing numbers and
-  refused lines.
+  with a model over thousands of steps, with several texts, points, polygons, times, missing numbers
+  and refused lines, and a clock that jumps both ways. The model says what `ingest` prints, too.
   The commands that pages print are run as they stand, with odd names and other folders.
 - Saving: that a state is written and reads back the same, that an earlier one opens, commands at
   the same time, and a kill, a power cut or a failing disk at each step.
 - That the proof's idea of touching is the usual one: it's compared with a model that uses other
   methods, on shapes from a meter across to an ocean.
-- Size: each command on 100,000 warnings, and `ingest`, `brief`, `dismiss` and `missing` on as many
-  refused lines.
+- Size: each command on 100,000 warnings, `ingest`, `list`, `brief` and `ack` on as many that start
+  and end, and `ingest`, `brief`, `dismiss` and `missing` on as many refused lines.
