@@ -95,10 +95,8 @@ pub fn Register.latest(self, number: Number) -> Version? {
   warning.latest
 }
 
-pub fn Register.has_ended(self, number: Number, now: Moment) -> Bool {
-  @warnings.get(number) is some(warning)
-    and warning.latest is some(version)
-    and version.has_ended(now)
+pub spec fn Register.has_ended(self, number: Number, now: Moment) -> Bool {
+  @latest(number) is some(version) and version.has_ended(now)
 }
 
 // The warning's current wording, or none if it's canceled, has ended or has never been heard of.
