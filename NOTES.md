@@ -1,9 +1,10 @@
 # Notes
 
 ## Open questions about the spec
-- **Does an officer who has acknowledged a warning's end hear any more of it while it stays ended?**
-  Here they don't, whether it's then canceled or reworded, since it's no hazard either way. It could
-  come back under CANCELED, or under ENDED in its new words.
+- **Should an item under CANCELED name its replacement?** A replaced warning keeps its own item
+  there when no replacement is under NEW on that sheet, so that rule 6 holds. That's so if the
+  replacement is outside the officer's sectors, has ended, is canceled or was acknowledged earlier.
+  Here the item reads as any other cancellation, so it could still be taken for "wreck gone".
 
 ## Rules that must always hold
 1. A canceled warning stays canceled, even if its original or an amendment arrives later.
@@ -24,6 +25,9 @@
     run's time, whatever times earlier runs had.
 12. If I acknowledged a warning as not yet started, I'm told when it has started, unless it's gone
     by then.
+13. `replaces` leaves the same warnings in force, and the same numbers missing, as a separate
+    cancellation would.
+14. A sheet says that one warning replaces another only if an announcement said so.
 
 ## Other rules
 - Each series counts from 1 every year, so a center that starts in mid-year sees the earlier numbers
@@ -47,6 +51,8 @@
 - A `from` or `until` of `null` is refused, as is a cancellation that has either. `--now` takes just
   the times that a bulletin may have. Without it, the clock is read once, as the run begins.
 - `ingest` says "already ended" of a warning as that line left it, even if a later line extends it.
+- An officer who has acknowledged a warning's end hears no more of it while it stays ended, even if
+  it's canceled, replaced or reworded.
 - An amendment or a conflicting wording can extend an ended warning. It's then NEW to anyone who
   acknowledged its end.
 - When a run's time is earlier again, a warning that was acknowledged as started or ended, and now
@@ -56,6 +62,12 @@
   None of them marks a warning as not yet started.
 - The next 24 hours have one start and one end for a warning whose wordings conflict, each with the
   text of every wording, even if the texts are the same.
+- An announcement cancels the warning that it replaces even if it's itself a repeat, overtaken,
+  canceled or ended. So two that name each other are both canceled. `"replaces": null` is refused.
+- Replacing doesn't carry along a chain. If SG-3/27 replaces SG-2/27, which replaced SG-1/27, an
+  officer who only knew of SG-1/27 gets it under CANCELED.
+- Once a cancellation is acknowledged, alone or with one replacement, no replacement shows it.
+- Acknowledging a replacement covers just the cancellations that the sheet showed with it.
 - A boundary counts as touching, so a warning on the line between two sectors is in both.
 - A polygon's edges are straight in latitude and longitude, and take the short way round the world.
   One that reaches across both the prime meridian and the 180th is refused, and so is a bulletin's
@@ -67,7 +79,8 @@
 - A warning that's announced and then canceled or ended between an officer's sheets is on neither.
 - A sheet gets a new number when its items change, and the old number can't then be acknowledged.
   Printing the same items again keeps the number. An item has changed if it starts or ends while
-  it's waiting, or if it's reworded while it's under ENDED.
+  it's waiting, if it's reworded while it's under ENDED, or if it gains a warning that it replaces.
+  Acknowledging part of a sheet, even a replaced warning alone, keeps the number.
 - Each folder numbers its own sheets. So the command at the foot of a sheet or a confirmation names
   the folder, as it was given, if `--data` or `NAVWARN_DATA` chose it.
 - Cancellations, ends and warnings that have left an officer's sectors stay on the sheet until
