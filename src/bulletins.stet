@@ -1,4 +1,4 @@
-// Bulletins as they arrive, each one a line of JSON.
+// Bulletins as they arrive, in lines of JSON.
 import json { Json }
 import system
 import unicode
@@ -20,12 +20,24 @@ pub fn Wording.has_ended(self, now: Moment) -> Bool {
 pub type Revision = Int where it >= 0
 
 pub data Bulletin { number: Number, action: Action }
-pub type Action = word(revision: Revision, wording: Wording) | cancel
+pub type Action = word(revision: Revision, wording: Wording) | cancel(replaced_by: Number?)
+
+pub spec fn Bulletin.cancels(self, number: Number) -> Bool {
+  @number == number and @action is :cancel(_)
+}
 
 type Line = announce(Announcement) | amend(Amendment) | cancel(Cancellation)
 Line is Json { tag = :member("action") }
 
-data Announcement { number: Number, text: Words, area: SentArea, from: Time?, until: Time? }
+data Announcement {
+  number: Number,
+  text: Words,
+  area: SentArea,
+  from: Time?,
+  until: Time?,
+  replaces: Number?,
+}
+
 Announcement is Json { null_is_none = false }
 
 data Amendment {
@@ -35,11 +47,14 @@ data Amendment {
   area: SentArea,
   from: Time?,
   until: Time?,
+  replaces: Number?,
 }
 
 Amendment is Json { null_is_none = false }
 
-data Cancellation { number: Number }
+data Cancellation { number: Number, replaces: Number? }
+Cancellation is Json { null_is_none = false }
+
 type LaterRevision = Int where it >= 1
 
 // This isn't a rule of Area, since a state that was saved earlier may have such a warning.
@@ -49,19 +64,39 @@ type SentArea = Area
 
 pub data Refusal { reason: Text }
 
+// A line is one bulletin, or two if it announces a warning and cancels the one that it replaces.
 // An unknown field is an error, since ignoring one such as a radius would shrink the warning.
-pub fn parse(line: [u8]) -> Bulletin {
+pub fn parse(line: [u8]) -> List<Bulletin> {
   decoded = json.decode_strict<Line>(line) catch e {
     // The caller knows which line of the file this is.
     fail Refusal { reason: "{e}".trim_prefix("line 1: ") }
   }
 
   match decoded {
-    :announce(Announcement { number, text, area, from, until }) =>
-      worded(number, 0, Wording { text, area, from, until })
-    :amend(Amendment { number, revision, text, area, from, until }) =>
-      worded(number, revision, Wording { text, area, from, until })
-    :cancel(Cancellation { number }) => Bulletin { number, action: :cancel }
+    :announce(Announcement { number, text, area, from, until, replaces }) => {
+      announcement = worded(number, 0, Wording { text, area, from, until })
+      older = replaces else return [announcement]
+      if older == number {
+        fail Refusal { reason: `"replaces": can't be the warning's own number` }
+      }
+
+      [announcement, Bulletin { number: older, action: :cancel(number) }]
+    }
+    :amend(Amendment { number, revision, text, area, from, until, replaces }) => {
+      refuse_if_given(replaces)
+      [worded(number, revision, Wording { text, area, from, until })]
+    }
+    :cancel(Cancellation { number, replaces }) => {
+      refuse_if_given(replaces)
+      [Bulletin { number, action: :cancel(none) }]
+    }
+  }
+}
+
+// Other lines read this field only to refuse it by name. An unknown one is refused by its column.
+fn refuse_if_given(replaces: Number?) {
+  if replaces is not none {
+    fail Refusal { reason: `"replaces": is only allowed in an announcement` }
   }
 }
 
@@ -88,13 +123,13 @@ fn line_text(line: [u8]) -> Text {
 pub fn parse_all(contents: [u8]) -> Batch {
   spec all = contents.line_list()
   claim every line in all {
-    if not line.trim().is_empty() and parse(line) returns bulletin {
-      result.bulletins.has(bulletin)
+    if not line.trim().is_empty() and parse(line) returns found {
+      every bulletin in found { result.bulletins.has(bulletin) }
     }
   }
 
   claim every bulletin in result.bulletins {
-    any line in all { parse(line) returns found and found == bulletin }
+    any line in all { parse(line) returns found and found.has(bulletin) }
   }
 
   // No line goes without a word.
@@ -110,7 +145,7 @@ pub fn parse_all(contents: [u8]) -> Batch {
   var batch = Batch {}
   for at, line in contents.lines() {
     if line.trim().is_empty() { continue }
-    batch.bulletins.push(parse(line) catch refusal {
+    batch.bulletins.append(parse(line) catch refusal {
       batch.bad_lines.push(BadLine {
         line_number: at + 1,
         text: line_text(line),

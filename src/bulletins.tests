@@ -1,6 +1,6 @@
 import ./geometry { Corners }
 import ./positions { Position, degree }
-import ./samples { cancel, word }
+import ./samples { cancel, number, word }
 
 const buoy = `"number":"SG-1/27","text":"Buoy unlit","area":{"point":"01-10N 103-45E"}`
 
@@ -10,9 +10,10 @@ fn refusal(line: Str) -> Text {
 }
 
 test "each kind of bulletin is read" {
-  expect parse("\{\"action\":\"announce\",{buoy}}") == word("SG-1/27", 0, "Buoy unlit")
-  expect parse("\{{buoy},\"action\":\"amend\",\"revision\":2}") == word("SG-1/27", 2, "Buoy unlit")
-  expect parse(`{"action":"cancel","number":"sg-01/27"}`) == cancel("SG-1/27")
+  expect parse("\{\"action\":\"announce\",{buoy}}") == [word("SG-1/27", 0, "Buoy unlit")]
+  expect parse("\{{buoy},\"action\":\"amend\",\"revision\":2}")
+    == [word("SG-1/27", 2, "Buoy unlit")]
+  expect parse(`{"action":"cancel","number":"sg-01/27"}`) == [cancel("SG-1/27")]
 }
 
 test "a refusal says what's wrong" {
@@ -44,7 +45,7 @@ fn timed_line(fields: Str) -> Text {
 }
 
 fn times_of(line: Str) -> (Text?, Text?) {
-  :word(_, wording) = parse(line).action else panic("it has words")
+  :word(_, wording) = parse(line)[0].action else panic("it has words")
   (wording.from.map(from => "{from}"), wording.until.map(until => "{until}"))
 }
 
@@ -72,6 +73,30 @@ test "a cancellation can't be put off to a later time" {
   expect parse(`{"action":"cancel","number":"SG-1/27","from":"2027-01-20T16:00Z"}`) fails Refusal {
     ..,
   }
+}
+
+fn replacing_line(value: Str) -> Text { "\{\"action\":\"announce\",{buoy},\"replaces\":{value}}" }
+
+test "an announcement that replaces a warning is followed by its cancellation" {
+  expect parse(replacing_line(`"my-07/26"`)) == [
+    word("SG-1/27", 0, "Buoy unlit"),
+    Bulletin { number: number("MY-7/26"), action: :cancel(number("SG-1/27")) },
+  ]
+}
+
+test "a replaced number that's malformed, or the warning's own, is refused by its field's name" {
+  malformed = each(`"SG-2"`, `"SG-2..3/27"`, `"SG-0/27"`, `""`, "2", `["SG-2/27"]`)
+  expect refusal(replacing_line(malformed)).starts_with(`"replaces": must be `)
+  expect refusal(replacing_line("null")) == `"replaces": is null`
+  expect refusal(replacing_line(each(`"SG-1/27"`, `"sg-01/27"`)))
+    == `"replaces": can't be the warning's own number`
+}
+
+test "only an announcement can replace a warning" {
+  fields = each(`"amend","revision":1,` + buoy, `"cancel","number":"SG-1/27"`)
+  expect refusal("\{\"replaces\":\"SG-2/27\",\"action\":{fields}}")
+    == `"replaces": is only allowed in an announcement`
+  expect refusal("\{\"replaces\":null,\"action\":{fields}}") == `"replaces": is null`
 }
 
 // The two spellings of the 180th meridian, its neighbors, and some others.
@@ -103,8 +128,8 @@ test "a box that's taken in covers some water between its sides" {
   if west == east { return }
   corners = [position(west, -60), position(east, -60), position(east, 60), position(west, 60)]
   start = each(0..4)
-  bulletin = parse(polygon_line(corners[start..] + corners[..start])) catch _ { return }
-  :word(_, wording) = bulletin.action else panic("it has words")
+  found = parse(polygon_line(corners[start..] + corners[..start])) catch _ { return }
+  :word(_, wording) = found[0].action else panic("it has words")
   spots = List.filled_by(360, at => Position { north: 0, east: (at - 180) * degree + degree / 2 })
   expect spots.any(spot => wording.area.touches(:point(spot)))
 }

@@ -43,7 +43,7 @@ claim before store.encode(now) {
   last store.decode returned found and every number: Number {
     not now.register.is_canceled(number)
       or (found is some(was) and was.register.is_canceled(number))
-      or was_read(Bulletin { number, action: :cancel })
+      or any bulletin: Bulletin { bulletin.cancels(number) and was_read(bulletin) }
   }
 }
 

@@ -1192,6 +1192,41 @@ test "a state that was saved before warnings had times is the same at any time" 
   })
 }
 
+// Has an announcement's line replace the warning `older`.
+fn replacing(line: Str, older: Str) -> Text { "\{\"replaces\":\"{older}\",{line[1..]}" }
+
+test "replaces acts as a separate cancellation would, whatever came before" with scenarios {
+  with_station(() => {
+    _ = output_of("--data apart setup roster.json")
+    newer = timed(worded("SG-2/27", 0, "Buoyed"), until: each("05T00:00", "25T00:00"))
+    older = worded("SG-4/27", 0, "Wreck")
+    before = each("", older, canceled("SG-4/27"))
+      + each("", newer, worded("SG-2/27", each(0, 1), "Lit"), canceled("SG-2/27"))
+    expect output_at("10T00:00", "ingest -", before + replacing(newer, "SG-4/27") + older)
+      == output_at(
+        "10T00:00",
+        "--data apart ingest -",
+        before + newer + canceled("SG-4/27") + older,
+      )
+    expect output_at("10T00:00", "list") == output_at("10T00:00", "--data apart list")
+  })
+}
+
+test "announcements of one number that name different warnings replace them all" with scenarios {
+  with_station(() => {
+    newer = worded("SG-3/27", 0, "Buoyed")
+    expect send(replacing(newer, "SG-2/27") + replacing(newer, "SG-1/27") + newer) == """
+      SG-3/27: now in force
+      SG-2/27: canceled
+      SG-3/27: no change, already received
+      SG-1/27: canceled
+      SG-3/27: no change, already received
+      No numbers are missing.
+
+      """
+  })
+}
+
 fn bulletin_line(
   warning: Warning,
   revision: Int,

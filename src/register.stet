@@ -62,9 +62,14 @@ pub Warning is Json
 pub data Explanation { span: Span, reason: Words }
 pub Explanation is Json
 
+// An announcement of `newer` said that it replaces `older`.
+pub data Replacement { newer: Number, older: Number }
+pub Replacement is Json
+
 pub type Register {
   pub readonly warnings: Map<Number, Warning> = Map(),
   pub readonly explanations: List<Explanation> = [],
+  pub readonly replacements: Set<Replacement> = Set(),
 }
   claim every method { @keeps_all_of(old self) }
 
@@ -190,11 +195,11 @@ pub fn Register.receive(edit self, bulletin: Bulletin) -> Effect {
   }
 
   // A cancellation cancels it, and nothing else does.
-  claim @is_canceled(number) == ((old self).is_canceled(number) or bulletin.action is :cancel)
+  claim @is_canceled(number) == ((old self).is_canceled(number) or bulletin.action is :cancel(_))
 
   // The highest revision stands, with each wording that it has been given.
   claim match bulletin.action {
-    :cancel => @latest(number) == before
+    :cancel(_) => @latest(number) == before
     :word(revision, wording) =>
       @latest(number) is some(now) and is_merged(before, revision, wording, now)
   }
@@ -202,11 +207,15 @@ pub fn Register.receive(edit self, bulletin: Bulletin) -> Effect {
   // A repeat changes nothing at all, so it can't make an officer acknowledge a warning again.
   claim if (old self).reflects(bulletin) { @warnings.get(number) == (old @warnings).get(number) }
 
+  if bulletin.action is :cancel(some(newer)) {
+    _ = @replacements.add(Replacement { newer, older: bulletin.number })
+  }
+
   edit warning = @warnings.get_or_insert(bulletin.number, Warning {})
   was_canceled = warning.is_canceled
   effect = match bulletin.action {
     :word(revision, wording) => warning.reword(revision, wording)
-    :cancel => {
+    :cancel(_) => {
       warning.is_canceled = true
       Effect.canceled
     }
@@ -241,7 +250,7 @@ spec fn is_merged(before: Version?, revision: Int, wording: Wording, now: Versio
 // Whether the bulletin has had its effect, or has been overtaken by a later revision.
 pub spec fn Register.reflects(self, bulletin: Bulletin) -> Bool {
   match bulletin.action {
-    :cancel => @is_canceled(bulletin.number)
+    :cancel(_) => @is_canceled(bulletin.number)
     :word(revision, wording) => @latest(bulletin.number) is some(now)
       and (now.revision > revision or (now.revision == revision and now.wordings.has(wording)))
   }
@@ -259,7 +268,7 @@ spec fn has_its_due(before: Register, pile: [Bulletin], now: Register, number: N
   now.warnings.has(number)
       == (before.warnings.has(number) or any bulletin in pile { bulletin.number == number })
     and now.is_canceled(number)
-      == (before.is_canceled(number) or pile.has(Bulletin { number, action: :cancel }))
+      == (before.is_canceled(number) or any bulletin in pile { bulletin.cancels(number) })
     and match now.latest(number) {
       none => before.latest(number) is none
       some(version) => is_drawn_from(before.latest(number), pile, number, version)

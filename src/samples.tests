@@ -16,7 +16,7 @@ pub fn word(name: Str, revision: Int, text: Str, at: Str = "01-10N 103-45E") -> 
   Bulletin { number: number(name), action: :word(revision, wording(text, at)) }
 }
 
-pub fn cancel(name: Str) -> Bulletin { Bulletin { number: number(name), action: :cancel } }
+pub fn cancel(name: Str) -> Bulletin { Bulletin { number: number(name), action: :cancel(none) } }
 
 // Two sectors side by side, which share the meridian 103-50E.
 pub const roster_json = `
