@@ -72,6 +72,29 @@ pub fn Briefing.due(
   notices
 }
 
+// The parts of a handover sheet, in order.
+pub type Section = new | amended | started | ended | canceled | outside
+
+pub fn Briefing.section_of(self, number: Number) -> Section {
+  match @waiting[number] {
+    :not_started(_) | :in_force(_) if @amended_version(number) is not none => :amended
+    :in_force(_) if @belief(number) is some(:not_started(_)) => :started
+    :not_started(_) | :in_force(_) => :new
+    :ended(_) => :ended
+    :canceled => :canceled
+    :outside => :outside
+  }
+}
+
+// What the officer acknowledged before, if this item changes it.
+pub fn Briefing.amended_version(self, number: Number) -> Version? {
+  earlier = try @acknowledged.get(number)
+  match @waiting[number] {
+    :not_started(version) | :in_force(version) if version != earlier => earlier
+    else => none
+  }
+}
+
 // Records what a new sheet tells the officer.
 pub fn Briefing.tell(edit self, register: Register, sectors: [Sector], now: Moment) {
   claim identical(@acknowledged, old @acknowledged)

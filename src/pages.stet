@@ -2,7 +2,7 @@
 import printf
 import shlex
 import ./ahead { Event }
-import ./briefing { Briefing }
+import ./briefing { Briefing, Section }
 import ./bulletins { Bulletin, Wording }
 import ./geometry { Area }
 import ./numbers { Number }
@@ -89,14 +89,13 @@ fn Invocation.command(self, name: Str, operands: [Text]) -> Text {
   words.join(" ")
 }
 
-// The parts of a handover sheet, in order.
-table Section | heading: Str {
-  new         | "NEW"
-  amended     | "AMENDED"
-  started     | "STARTED"
-  ended       | "ENDED"
-  canceled    | "CANCELED"
-  outside     | "NO LONGER IN YOUR SECTORS"
+table heading_of(section: Section) -> Str {
+  :new      => "NEW"
+  :amended  => "AMENDED"
+  :started  => "STARTED"
+  :ended    => "ENDED"
+  :canceled => "CANCELED"
+  :outside  => "NO LONGER IN YOUR SECTORS"
 }
 
 // The sheet that `Station.brief` has just issued to this officer.
@@ -160,12 +159,12 @@ fn changes(register: Register, briefing: Briefing, sectors: [Sector]) -> Text {
   var text = ""
   for done, section in Section.all {
     invariant every number in numbers {
-      if Int(section_of(briefing, number)) < done { shows(text, briefing, number, sectors) }
+      if Int(briefing.section_of(number)) < done { shows(text, briefing, number, sectors) }
     }
 
-    in_section = numbers.filter(number => section_of(briefing, number) == section)
+    in_section = numbers.filter(number => briefing.section_of(number) == section)
     if in_section.is_empty() { continue }
-    heading = "\n== {section.heading} ({in_section.size}) ==\n"
+    heading = "\n== {heading_of(section)} ({in_section.size}) ==\n"
     listing = items(register, briefing, in_section, sectors)
     proof { still_shown(text + heading, listing, [], briefing, sectors) }
 
@@ -229,26 +228,6 @@ pub fn acknowledgment(
 
 fn listed(numbers: [Number]) -> Text { numbers.sorted().map(number => "{number}").join(", ") }
 
-fn section_of(briefing: Briefing, number: Number) -> Section {
-  match briefing.waiting[number] {
-    :not_started(_) | :in_force(_) if replaced_version(briefing, number) is not none => :amended
-    :in_force(_) if briefing.belief(number) is some(:not_started(_)) => :started
-    :not_started(_) | :in_force(_) => :new
-    :ended(_) => :ended
-    :canceled => :canceled
-    :outside => :outside
-  }
-}
-
-// What the officer acknowledged before, if this item changes it.
-fn replaced_version(briefing: Briefing, number: Number) -> Version? {
-  earlier = try briefing.acknowledged.get(number)
-  match briefing.waiting[number] {
-    :not_started(version) | :in_force(version) if version != earlier => earlier
-    else => none
-  }
-}
-
 fn item(register: Register, briefing: Briefing, number: Number, sectors: [Sector]) -> Text {
   claim shows(result, briefing, number, sectors)
 
@@ -258,7 +237,7 @@ fn item(register: Register, briefing: Briefing, number: Number, sectors: [Sector
   }
 
   text = entry(number, version, sectors, is_early: briefing.waiting[number] is :not_started(_))
-  earlier = replaced_version(briefing, number) else return text
+  earlier = briefing.amended_version(number) else return text
   text + "  This replaces what you acknowledged:\n" + indented(wordings(earlier))
 }
 
