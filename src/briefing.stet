@@ -1,7 +1,7 @@
 // What one officer has been told and has acknowledged, and so what belongs on their next sheet.
 import json { Json }
 import ./numbers { Number }
-import ./register { Register, Version }
+import ./register { Register, Replacement, Version }
 import ./roster { Sector }
 
 // Where a warning stands, as seen from an officer's sectors. One that hasn't started counts as in
@@ -18,6 +18,9 @@ pub type Briefing {
 
   // What their latest sheet said, less the items that they've acknowledged.
   pub readonly waiting: Map<Number, Notice> = Map(),
+
+  // The waiting cancellations that it showed with a replacement, and not as items of their own.
+  pub readonly replacements: Set<Replacement> = Set(),
 }
 
 pub Briefing is Json
@@ -95,6 +98,13 @@ pub fn Briefing.amended_version(self, number: Number) -> Version? {
   }
 }
 
+// A cancellation goes with a replacement only if that's under NEW. Otherwise it keeps its own item.
+fn Briefing.can_show(self, replacement: Replacement) -> Bool {
+  @waiting.get(replacement.older) is some(:canceled)
+    and @waiting.has(replacement.newer)
+    and @section_of(replacement.newer) is :new
+}
+
 // Records what a new sheet tells the officer.
 pub fn Briefing.tell(edit self, register: Register, sectors: [Sector], now: Moment) {
   claim identical(@acknowledged, old @acknowledged)
@@ -102,6 +112,21 @@ pub fn Briefing.tell(edit self, register: Register, sectors: [Sector], now: Mome
   claim identical(@waiting, (old self).due(register, sectors, now))
 
   @waiting = @due(register, sectors, now)
+  @replacements = register.replacements.filter(replacement => @can_show(replacement))
+}
+
+pub fn Briefing.has_same_sheet(self, other: Briefing) -> Bool {
+  @waiting == other.waiting and @replacements == other.replacements
+}
+
+// These numbers, and those that the sheet showed them as replacing.
+pub fn Briefing.with_replaced(self, numbers: [Number]) -> Set<Number> {
+  var found = Set.of(numbers)
+  for shown in @replacements {
+    if numbers.has(shown.newer) { found.add(shown.older) }
+  }
+
+  found
 }
 
 // Acknowledges those of these numbers that are waiting. The wording and the mark come from the
@@ -133,6 +158,9 @@ pub fn Briefing.acknowledge(edit self, numbers: [Number]) {
       :ended(_) | :canceled | :outside => _ = @acknowledged.swap_remove(number)
     }
   }
+
+  @replacements =
+    @replacements.filter(shown => @waiting.has(shown.newer) and @waiting.has(shown.older))
 }
 
 // What an officer believes after they acknowledge this.

@@ -1227,6 +1227,95 @@ test "announcements of one number that name different warnings replace them all"
   })
 }
 
+fn reissue(newer: Str, older: Str) -> Text { replacing(worded(newer, 0, "Buoyed"), older) }
+
+// Tan has had two wrecks on sheet 1, and may have acknowledged them.
+fn with_wrecks(scene: fn()) {
+  with_station(() => {
+    _ = send(worded("SG-9/27", 0, "Bow") + worded("SG-10/27", 0, "Stern"))
+    _ = output_of("brief tan")
+    if each(true, false) { _ = output_of("ack tan 1") }
+    scene()
+  })
+}
+
+test "a replacement ends with the latest wordings, for those who were told" with scenarios {
+  with_wrecks(() => {
+    _ = send(reissue("SG-11/27", "SG-10/27") + reissue("SG-11/27", "SG-9/27"))
+    _ = send(worded("SG-9/27", 1, "Bow, moved", far_away))
+    expect output_of("brief tan").contains("""
+      == NEW (1) ==
+
+      SG-11/27, in west
+        | Buoyed
+        Point: 01-10.00N 103-45.00E
+        This replaces SG-9/27, which is canceled:
+          | Bow, moved
+          Point: 05-00.00N 110-00.00E
+        This replaces SG-10/27, which is canceled:
+          | Stern
+          Point: 01-10.00N 103-45.00E
+
+      Missing numbers
+      """)
+    expect not output_of("brief nair").contains("replaces")
+    expect output_of("ack tan 2 {each("", "SG-11/27", "SG-11/27 SG-9/27")}")
+      == "tan, sheet 2: acknowledged SG-9/27, SG-10/27, SG-11/27.\n"
+    expect output_of("brief tan").contains(no_changes)
+  })
+}
+
+test "a warning is shown with each replacement, until it's acknowledged" with scenarios {
+  with_wrecks(() => {
+    _ = send(reissue("SG-11/27", "SG-9/27") + reissue("SG-12/27", "SG-9/27"))
+    expect output_of("brief tan").count("This replaces SG-9/27") == 2
+    (chosen, named) = each(("SG-9/27", "SG-9/27"), ("SG-11/27", "SG-9/27, SG-11/27"))
+    expect output_of("ack tan 2 {chosen}").starts_with("tan, sheet 2: acknowledged {named}.\n")
+    page = output_of("brief tan")
+    expect page.contains("SG-12/27") and not page.contains("SG-9/27")
+    expect suggested(page) == "ack tan 2"
+  })
+}
+
+test "a replaced warning is under CANCELED if its replacement isn't under NEW" with scenarios {
+  with_wrecks(() => {
+    newer = reissue("SG-11/27", "SG-9/27")
+    _ = send(
+      each(
+        newer.replace(in_west, in_east),
+        timed(newer, until: "05T00:00"),
+        newer + canceled("SG-11/27"),
+        newer + reissue("SG-12/27", "SG-11/27"),
+      )
+    )
+    page = output_of("brief tan")
+    expect page.contains("== CANCELED (1) ==\n\nSG-9/27") and not page.contains("replaces")
+  })
+}
+
+test "it's under CANCELED if the replacement had been acknowledged, too" with scenarios {
+  with_wrecks(() => {
+    _ = output_of("ack tan 1")
+    _ = send(replacing(worded("SG-10/27", 0, each("Stern", "Both ends")), "SG-9/27"))
+    page = output_of("brief tan")
+    expect page.contains("== CANCELED (1) ==\n\nSG-9/27") and not page.contains("replaces SG")
+  })
+}
+
+test "a replaces that came after the sheet isn't acknowledged with it" with scenarios {
+  with_wrecks(() => {
+    _ = send(worded("SG-11/27", 0, "Buoyed") + each("", canceled("SG-9/27")))
+    _ = output_of("brief tan")
+    _ = send(reissue("SG-11/27", "SG-9/27"))
+    if each(true, false) {
+      expect suggested(output_of("brief tan")) == "ack tan 3"
+    } else {
+      expect output_of("ack tan 2 SG-11/27").starts_with("tan, sheet 2: acknowledged SG-11/27.\n")
+      expect output_of("brief tan").contains("== CANCELED (1) ==\n\nSG-9/27")
+    }
+  })
+}
+
 fn bulletin_line(
   warning: Warning,
   revision: Int,

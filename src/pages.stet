@@ -7,7 +7,7 @@ import ./bulletins { Bulletin, Wording }
 import ./geometry { Area }
 import ./numbers { Number }
 import ./refused_lines { RefusedLine, RefusedLines }
-import ./register { Effect, Register, Version }
+import ./register { Effect, Register, Replacement, Version }
 import ./roster { Sector }
 import ./station { Station }
 import ./times
@@ -153,7 +153,8 @@ proof fn still_shown(top: [u8], middle: [u8], bottom: [u8], briefing: Briefing, 
 fn changes(register: Register, briefing: Briefing, sectors: [Sector]) -> Text {
   claim every number: Number { shows(result, briefing, number, sectors) }
 
-  numbers = briefing.waiting.keys().sorted()
+  replaced = Set.of(briefing.replacements.map(shown => shown.older))
+  numbers = briefing.waiting.keys().filter(number => not replaced.has(number)).sorted()
   if numbers.is_empty() { return "\nNo changes in your sectors.\n" }
 
   var text = ""
@@ -177,9 +178,28 @@ fn changes(register: Register, briefing: Briefing, sectors: [Sector]) -> Text {
 fn items(register: Register, briefing: Briefing, numbers: [Number], sectors: [Sector]) -> Text {
   claim every number in numbers { shows(result, briefing, number, sectors) }
 
+  by_newer = briefing.replacements.keys().group_by(shown => shown.newer)
   var text = ""
-  for number in numbers { text.add("\n" + item(register, briefing, number, sectors)) }
+  for number in numbers {
+    text.add("\n" + item(register, briefing, number, sectors))
+    if by_newer.get(number) is some(shown) { text.add(replaced_entries(register, shown)) }
+  }
+
   text
+}
+
+fn replaced_entries(register: Register, replacements: [Replacement]) -> Text {
+  var text = ""
+  for older in replacements.map(shown => shown.older).sorted() {
+    text.add(replaced_entry(register, older))
+  }
+
+  text
+}
+
+fn replaced_entry(register: Register, older: Number) -> Text {
+  version = register.latest(older) else panic("it was on a sheet, so it has words")
+  "  This replaces {older}, which is canceled:\n" + indented(wordings(version))
 }
 
 spec fn shows_ahead(page: [u8], register: Register, sectors: [Sector], now: Moment) -> Bool {

@@ -289,14 +289,14 @@ pub fn Station.brief(edit self, officer: Str, now: Moment) {
   previous: read Handover? = @handovers.get(officer)
   var briefing = previous?.briefing else Briefing()
   briefing.tell(@register, sectors, now)
-  if previous is some(same) and same.briefing.waiting == briefing.waiting { return }
+  if previous is some(same) and same.briefing.has_same_sheet(briefing) { return }
 
   @sheets_issued += 1
   @handovers[officer] = Handover { sheet: @sheets_issued, briefing }
 }
 
 // Acknowledges the chosen items of the officer's latest sheet, or all that are waiting if none are
-// chosen, and returns their numbers.
+// chosen, and returns their numbers. An item includes the cancellations that were shown with it.
 pub fn Station.acknowledge(edit self, officer: Str, sheet: Int, chosen: [Number]) -> List<Number> {
   claim identical(@register, old @register) and identical(@roster, old @roster)
   claim @refused == old @refused
@@ -341,8 +341,9 @@ pub fn Station.acknowledge(edit self, officer: Str, sheet: Int, chosen: [Number]
     fail Refusal.not_waiting(stray, sheet)
   }
 
+  covered = handover.briefing.with_replaced(chosen)
   numbers =
-    handover.briefing.waiting.keys().filter(number => chosen.is_empty() or chosen.has(number))
+    handover.briefing.waiting.keys().filter(number => chosen.is_empty() or covered.has(number))
   handover.briefing.acknowledge(numbers)
   numbers
 }
