@@ -1336,6 +1336,12 @@ fn expect_refused(command: Str) {
   expect (outcome.exit_code, outcome.stdout) == (1, "") and read_file(state_file) == saved
 }
 
+fn garble(edit watch: Model, line: Str, printed: Str, reason: Str) {
+  watch.refuse(printed, reason)
+  expect run_command("ingest -", input: line)
+    == CommandResult { ..failure(1, "-:1: not taken in: {reason}"), stdout: watch.missing() }
+}
+
 // Runs a command, and compares what it prints with the model.
 fn take_step(edit watch: Model, step: Step) {
   now = if watch.clock is some(instant) { "--now {instant.sent()}" } else { "" }
@@ -1345,17 +1351,25 @@ fn take_step(edit watch: Model, step: Step) {
       line = bulletin_line(warning, revision, saying, place, term)
       expect output_of("{now} ingest -", line) == receipt + watch.missing()
     }
+    :reissue(newer, older, saying, place, term) => {
+      line = replacing(bulletin_line(newer, 0, saying, place, term), older.number())
+      if newer == older {
+        return garble(
+          edit watch,
+          line,
+          line.trim(),
+          `"replaces": can't be the warning's own number`,
+        )
+      }
+
+      receipt = watch.reissue(newer, older, :send(newer, 0, saying, place, term))
+      expect output_of("{now} ingest -", line) == receipt + watch.missing()
+    }
     :cancel(warning) => {
       receipt = watch.receive(warning, step)
       expect output_of("{now} ingest -", canceled(warning.number())) == receipt + watch.missing()
     }
-    :garble(slip) => {
-      watch.refuse(slip)
-      expect run_command("ingest -", input: slip.sent) == CommandResult {
-        ..failure(1, "-:1: not taken in: {slip.reason}"),
-        stdout: watch.missing(),
-      }
-    }
+    :garble(slip) => garble(edit watch, slip.sent, slip.printed, slip.reason)
     :dismiss(one, other) => {
       (first, last) = (min(one, other), max(one, other))
       command = "dismiss {first}..{last}"
@@ -1437,6 +1451,39 @@ test "every page agrees with the model over long watches whose clock jumps about
   play(List.filled_by(90, _ => random_step(edit rng, has_times: true)))
 }
 
+// Both officers start out knowing of two warnings, so that there's something to replace.
+test "every page agrees with the model over watches in which warnings are reissued" with scenarios {
+  set_time_limit(120s)
+  var rng = random.new(each(0..150))
+  opening: List<Step> = [
+    :send(:second, 0, :wreck, :across, :always),
+    :send(:sixth, 0, :forged, :boundary, :ending),
+    :brief(:tan),
+    :brief(:lim),
+  ]
+  play(
+    opening + List.filled_by(40, _ => {
+      if rng.below(5) == 0 {
+        random_reissue(edit rng)
+      } else {
+        random_step(edit rng, has_times: true)
+      }
+    })
+  )
+}
+
+fn random_reissue(edit rng: random.Rng) -> Step {
+  newer: List<Warning> = [:third, :third, :next_year, :next_year, :sixth]
+  older: List<Warning> = [:second, :second, :sixth, :sixth, :third]
+  :reissue(
+    newer[rng.below(5)],
+    older[rng.below(5)],
+    :marked,
+    Place.all[rng.below(7)],
+    Term.all[rng.below(6)],
+  )
+}
+
 // Commands that may run at the same time, or be cut off, in `with_busy_station`.
 table Routine | arguments: Str {
   setup       | "setup swapped"
@@ -1459,7 +1506,7 @@ fn with_busy_station(scene: fn()) {
       "amendment",
       worded("SG-2/27", 1, "Wreck marked") + timed(worded("SG-5/27", 0, "Buoy"), from: "10T12:00"),
     )
-    write_file("cancellation", canceled("SG-2/27"))
+    write_file("cancellation", canceled("SG-2/27") + reissue("SG-3/27", "SG-2/27"))
     write_file("garbled", canceled("SG-2") + canceled("SG-6/27"))
     _ = send(worded("SG-2/27", 0, "Wreck", "01-10N 103-50E"))
     _ = send_refused(canceled("SG-1"))

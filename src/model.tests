@@ -87,6 +87,7 @@ pub type Officer = tan | lim
 
 pub type Step =
   | send(Warning, Revision, Saying, Place, Term)
+  | reissue(newer: Warning, older: Warning, Saying, Place, Term)
   | cancel(Warning)
   | garble(Slip)
   | dismiss(LineNumber, LineNumber)
@@ -106,10 +107,12 @@ data Desk {
   sheet: Int = 0,
   believed: Map<Warning, Told> = Map(),
   unread: Map<Warning, Notice> = Map(),
+  paired: List<(Warning, Warning)> = [],  // each newer and older warning that were printed together
 }
 
 pub type Model {
   pile: List<Step> = [],
+  reissued: List<(Warning, Warning)> = [],
   explained: List<(Text, List<Int>)> = [],  // each reason, and the serials of 2027 that it cleared
   refused: List<(Text, Text)> = [],         // each line as it's printed, and its reason
   dismissed: List<Int> = [],
@@ -141,6 +144,13 @@ pub fn Model.receive(edit self, warning: Warning, bulletin: Step) -> Text {
   }
 
   "{warning.number()}: {said}\n"
+}
+
+// Returns the lines that `ingest` prints for an announcement that replaces `older`.
+pub fn Model.reissue(edit self, newer: Warning, older: Warning, announcement: Step) -> Text {
+  @reissued.push((newer, older))
+  first = @receive(newer, announcement)
+  first + @receive(older, :cancel(older))
 }
 
 fn Model.latest(self, warning: Warning) -> Version? {
@@ -244,7 +254,7 @@ pub fn Model.missing(self) -> Text {
   "Missing numbers, which may be warnings for any sector:\n" + lines
 }
 
-pub fn Model.refuse(edit self, slip: Slip) { _ = @refused.push_unique((slip.printed, slip.reason)) }
+pub fn Model.refuse(edit self, line: Str, reason: Str) { _ = @refused.push_unique((line, reason)) }
 
 // Returns the confirmation, or none if it's refused.
 pub fn Model.dismiss(edit self, first: Int, last: Int) -> Text? {
@@ -350,15 +360,42 @@ fn Model.watch_ahead(self, officer: Officer) -> Text {
   if lines.is_empty() { "" } else { "In the next 24 hours:\n{lines}\n" }
 }
 
+fn Desk.heading(self, warning: Warning, notice: Notice) -> Text {
+  match (notice, @believed.get(warning)) {
+    (:canceled, _) => "CANCELED"
+    (:ended(_), _) => "ENDED"
+    (:outside, _) => "NO LONGER IN YOUR SECTORS"
+    (:in_force(told), some(earlier)) if earlier.version != told.version => "AMENDED"
+    (:in_force(told), some(earlier)) if told.has_started and not earlier.has_started => "STARTED"
+    else => "NEW"
+  }
+}
+
+// Each new warning among these changes, with each of them that it replaces.
+fn Model.pairs(self, desk: Desk, changes: Map<Warning, Notice>) -> List<(Warning, Warning)> {
+  var pairs = List<(Warning, Warning)>()
+  for newer, notice in changes {
+    if desk.heading(newer, notice) != "NEW" { continue }
+    for older, _ in changes {
+      if @reissued.has((newer, older)) { pairs.push((newer, older)) }
+    }
+  }
+
+  pairs
+}
+
 // Returns the page. What `acknowledge` records is what this printed.
 pub fn Model.brief(edit self, officer: Officer) -> Text {
   var desk = @desk(officer)
   changes = @changes(officer)
-  if desk.sheet == 0 or changes != desk.unread {
+  paired = @pairs(desk, changes)
+  unread_pairs = desk.paired.filter(((_, older)) => desk.unread.has(older))
+  if desk.sheet == 0 or changes != desk.unread or paired != unread_pairs {
     desk.sheet = max(@sheet_number(:tan), @sheet_number(:lim)) + 1
   }
 
   desk.unread = changes
+  desk.paired = paired
   @desks[officer] = desk
 
   var sections = Map<Text, List<Text>>()
@@ -369,22 +406,20 @@ pub fn Model.brief(edit self, officer: Officer) -> Text {
   for warning, notice in changes {
     version = @latest(warning) else panic("only a warning with words is ever on a sheet")
     has_started = not (notice is :in_force(told) and not told.has_started)
-    text = entry(warning, version, [@sector(officer)], has_started)
-    if notice is :canceled {
-      sections["CANCELED"].push(text)
-    } else if notice is :ended(_) {
-      sections["ENDED"].push(text)
-    } else if notice is :outside {
-      sections["NO LONGER IN YOUR SECTORS"].push(text)
-    } else if desk.believed.get(warning) is some(earlier) and earlier.version != version {
-      sections["AMENDED"].push(
-        "{text}  This replaces what you acknowledged:\n{earlier.version.lines("    ")}"
-      )
-    } else if has_started and desk.believed.get(warning)?.has_started == false {
-      sections["STARTED"].push(text)
-    } else {
-      sections["NEW"].push(text)
+    var text = entry(warning, version, [@sector(officer)], has_started)
+    heading = desk.heading(warning, notice)
+    if heading == "AMENDED" {
+      earlier = desk.believed[warning].version
+      text.add("  This replaces what you acknowledged:\n{earlier.lines("    ")}")
     }
+
+    for (newer, older) in paired {
+      if newer != warning { continue }
+      last = @latest(older) else panic("it's on the sheet too")
+      text.add("  This replaces {older.number()}, which is canceled:\n{last.lines("    ")}")
+    }
+
+    if not paired.any(((_, older)) => older == warning) { sections[heading].push(text) }
   }
 
   var page = "HANDOVER SHEET for {officer.name}\nSectors: {@sector(officer)}\n"
@@ -407,9 +442,12 @@ fn numbers(warnings: [Warning]) -> Text { warnings.map(warning => warning.number
 // Returns the confirmation, or none if it's refused.
 pub fn Model.acknowledge(edit self, officer: Officer, only: Warning?) -> Text? {
   var desk = try @desks.get(officer)
-  chosen =
-    Warning.all.filter(warning => (only else warning) == warning and desk.unread.has(warning))
-  if only is not none and chosen.is_empty() { return none }
+  if only is some(named) and not desk.unread.has(named) { return none }
+  chosen = Warning.all.filter(warning => {
+    named = only else warning
+    desk.unread.has(warning) and (named == warning or desk.paired.has((named, warning)))
+  })
+
   for warning in chosen {
     _ = desk.believed.swap_remove(warning)
     if desk.unread.swap_remove(warning) is some(:in_force(told)) { desk.believed[warning] = told }
