@@ -1316,6 +1316,114 @@ test "a replaces that came after the sheet isn't acknowledged with it" with scen
   })
 }
 
+test "a wreck is reissued, amended and acknowledged, and bad reissues are refused" with scenarios {
+  with_tool(() => {
+    write_file("west", roster_with([
+      "01-02N 103-30E", "01-02N 103-45E", "01-18N 103-45E", "01-18N 103-30E",
+    ]))
+    expect output_of("setup west") == "Saved 1 sector and 1 officer.\n"
+    expect send(
+      worded("SG-1/27", 0, "Wreck, unmarked.", "01-11N 103-40E")
+        + worded("SG-2/27", 0, "Buoy unlit.", "01-05N 103-35E")
+    ) == "SG-1/27: now in force\nSG-2/27: now in force\nNo numbers are missing.\n"
+    expect output_of("--now 2027-02-01T00:10Z brief tan") == """
+      HANDOVER SHEET for tan
+      Sectors: west
+      Printed: 2027-02-01 00:10 UTC
+
+      == NEW (2) ==
+
+      SG-1/27, in west
+        | Wreck, unmarked.
+        Point: 01-11.00N 103-40.00E
+
+      SG-2/27, in west
+        | Buoy unlit.
+        Point: 01-05.00N 103-35.00E
+
+      No numbers are missing.
+
+      When you have read this sheet, acknowledge it with: navwarn ack tan 1
+
+      """
+    expect output_of("ack tan 1") == "tan, sheet 1: acknowledged SG-1/27, SG-2/27.\n"
+
+    buoyed = replacing(worded("SG-3/27", 0, "Wreck, now buoyed.", "01-11N 103-40E"), "SG-1/27")
+    survey = worded("SG-5/27", 0, "Survey in progress.", "01-15N 103-42E")
+    lit = worded("SG-3/27", 1, "Wreck, now buoyed and lit.", "01-11.1N 103-40E")
+    expect send(buoyed + lit + replacing(survey, "SG-4/27") + canceled("SG-2/27")) == """
+      SG-3/27: now in force
+      SG-1/27: canceled
+      SG-3/27: amended
+      SG-5/27: now in force
+      SG-4/27: canceled
+      SG-2/27: canceled
+      No numbers are missing.
+
+      """
+    expect output_of("--now 2027-02-02T00:10Z brief tan") == """
+      HANDOVER SHEET for tan
+      Sectors: west
+      Printed: 2027-02-02 00:10 UTC
+
+      == NEW (2) ==
+
+      SG-3/27, revision 1, in west
+        | Wreck, now buoyed and lit.
+        Point: 01-11.10N 103-40.00E
+        This replaces SG-1/27, which is canceled:
+          | Wreck, unmarked.
+          Point: 01-11.00N 103-40.00E
+
+      SG-5/27, in west
+        | Survey in progress.
+        Point: 01-15.00N 103-42.00E
+
+      == CANCELED (1) ==
+
+      SG-2/27, in west
+        | Buoy unlit.
+        Point: 01-05.00N 103-35.00E
+
+      No numbers are missing.
+
+      When you have read this sheet, acknowledge it with: navwarn ack tan 2
+
+      """
+    expect output_of("ack tan 2 SG-3/27") == """
+      tan, sheet 2: acknowledged SG-1/27, SG-3/27.
+      Still to acknowledge: SG-2/27, SG-5/27. Run: navwarn brief tan
+
+      """
+
+    outcome = send_refused(
+      replacing(worded("SG-7/27", 0, "Buoy adrift.", "01-06N 103-36E"), "sg-07/27")
+        + replacing(worded("SG-8/27", 0, "Buoy adrift.", "01-06N 103-36E"), "SG-5")
+        + replacing(worded("SG-5/27", 1, "Survey extended.", "01-15N 103-42E"), "SG-3/27")
+        + buoyed
+        + survey
+    )
+    expect outcome.stderr.count(`not taken in: "replaces": `) == 3
+    expect outcome.stdout == """
+      SG-3/27: no change, a later revision has been received
+      SG-1/27: no change, stays canceled
+      SG-5/27: no change, already received
+      No numbers are missing.
+
+      """
+  })
+}
+
+test "a warning in a state that was saved earlier can be replaced" with scenarios {
+  with_tool(() => {
+    write_file(state_file, timeless_state)
+    _ = send(reissue("SG-4/27", "SG-1/27"))
+    expect output_of("brief tan").contains("This replaces SG-1/27, which is canceled:\n    | Works")
+    expect output_of("ack tan 3 SG-4/27")
+      .starts_with("tan, sheet 3: acknowledged SG-1/27, SG-4/27.\n")
+  })
+}
+
 fn bulletin_line(
   warning: Warning,
   revision: Int,

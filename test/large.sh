@@ -68,3 +68,27 @@ expect_lines 1 '^== STARTED (50000) ==$'
 expect_lines 1 '^== ENDED (50000) ==$'
 "$PROGRAM" --now 2027-01-20T18:00Z ack tan 4 > out
 expect_lines 0 'Still to acknowledge'
+
+# In a new folder, every warning is reissued. One of the new ones also replaces all the old ones,
+# and one of the old ones is also replaced by all the new ones.
+export NAVWARN_DATA=reissued
+awk 'function reissue(newer, older) {
+  printf "{\"action\":\"announce\",\"number\":\"SG-%d/28\",\"text\":\"Buoy lit\",", newer
+  printf "\"area\":{\"point\":\"01-10N 103-20E\"},\"replaces\":\"SG-%d/27\"}\n", older
+}
+BEGIN { for (i = 100000; i >= 1; i--) { reissue(i, 2 * i); reissue(1, 2 * i); reissue(i, 2) } }
+' > reissues.jsonl
+"$PROGRAM" setup roster.json > out
+"$PROGRAM" ingest bulletins.jsonl > out
+"$PROGRAM" brief tan > out
+"$PROGRAM" ingest reissues.jsonl > out
+expect_lines 100000 ': canceled$'
+"$PROGRAM" brief tan > out
+expect_lines 1 '^== '
+expect_lines 1 '^== NEW (100000) ==$'
+expect_lines 100000 'This replaces SG-2/27'
+expect_lines 199998 'This replaces SG-'
+"$PROGRAM" ack tan 2 $(seq -f 'SG-%g/28' 2 20000) > out
+expect_lines 1 '^tan, sheet 2: acknowledged SG-2/27, SG-6/27, .* SG-39998/27, SG-2/28, '
+"$PROGRAM" ack tan 2 SG-1/28 > out
+expect_lines 1 '^Still to acknowledge: SG-20001/28, '
