@@ -121,9 +121,10 @@ pub fn Briefing.has_same_sheet(self, other: Briefing) -> Bool {
 
 // These numbers, and those that the sheet showed them as replacing.
 pub fn Briefing.with_replaced(self, numbers: [Number]) -> Set<Number> {
-  var found = Set.of(numbers)
+  given = Set.of(numbers)
+  var found = given
   for shown in @replacements {
-    if numbers.has(shown.newer) { found.add(shown.older) }
+    if given.has(shown.newer) { found.add(shown.older) }
   }
 
   found
