@@ -22,6 +22,11 @@ pub type Briefing {
   // The waiting cancellations that it showed with a replacement, and not as items of their own.
   pub readonly replacements: Set<Replacement> = Set(),
 }
+  // A warning only gives up its item if it's canceled, and only to one that keeps its own.
+  claim every shown in @replacements {
+    @waiting.get(shown.older) is some(:canceled)
+      and @waiting.get(shown.newer) is some(:not_started(_) | :in_force(_))
+  }
 
 pub Briefing is Json
 
@@ -110,7 +115,11 @@ pub fn Briefing.tell(edit self, register: Register, sectors: [Sector], now: Mome
   claim identical(@acknowledged, old @acknowledged)
   claim identical(@awaiting_start, old @awaiting_start)
   claim identical(@waiting, (old self).due(register, sectors, now))
+  claim every said: Replacement {
+    @replacements.has(said) == (register.replacements.has(said) and @can_show(said))
+  }
 
+  @replacements.clear()
   @waiting = @due(register, sectors, now)
   @replacements = register.replacements.filter(replacement => @can_show(replacement))
 }
@@ -121,13 +130,15 @@ pub fn Briefing.has_same_sheet(self, other: Briefing) -> Bool {
 
 // These numbers, and those that the sheet showed them as replacing.
 pub fn Briefing.with_replaced(self, numbers: [Number]) -> Set<Number> {
-  given = Set.of(numbers)
-  var found = given
-  for shown in @replacements {
-    if given.has(shown.newer) { found.add(shown.older) }
+  claim every older: Number {
+    result.has(older)
+      == (numbers.has(older)
+        or any newer in numbers { @replacements.has(Replacement { newer, older }) })
   }
 
-  found
+  given = Set.of(numbers)
+  shown_with = @replacements.keys().filter(shown => given.has(shown.newer))
+  given.union(Set.of(shown_with.map(shown => shown.older)))
 }
 
 // Acknowledges those of these numbers that are waiting. The wording and the mark come from the
@@ -144,6 +155,13 @@ pub fn Briefing.acknowledge(edit self, numbers: [Number]) {
       } else {
         (old self).belief(number)
       }
+  }
+
+  claim every shown: Replacement {
+    @replacements.has(shown)
+      == ((old @replacements).has(shown)
+        and @waiting.has(shown.newer)
+        and @waiting.has(shown.older))
   }
 
   for number in numbers {

@@ -26,6 +26,8 @@ pub spec fn Bulletin.cancels(self, number: Number) -> Bool {
   @number == number and @action is :cancel(_)
 }
 
+spec fn Bulletin.is_from_replaces(self) -> Bool { @action is :cancel(some(_)) }
+
 type Line = announce(Announcement) | amend(Amendment) | cancel(Cancellation)
 Line is Json { tag = :member("action") }
 
@@ -67,6 +69,25 @@ pub data Refusal { reason: Text }
 // A line is one bulletin, or two if it announces a warning and cancels the one that it replaces.
 // An unknown field is an error, since ignoring one such as a radius would shrink the warning.
 pub fn parse(line: [u8]) -> List<Bulletin> {
+  // `replaces` adds that warning's cancellation, and leaves the announcement as it would have been.
+  claim if succeeds and json.decode_strict<Line>(line) returns sent {
+    if sent is :announce(Announcement { number, text, area, from, until, replaces }) {
+      result.first() == Bulletin { number, action: :word(0, Wording { text, area, from, until }) }
+        and match replaces {
+          some(older) => result.size == 2
+            and result[1] == Bulletin { number: older, action: :cancel(number) }
+          none => result.size == 1
+        }
+    } else {
+      // Nothing else says that one warning replaces another.
+      every bulletin in result { not bulletin.is_from_replaces() }
+    }
+  }
+
+  claim if succeeds {
+    result.count(bulletin => not bulletin.is_from_replaces()) == 1
+  }
+
   decoded = json.decode_strict<Line>(line) catch e {
     // The caller knows which line of the file this is.
     fail Refusal { reason: "{e}".trim_prefix("line 1: ") }
@@ -139,7 +160,7 @@ pub fn parse_all(contents: [u8]) -> Batch {
       or any bad in result.bad_lines { bad.text == line_text(line) }
   }
 
-  claim result.bulletins.size + result.bad_lines.size
+  claim result.bulletins.count(bulletin => not bulletin.is_from_replaces()) + result.bad_lines.size
     == all.count(line => not line.trim().is_empty())
 
   var batch = Batch {}

@@ -9,7 +9,7 @@ import ./gaps { Span }
 import ./numbers { Number }
 import ./pages { Invocation }
 import ./refused_lines { LineRange }
-import ./register { Register }
+import ./register { Register, Replacement }
 import ./roster
 import ./station { Refusal, Station }
 import ./store
@@ -44,6 +44,15 @@ claim before store.encode(now) {
     not now.register.is_canceled(number)
       or (found is some(was) and was.register.is_canceled(number))
       or any bulletin: Bulletin { bulletin.cancels(number) and was_read(bulletin) }
+  }
+}
+
+// No warning is saved as replacing another unless it was already, or a line that said so was read.
+claim before store.encode(now) {
+  last store.decode returned found and every said: Replacement {
+    not now.register.replacements.has(said)
+      or (found is some(was) and was.register.replacements.has(said))
+      or was_read(said.bulletin())
   }
 }
 

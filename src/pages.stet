@@ -101,9 +101,16 @@ table heading_of(section: Section) -> Str {
 // The sheet that `Station.brief` has just issued to this officer.
 pub fn sheet(station: Station, officer: Str, now: Moment, invocation: Invocation) -> Text {
   // Each warning that `ack` would take as read is printed, in the version that it would record.
+  // So is each cancellation, as an item of its own or as a warning that's replaced.
   claim if succeeds {
     every number: Number {
-      shows(result, station.handovers[officer].briefing, number, station.sectors_of(officer))
+      shows(
+        result,
+        station.register,
+        station.handovers[officer].briefing,
+        number,
+        station.sectors_of(officer),
+      )
     }
   }
 
@@ -128,30 +135,58 @@ pub fn sheet(station: Station, officer: Str, now: Moment, invocation: Invocation
     bottom.add("\nWhen you have read this sheet, acknowledge it with: {command}\n")
   }
 
-  proof still_shown(top, middle, bottom, handover.briefing, sectors)
+  proof still_shown(top, middle, bottom, station.register, handover.briefing, sectors)
   top + middle + bottom
 }
 
-spec fn shows(page: [u8], briefing: Briefing, number: Number, sectors: [Sector]) -> Bool {
+spec fn shows(
+  page: [u8],
+  register: Register,
+  briefing: Briefing,
+  number: Number,
+  sectors: [Sector],
+) -> Bool {
   opaque
+  shows_item(page, register, briefing, number, sectors) and every shown in briefing.replacements {
+    if shown.newer == number { page.contains(replaced_entry(register, shown.older)) }
+  }
+}
+
+spec fn shows_item(
+  page: [u8],
+  register: Register,
+  briefing: Briefing,
+  number: Number,
+  sectors: [Sector],
+) -> Bool {
   match briefing.waiting.get(number) {
     some(:not_started(version)) => page.contains(entry(number, version, sectors, is_early: true))
     some(:in_force(version) | :ended(version)) =>
       page.contains(entry(number, version, sectors, is_early: false))
-    some(:canceled | :outside) | none => true
+    some(:canceled | :outside) => (any shown in briefing.replacements { shown.older == number })
+      or (register.latest(number) is some(version)
+        and page.contains(entry(number, version, sectors, is_early: false)))
+    none => true
   }
 }
 
-proof fn still_shown(top: [u8], middle: [u8], bottom: [u8], briefing: Briefing, sectors: [Sector]) {
+proof fn still_shown(
+  top: [u8],
+  middle: [u8],
+  bottom: [u8],
+  register: Register,
+  briefing: Briefing,
+  sectors: [Sector],
+) {
   claim every number: Number {
-    if shows(middle, briefing, number, sectors) {
-      shows(top + middle + bottom, briefing, number, sectors)
+    if shows(middle, register, briefing, number, sectors) {
+      shows(top + middle + bottom, register, briefing, number, sectors)
     }
   }
 }
 
 fn changes(register: Register, briefing: Briefing, sectors: [Sector]) -> Text {
-  claim every number: Number { shows(result, briefing, number, sectors) }
+  claim every number: Number { shows(result, register, briefing, number, sectors) }
 
   replaced = Set.of(briefing.replacements.map(shown => shown.older))
   numbers = briefing.waiting.keys().filter(number => not replaced.has(number)).sorted()
@@ -160,14 +195,18 @@ fn changes(register: Register, briefing: Briefing, sectors: [Sector]) -> Text {
   var text = ""
   for done, section in Section.all {
     invariant every number in numbers {
-      if Int(briefing.section_of(number)) < done { shows(text, briefing, number, sectors) }
+      if Int(briefing.section_of(number)) < done {
+        shows(text, register, briefing, number, sectors)
+      }
     }
 
     in_section = numbers.filter(number => briefing.section_of(number) == section)
     if in_section.is_empty() { continue }
     heading = "\n== {heading_of(section)} ({in_section.size}) ==\n"
     listing = items(register, briefing, in_section, sectors)
-    proof { still_shown(text + heading, listing, [], briefing, sectors) }
+    proof {
+      still_shown(text + heading, listing, [], register, briefing, sectors)
+    }
 
     text.add(heading + listing)
   }
@@ -176,7 +215,7 @@ fn changes(register: Register, briefing: Briefing, sectors: [Sector]) -> Text {
 }
 
 fn items(register: Register, briefing: Briefing, numbers: [Number], sectors: [Sector]) -> Text {
-  claim every number in numbers { shows(result, briefing, number, sectors) }
+  claim every number in numbers { shows(result, register, briefing, number, sectors) }
 
   by_newer = briefing.replacements.keys().group_by(shown => shown.newer)
   var text = ""
@@ -189,6 +228,8 @@ fn items(register: Register, briefing: Briefing, numbers: [Number], sectors: [Se
 }
 
 fn replaced_entries(register: Register, replacements: [Replacement]) -> Text {
+  claim every shown in replacements { result.contains(replaced_entry(register, shown.older)) }
+
   var text = ""
   for older in replacements.map(shown => shown.older).sorted() {
     text.add(replaced_entry(register, older))
@@ -249,7 +290,7 @@ pub fn acknowledgment(
 fn listed(numbers: [Number]) -> Text { numbers.sorted().map(number => "{number}").join(", ") }
 
 fn item(register: Register, briefing: Briefing, number: Number, sectors: [Sector]) -> Text {
-  claim shows(result, briefing, number, sectors)
+  claim shows_item(result, register, briefing, number, sectors)
 
   version = match briefing.waiting[number] {
     :not_started(told) | :in_force(told) | :ended(told) => told

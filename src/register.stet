@@ -66,6 +66,10 @@ pub Explanation is Json
 pub data Replacement { newer: Number, older: Number }
 pub Replacement is Json
 
+pub spec fn Replacement.bulletin(self) -> Bulletin {
+  Bulletin { number: @older, action: :cancel(@newer) }
+}
+
 pub type Register {
   pub readonly warnings: Map<Number, Warning> = Map(),
   pub readonly explanations: List<Explanation> = [],
@@ -73,18 +77,20 @@ pub type Register {
 }
   claim every method { @keeps_all_of(old self) }
 
-// A canceled warning stays canceled, a wording only gives way to a higher revision, and no number
-// or explanation is forgotten.
+// A canceled warning stays canceled, a wording only gives way to a higher revision, and no number,
+// explanation or replacement is forgotten.
 pub spec fn Register.keeps_all_of(self, was: Register) -> Bool {
-  was.explanations.is_prefix_of(@explanations) and every number: Number {
-    (not was.is_canceled(number) or @is_canceled(number))
-      and (not was.warnings.has(number) or @warnings.has(number))
-      and if was.latest(number) is some(earlier) {
-        @latest(number) is some(now)
-          and now.revision >= earlier.revision
-          and (now.revision > earlier.revision or earlier.wordings.is_prefix_of(now.wordings))
-      }
-  }
+  was.explanations.is_prefix_of(@explanations)
+    and (every said in was.replacements { @replacements.has(said) })
+    and every number: Number {
+      (not was.is_canceled(number) or @is_canceled(number))
+        and (not was.warnings.has(number) or @warnings.has(number))
+        and if was.latest(number) is some(earlier) {
+          @latest(number) is some(now)
+            and now.revision >= earlier.revision
+            and (now.revision > earlier.revision or earlier.wordings.is_prefix_of(now.wordings))
+        }
+    }
 }
 
 pub Register is Json
@@ -197,6 +203,11 @@ pub fn Register.receive(edit self, bulletin: Bulletin) -> Effect {
   // A cancellation cancels it, and nothing else does.
   claim @is_canceled(number) == ((old self).is_canceled(number) or bulletin.action is :cancel(_))
 
+  // It's on record as replaced just if this or an earlier bulletin said so.
+  claim every said: Replacement {
+    @replacements.has(said) == ((old @replacements).has(said) or bulletin == said.bulletin())
+  }
+
   // The highest revision stands, with each wording that it has been given.
   claim match bulletin.action {
     :cancel(_) => @latest(number) == before
@@ -250,7 +261,10 @@ spec fn is_merged(before: Version?, revision: Int, wording: Wording, now: Versio
 // Whether the bulletin has had its effect, or has been overtaken by a later revision.
 pub spec fn Register.reflects(self, bulletin: Bulletin) -> Bool {
   match bulletin.action {
-    :cancel(_) => @is_canceled(bulletin.number)
+    :cancel(replaced_by) => @is_canceled(bulletin.number)
+      and if replaced_by is some(newer) {
+        @replacements.has(Replacement { newer, older: bulletin.number })
+      }
     :word(revision, wording) => @latest(bulletin.number) is some(now)
       and (now.revision > revision or (now.revision == revision and now.wordings.has(wording)))
   }
@@ -261,6 +275,9 @@ pub spec fn Register.reflects(self, bulletin: Bulletin) -> Bool {
 pub spec fn has_taken_in(before: Register, pile: [Bulletin], now: Register) -> Bool {
   now.explanations == before.explanations
     and (every bulletin in pile { now.reflects(bulletin) })
+    and (every said: Replacement {
+      now.replacements.has(said) == (before.replacements.has(said) or pile.has(said.bulletin()))
+    })
     and every number: Number { has_its_due(before, pile, now, number) }
 }
 
@@ -305,7 +322,8 @@ pub fn Register.receive_all(edit self, pile: [Bulletin]) -> List<Effect> {
 }
 
 // The same bulletins, in any order and however often each comes, leave the same warnings in force
-// at any time, in the same words, and the same numbers missing.
+// at any time, in the same words, and the same numbers missing. It makes no difference whether a
+// cancellation comes by itself or as a `replaces`.
 pub fn order_is_irrelevant(
   start: Register,
   first: [Bulletin],
@@ -313,8 +331,8 @@ pub fn order_is_irrelevant(
   number: Number,
   now: Moment,
 ) -> ProofOnly<Bool> {
-  proved require every bulletin in first { second.has(bulletin) }
-  proved require every bulletin in second { first.has(bulletin) }
+  proved require every bulletin in first { has_its_like(second, bulletin) }
+  proved require every bulletin in second { has_its_like(first, bulletin) }
   claim result
 
   var one = copy start, other = copy start
@@ -329,6 +347,11 @@ pub fn order_is_irrelevant(
     say_the_same(one.in_force(number, now), other.in_force(number, now))
       and is_listed(one_gaps, number) == is_listed(other_gaps, number)
   )
+}
+
+spec fn has_its_like(pile: [Bulletin], bulletin: Bulletin) -> Bool {
+  pile.has(bulletin)
+    or (bulletin.action is :cancel(_) and any other in pile { other.cancels(bulletin.number) })
 }
 
 proof fn end_together(first: Version?, second: Version?, now: Moment) {

@@ -6,7 +6,7 @@ import ./gaps { Span }
 import ./geometry { Area }
 import ./numbers { Number }
 import ./refused_lines { LineRange, RefusedLines }
-import ./register { Effect, Register, Version, has_taken_in }
+import ./register { Effect, Register, Replacement, Version, has_taken_in }
 import ./roster { Roster, Sector }
 
 // An officer's latest sheet, by its number.
@@ -151,6 +151,11 @@ spec fn Station.on_sheet(self, officer: Str, number: Number) -> Notice? {
   handover.briefing.waiting.get(number)
 }
 
+spec fn Station.says_replaces(self, officer: Str, newer: Number, older: Number) -> Bool {
+  @handovers.get(officer) is some(handover)
+    and handover.briefing.replacements.has(Replacement { newer, older })
+}
+
 // Read from the roster itself, so that the claims don't depend on how the code looks sectors up.
 spec fn concerns(roster: Roster, officer: Str, version: Version) -> Bool {
   opaque
@@ -270,6 +275,30 @@ pub fn Station.brief(edit self, officer: Str, now: Moment) {
     }
   }
 
+  // The sheet says that one warning replaces another only if an announcement said so, and only
+  // while it gives the one as in force and the other as canceled.
+  claim if succeeds {
+    every said: Replacement {
+      if @says_replaces(officer, said.newer, said.older) {
+        @register.replacements.has(said)
+          and @on_sheet(officer, said.newer) is some(:not_started(_) | :in_force(_))
+          and @on_sheet(officer, said.older) == :canceled
+      }
+    }
+  }
+
+  // The officer never gets a warning that's new to them, and the cancellation of one that it
+  // replaces, as two unrelated items.
+  claim if succeeds {
+    every said in @register.replacements {
+      if @on_sheet(officer, said.newer) is some(:not_started(_) | :in_force(_))
+          and @acknowledged(officer, said.newer) is none
+          and @on_sheet(officer, said.older) == :canceled {
+        @says_replaces(officer, said.newer, said.older)
+      }
+    }
+  }
+
   // Printing acknowledges nothing, and leaves colleagues' sheets alone.
   claim every number: Number {
     @acknowledged(officer, number) == (old self).acknowledged(officer, number)
@@ -310,11 +339,14 @@ pub fn Station.acknowledge(edit self, officer: Str, sheet: Int, chosen: [Number]
     other == officer or @handovers.get(other) == (old @handovers).get(other)
   }
 
-  // Each chosen item is acknowledged as the sheet had it, and nothing else is.
+  // Each chosen item is acknowledged as the sheet had it, with the cancellations that the sheet
+  // showed it as replacing, and nothing else is.
   claim if succeeds {
     every number: Number {
       if (old self).on_sheet(officer, number) is some(notice)
-          and (chosen.is_empty() or chosen.has(number)) {
+          and (chosen.is_empty()
+            or chosen.has(number)
+            or any newer in chosen { (old self).says_replaces(officer, newer, number) }) {
         @on_sheet(officer, number) is none and match notice {
           :not_started(_) | :in_force(_) => @acknowledged(officer, number) == notice
           :ended(_) | :canceled | :outside => @acknowledged(officer, number) is none
