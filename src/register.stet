@@ -338,6 +338,8 @@ pub fn order_is_irrelevant(
   var one = copy start, other = copy start
   _ = one.receive_all(first)
   _ = other.receive_all(second)
+  prove every known: Number { one.warnings.has(known) == other.warnings.has(known) }
+  prove one.is_missing(number) == other.is_missing(number)
   prove one.is_canceled(number) == other.is_canceled(number)
   prove say_the_same(one.latest(number), other.latest(number))
   proof end_together(one.latest(number), other.latest(number), now)
