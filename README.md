@@ -54,6 +54,23 @@ width. A corner that's repeated in a row counts once, and the last joins the fir
 otherwise touch or run along itself, to go round an island. **Other misordered corners may go
 unnoticed,** and drop part of a sector with its warnings, so check a new sector on a chart.
 
+## Replacing a warning
+
+An announcement may name one older warning that it replaces, whether or not that one has arrived.
+This cancels it, and `ingest` prints a line for each of the two. The field isn't part of the
+wording, so it outlasts amendments and never causes a conflict. To replace several warnings, send
+the announcement once for each. A line is refused if it names its own number, or if it's an
+amendment or a cancellation that has the field.
+
+    {"action":"announce","number":"SG-3/27","text":"Wreck, now buoyed.","area":{"point":"01-11N 103-40E"},"replaces":"SG-1/27"}
+
+- For an officer who was told of the old warning, the replacement's item under NEW ends with "This
+  replaces SG-1/27, which is canceled:" and its latest wording. Others see just the new one.
+- If no replacement is under NEW on that sheet, as when it's in another sector, the old warning is
+  under CANCELED as usual.
+- Acknowledging the replacement acknowledges the cancellations that were shown with it. An old
+  number can be acknowledged alone, too.
+
 ## Temporary warnings
 
 An announcement or an amendment may have `"from"`, `"until"` or both, in UTC and in exactly this
@@ -84,7 +101,10 @@ end with the state that's handed over to be saved.
 **Bulletins**
 - `ingest` takes in every line of its files that reads as a bulletin, and nothing else. Reading
   the files, and whether a line is read as its sender meant it, are only tested.
-- A cancellation cancels its warning, and nothing else does. A warning's highest revision stands.
+- A cancellation or a `replaces` cancels its warning, and nothing else does. A warning's highest
+  revision stands.
+- `replaces` leaves the same warnings in force, and the same numbers missing, as a separate
+  cancellation would. Which lines with the field are refused is only tested.
 - The same bulletins, in any order and however often each comes, leave the same warnings in force
   at any time, in the same words, and the same numbers missing. A repeat doesn't change its warning
   at all.
@@ -116,14 +136,18 @@ end with the state that's handed over to be saved.
   that mark, or says that it's gone.
 - A sheet calls a warning in force, not yet started, ended, canceled or outside their sectors only
   if it is.
+- A sheet pairs a warning with one that it replaces only if an announcement said so. It always does
+  if it has the old one's cancellation, and has the new one in force with no wording of it
+  acknowledged. That the page prints just those pairs, each under the right item, is only tested.
 - The page that `brief` makes has an entry for each wording that acknowledging it would record, and
-  for each end that it reports. That an entry spells out the right number, mark, words, area and
-  times is only tested. So is the rest of the page: the headings and which one an item is under,
-  the canceled and outside items, the missing numbers and the closing command.
+  for each warning that it reports as ended, canceled or outside. A replaced warning's may be a
+  "This replaces" entry. That an entry spells out the right number, mark, words, area and times is
+  only tested. So is the rest of the page: the headings and which one an item is under, the missing
+  numbers and the closing command.
 - An acknowledgment needs the number of that officer's latest sheet, which no colleague's has. It
   covers just the chosen items, as that sheet worded and marked them, whatever the time is now, and
-  changes nothing for a colleague. Only `ack` acknowledges. That it passes on what was typed is only
-  tested.
+  the cancellations that the sheet paired with them. It changes nothing for a colleague. Only `ack`
+  acknowledges. That it passes on what was typed is only tested.
 
 **Refused lines**
 - When `ingest` saves, the state has every line of its files that isn't blank and doesn't read as a
@@ -136,10 +160,11 @@ end with the state that's handed over to be saved.
   acknowledgment. Reading the range, the count that it prints and when it refuses are only tested.
 
 **Every command, including any that's added later**
-- A canceled warning stays canceled, a wording only gives way to a higher revision, and no number
-  or explanation is forgotten.
+- A canceled warning stays canceled, a wording only gives way to a higher revision, and no number,
+  explanation or replacement is forgotten.
 - Only `ingest` changes what's saved of a warning, and none is saved as canceled unless its
-  cancellation was read. So a run at the wrong time can't cancel one.
+  cancellation, or a `replaces` that names it, was read. So a wrong clock can't cancel one.
+- No warning is saved as replacing another unless an announcement that said so was read.
 - What an officer has acknowledged only changes to what their sheet said.
 - A refused line keeps its number, text and reason. It's only dismissed by a `dismiss` whose range
   has it, and then stays so.
@@ -148,20 +173,23 @@ end with the state that's handed over to be saved.
 ## What's checked on every run
 
 - Bulletins, rosters and the saved state are checked as they're read. A state is refused as damaged
-  if two sheets share a number, or if it has lost a warning that an officer was told of. An edit by
-  hand that leaves a valid state isn't noticed.
+  if two sheets share a number, if a sheet pairs warnings that it doesn't have as in force and
+  canceled, or if it has lost a warning that an officer was told of. An edit by hand that leaves a
+  valid state isn't noticed.
 
 ## What's only tested
 
 - Reading bulletins and rosters, and refusing a sector that crosses itself, turns back or is one
   place, and a bulletin with an edge from 180W to 180E.
 - Printing. Whole sheets, lists, confirmations and explanations from the real commands are compared
-  with a model over thousands of steps, with several texts, points, polygons, times, missing numbers
-  and refused lines, and a clock that jumps both ways. The model says what `ingest` prints, too.
-  The commands that pages print are run as they stand, with odd names and other folders.
+  with a model over thousands of steps, with several texts, points, polygons, times, replacements,
+  missing numbers and refused lines, and a clock that jumps both ways. The model says what `ingest`
+  prints, too. The commands that pages print are run as they stand, with odd names and other
+  folders.
 - Saving: that a state is written and reads back the same, that an earlier one opens, commands at
   the same time, and a kill, a power cut or a failing disk at each step.
 - That the proof's idea of touching is the usual one: it's compared with a model that uses other
   methods, on shapes from a meter across to an ocean.
 - Size: each command on 100,000 warnings, `ingest`, `list`, `brief` and `ack` on as many that start
-  and end, and `ingest`, `brief`, `dismiss` and `missing` on as many refused lines.
+  and end, `ingest`, `brief` and `ack` on as many that are replaced, and `ingest`, `brief`,
+  `dismiss` and `missing` on as many refused lines.
