@@ -96,29 +96,34 @@ saves. If a later run's time is earlier, what was acknowledged too soon comes ba
 ## What's proved
 
 These hold for every input, in runs that don't panic. They start from the state as it was read, and
-end with the state that's handed over to be saved.
+end with the state that's handed over to be saved. Three things that they rely on are only tested:
+
+- **Reading.** That files, bulletins, times and the clock are read as they were meant, and which
+  lines are refused.
+- **The command line.** That each command does its own job and no other, with the officer, sheet and
+  numbers that were typed. So it's only tested that no command but `ack` acknowledges, and that none
+  but `account` explains a number. The rules under "Every command" are proved even so.
+- **Printing.** A *sheet* below is the saved record of what an officer was told. Of the printed
+  page, just what's under "The printed page" is proved. Nothing is proved of what `list`, `missing`
+  or any other command prints.
 
 **Bulletins**
-- `ingest` takes in every line of its files that reads as a bulletin, and nothing else. Reading
-  the files, and whether a line is read as its sender meant it, are only tested.
+- `ingest` takes in every line of its files that reads as a bulletin, and nothing else.
 - A cancellation or a `replaces` cancels its warning, and nothing else does. A warning's highest
   revision stands.
 - `replaces` leaves the same warnings in force, and the same numbers missing, as a separate
-  cancellation would. Which lines with the field are refused is only tested.
+  cancellation would.
 - The same bulletins, in any order and however often each comes, leave the same warnings in force
   at any time, in the same words, and the same numbers missing. A repeat doesn't change its warning
   at all.
-- The missing numbers are exactly those below a known number of their series and year that have
-  neither a bulletin nor an explanation. Only `account` explains one. It clears just the missing
-  numbers in its range, changes no warning, and can't cover a number above the highest one known.
+- A number is missing exactly when a higher one of its series and year is known, and it has neither
+  a bulletin nor an explanation.
+- An explanation clears just the missing numbers in its range, and changes no warning. It can't
+  cover a number above the highest one known.
 
 **Times**
-- A warning has started once any of its wordings has, and has ended once all of them have. It's in
-  force just if it has a wording, isn't canceled and hasn't ended at this run's time. Reading a
-  time, and taking the run's from `--now` or the clock, are only tested.
-- The page that `brief` makes has an entry for each start and end in the next 24 hours of a warning
-  in force in the officer's sectors. Their order, what they spell out and that the page has no
-  others are only tested.
+- A warning has started once any of its wordings has, and has ended once all of them have.
+- It's in force exactly when it has a wording, isn't canceled and hasn't ended at this run's time.
 
 **Sectors**
 - A warning is found to touch a sector exactly when they have a place in common, however small, and
@@ -127,37 +132,40 @@ end with the state that's handed over to be saved.
   [src/plane.stet](src/plane.stet) says what counts as inside.
 
 **Sheets**
-- A warning in force that touches an officer's sector is on their sheet unless they've acknowledged
-  its current wording, as started if it has and as not yet started if it hasn't.
+- A warning in force that touches an officer's sector is on their sheet until they've acknowledged
+  its current wording. It comes back if it starts after they acknowledged it as not yet started, or
+  if an earlier clock undoes its start.
 - If an officer has a warning on their sheet, or has acknowledged it as in force, their next sheet
-  says so if it has been canceled, or else has ended, or else has left their sectors. No other
-  officer's sheet does.
+  tells them if it has been canceled, has ended or has left their sectors. It gives the first of
+  those that applies. Other officers aren't told.
 - If they've acknowledged it as not yet started, and it has started, their next sheet has it without
   that mark, or says that it's gone.
-- A sheet calls a warning in force, not yet started, ended, canceled or outside their sectors only
+- A sheet has a warning as in force, not yet started, ended, canceled or outside their sectors only
   if it is.
-- A sheet pairs a warning with one that it replaces only if an announcement said so. It always does
-  if it has the old one's cancellation, and has the new one in force with no wording of it
-  acknowledged. That the page prints just those pairs, each under the right item, is only tested.
-- The page that `brief` makes has an entry for each wording that acknowledging it would record, and
-  for each warning that it reports as ended, canceled or outside. A replaced warning's may be a
-  "This replaces" entry. That an entry spells out the right number, mark, words, area and times is
-  only tested. So is the rest of the page: the headings and which one an item is under, the missing
-  numbers and the closing command.
+- A sheet says that one warning replaces another only if an announcement said so. It always says so
+  if it has both the old one's cancellation and the new one in force, unless the officer has already
+  acknowledged a wording of the new one.
 - An acknowledgment needs the number of that officer's latest sheet, which no colleague's has. It
-  covers just the chosen items, as that sheet worded and marked them, whatever the time is now, and
-  the cancellations that the sheet paired with them. It changes nothing for a colleague. Only `ack`
-  acknowledges. That it passes on what was typed is only tested.
+  changes nothing for a colleague.
+- It covers just the chosen items, and the cancellations that the sheet says they replace. It
+  records them as that sheet worded and marked them, whatever the time is now.
+
+**The printed page**
+- The page that `brief` makes has an entry for:
+  - each item on the sheet, with each wording that acknowledging it would record. A replaced warning
+    may have a "This replaces" entry instead of its own.
+  - each start and end in the next 24 hours of a warning in force in the officer's sectors.
+  - each refused line that hasn't been dismissed.
+- The rest is only tested: that an entry spells out the right number, mark, words, area and times,
+  that it's under the right heading or replacement and in order, and that the page has no other
+  entries. So are the missing numbers, the closing command, and that the whole page is written out.
 
 **Refused lines**
 - When `ingest` saves, the state has every line of its files that isn't blank and doesn't read as a
   bulletin. Lines are told apart by their exact bytes, less the space around them. That the reason
   is the one reported, and that a repeat isn't saved again, are only tested.
-- The page that `brief` makes has an entry for each refused line that hasn't been dismissed. What
-  the entry spells out, that dismissed lines are left off, and the page that `missing` makes are
-  only tested.
-- `dismiss` clears just the waiting lines in its range, and changes no warning, missing number or
-  acknowledgment. Reading the range, the count that it prints and when it refuses are only tested.
+- Dismissing clears just the waiting lines in its range, and changes no warning, missing number or
+  acknowledgment. When `dismiss` refuses a range is only tested.
 
 **Every command, including any that's added later**
 - A canceled warning stays canceled, a wording only gives way to a higher revision, and no number,
