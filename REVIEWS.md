@@ -73,3 +73,70 @@ again, and an `ingest` that stops at an unreadable file saves nothing.
 - Seven slips planted in a scratch copy, which `stet prove` passed. Among them, `list` acknowledged
   a sheet, `dismiss` explained a number, and `account` widened its range. README.md said that those
   three were ruled out by proof, and is corrected in the next commit.
+
+## 2027-01-07, second review, at b77265a
+
+The code hasn't changed since the review above, so its bug and gaps still stand.
+
+### Bugs
+**1. The command at the foot of a sheet fails if the folder's name isn't UTF-8.** Here it's "café"
+in Latin-1:
+
+    export NAVWARN_DATA=$(printf 'caf\351')
+    navwarn setup examples/roster.json
+    navwarn ingest examples/morning.jsonl
+    sh -c "$(navwarn brief tan | sed -n 's/.*it with: //p')"
+
+- **Right answer:** "tan, sheet 1: acknowledged SG-1/27, SG-5/27." NOTES.md says that the command
+  names the folder "as it was given", and `setup`, `ingest` and `brief` all accepted this one.
+- **What it did:** the command named another folder, with the bytes F4 8F BB A9 in place of E9. It
+  said "nothing is saved in caf…: check --data, or run navwarn setup", and exited 2. With
+  `NAVWARN_DATA=-` the printed command exits 2 as well, since `--data=-` is refused.
+
+It's minor and rare. Nothing is lost, and `navwarn ack tan 1` typed by hand works.
+
+### Gaps for the owner to decide
+Each was tried with the sectors of examples/roster.json, and breaks no stated rule. Every command
+exited 0. Worst first:
+
+1. **A warning's polygon with two corners swapped can miss a sector.** The box 00-50N 103-20E,
+   00-50N 103-32E, 01-30N 103-32E, 01-30N 103-20E is in west. With its last two corners swapped,
+   `ingest` says "now in force", and it's on nobody's sheet. NOTES.md lets a warning cross itself,
+   though a sector may not. Should such a line be refused, so that every officer sees it?
+2. **A mistyped cancellation clears a missing number, and hides its warning for good.** With SG-2/27
+   missing, cancel it by a slip for SG-1/27. `ingest` says "SG-2/27: canceled" and "No numbers are
+   missing." When SG-2/27, "Container adrift", arrives, it stays canceled, as SPEC.md requires.
+   Should `ingest` or `missing` point out the cancellation of a warning that hasn't arrived?
+3. **A sector may have no officer.** Give Tan only central, and `setup` says "Saved 3 sectors and 2
+   officers." A wreck in west is then on no sheet. A roster with no sectors or officers is saved
+   too. Should `setup` name a sector that nobody watches?
+4. **A dropped digit moves a warning out of the sectors.** `01-11N 13-40E`, a slip for 103-40E, is
+   read as 013-40E and gets "now in force". Only `list` says that it's outside the sectors. S for N
+   goes the same way. Should `ingest` say when a warning touches no sector?
+5. **A sheet's command can acknowledge another folder's sheet.** With the default folder, it's just
+   `navwarn ack tan 1`. Taken from a sheet printed in drill/ and run in live/, it acknowledged the
+   live sheet 1, which had a different warning. Should it always give the folder's whole path?
+6. **A conflict hides a temporary warning's start and end.** Firing in west from 06:00 to 09:00 is
+   announced under the number of an unlit buoy in east, which has no times. Tan's sheet has both
+   wordings, but nothing under the next 24 hours, and no STARTED or ENDED follows. The owner chose
+   the earliest start and latest end. Should the next 24 hours give each wording's own times?
+7. **A new officer inherits a namesake's acknowledgments.** Tan acknowledges a wreck and leaves the
+   roster. Another "tan" joins later, and their first sheet says "No changes in your sectors."
+
+### What was tried, with no other bug found
+- 160 random states written by builds of four earlier commits. Today's program gave the same lists
+  and sheets, and each earlier build refused a state that today's had saved.
+- 1,727 edits of one field of a state, each under four commands. None panicked, and no refused
+  command changed the file.
+- 80 runs of `ingest` sent a signal at a random moment, a limit on file size, and a closed or full
+  standard error. Each saved all or nothing. A suspended run holds up other writers, who are told
+  why after 10 s, but not `list`. The state keeps its permissions under a strict umask.
+- 36,525 positions and times, one for each day of 2000 to 2099, read, saved and listed against known
+  answers, with points 0.0001 minutes either side of a boundary. Also the largest serial and
+  revision, and a local time zone.
+- Bulletins in UTF-16, in an array, spread over lines, run together, nested a million deep, and from
+  pipes. Rosters with repeated names. Odd command lines, and the printed command for 22 odd folder
+  names, which found the bug above.
+- A 10 MB text, a warning with 200,000 corners, 20,000 conflicting wordings and 5,000 explanations:
+  about 2 s at most. `setup` took 2 s for a sector with 20,000 corners, and 55 s for 100,000, which
+  is far more than a watch sector needs.
