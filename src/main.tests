@@ -1424,6 +1424,27 @@ test "a warning in a state that was saved earlier can be replaced" with scenario
   })
 }
 
+test "a mistyped replaces doesn't hide a warning that's yet to be issued" with scenarios {
+  with_station(() => {
+    _ = send(worded("SG-1/27", 0, "Wreck"))
+    slip = reissue("SG-2/27", "SG-3/27")
+    _ = run_command("ingest -", input: slip)
+    expect send(worded("SG-3/27", 0, "Container adrift")).starts_with("SG-3/27: now in force\n")
+    expect output_of("brief tan").contains("""
+      SG-3/27, in west
+        | Container adrift
+        Point: 01-10.00N 103-45.00E
+
+      Missing numbers, which may be warnings for any sector:
+        SG-2/27
+
+      Refused lines, which may be warnings for any sector:
+        1: "replaces": can't be a later number in the same series
+          | {slip}
+      """)
+  })
+}
+
 fn bulletin_line(
   warning: Warning,
   revision: Int,
