@@ -84,6 +84,13 @@ pub fn parse(line: [u8]) -> List<Bulletin> {
     }
   }
 
+  // No announcement cancels a later number of its own series, which may be yet to be issued.
+  claim if succeeds {
+    every bulletin in result {
+      if bulletin.action is :cancel(some(newer)) { not bulletin.number.is_issued_after(newer) }
+    }
+  }
+
   claim if succeeds {
     result.count(bulletin => not bulletin.is_from_replaces()) == 1
   }

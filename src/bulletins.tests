@@ -92,6 +92,25 @@ test "a replaced number that's malformed, or the warning's own, is refused by it
     == `"replaces": can't be the warning's own number`
 }
 
+// In the order of their issue.
+const serials_and_years: List<Text> = ["9/00", "2/26", "10/26", "1/27", "9/27", "10/27", "1/99"]
+
+test "an announcement may replace any other number but a later one of its own series" {
+  (own, named) = (each(0..serials_and_years.size), each(0..serials_and_years.size))
+  (series, is_own_series) =
+    each(("SG", true), ("sg", true), ("MY", false), ("SG-X", false), ("TH", false))
+  line = replacing_line("\"{series}-{serials_and_years[named]}\"")
+    .replace(`"number":"SG-1/27"`, "\"number\":\"SG-{serials_and_years[own]}\"")
+  expect refusal(line)
+    == if not is_own_series or named < own {
+      "accepted"
+    } else if named == own {
+      `"replaces": can't be the warning's own number`
+    } else {
+      `"replaces": can't be a later number in the same series`
+    }
+}
+
 test "only an announcement can replace a warning" {
   fields = each(`"amend","revision":1,` + buoy, `"cancel","number":"SG-1/27"`)
   expect refusal("\{\"replaces\":\"SG-2/27\",\"action\":{fields}}")

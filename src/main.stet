@@ -47,12 +47,13 @@ claim before store.encode(now) {
   }
 }
 
-// No warning is saved as replacing another unless it was already, or a line that said so was read.
+// No warning is saved as replacing another unless it was already, or a line that said so was read
+// and the other isn't a later number of its series.
 claim before store.encode(now) {
   last store.decode returned found and every said: Replacement {
     not now.register.replacements.has(said)
       or (found is some(was) and was.register.replacements.has(said))
-      or was_read(said.bulletin())
+      or (was_read(said.bulletin()) and not said.older.is_issued_after(said.newer))
   }
 }
 

@@ -1482,13 +1482,8 @@ fn take_step(edit watch: Model, step: Step) {
     }
     :reissue(newer, older, saying, place, term) => {
       line = replacing(bulletin_line(newer, 0, saying, place, term), older.number())
-      if newer == older {
-        return garble(
-          edit watch,
-          line,
-          line.trim(),
-          `"replaces": can't be the warning's own number`,
-        )
+      if newer.refusal_to_replace(older) is some(reason) {
+        return garble(edit watch, line, line.trim(), reason)
       }
 
       receipt = watch.reissue(newer, older, :send(newer, 0, saying, place, term))

@@ -10,6 +10,16 @@ pub table Warning | year: Int | serial: Int {
 
 pub fn Warning.number(self) -> Text { "SG-{@serial}/{@year}" }
 
+// They're all of one series, and are listed in the order of their issue.
+pub fn Warning.refusal_to_replace(self, named: Warning) -> Text? {
+  if named == self { return `"replaces": can't be the warning's own number` }
+  if Int(named) > Int(self) {
+    return `"replaces": can't be a later number in the same series`
+  }
+
+  none
+}
+
 // What a bulletin says, and the lines that a page has for it.
 pub table Saying | sent: Str                                  | printed: List<Text> {
   wreck          | `"Wreck"`                                  | ["Wreck"]

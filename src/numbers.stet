@@ -10,6 +10,13 @@ pub Sequence is Ordered
 pub data Number { sequence: Sequence, serial: Serial }
 pub Number is Ordered
 
+// Numbers of different series say nothing of which was issued first.
+pub spec fn Number.is_issued_after(self, other: Number) -> Bool {
+  @sequence.series == other.sequence.series
+    and (@sequence.year > other.sequence.year
+      or (@sequence.year == other.sequence.year and @serial > other.serial))
+}
+
 pub Number is Shown {
   fn text(self) -> Text { "{@sequence.series}-{@serial}/{@sequence.year.zero_pad(2)}" }
 }
