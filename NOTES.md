@@ -28,6 +28,7 @@
 13. `replaces` leaves the same warnings in force, and the same numbers missing, as a separate
     cancellation would.
 14. A sheet says that one warning replaces another only if an announcement said so.
+15. No announcement cancels a later number of its own series.
 
 ## Other rules
 - Each series counts from 1 every year, so a center that starts in mid-year sees the earlier numbers
@@ -63,7 +64,9 @@
 - The next 24 hours have one start and one end for a warning whose wordings conflict, each with the
   text of every wording, even if the texts are the same.
 - An announcement cancels the warning that it replaces even if it's itself a repeat, overtaken,
-  canceled or ended. So two that name each other are both canceled. `"replaces": null` is refused.
+  canceled or ended. So two of different series that name each other are both canceled.
+  `"replaces": null` is refused.
+- Years run from 00 to 99, so a warning of 00 can't replace one of 99 in its series.
 - Replacing doesn't carry along a chain. If SG-3/27 replaces SG-2/27, which replaced SG-1/27, an
   officer who only knew of SG-1/27 gets it under CANCELED.
 - Once a cancellation is acknowledged, alone or with one replacement, no replacement shows it.
@@ -89,4 +92,5 @@
   the roster and put on again. There's no sign-in: anyone who can write the state can acknowledge.
 - Only `setup` starts a new state. A state that's damaged is reported, and never overwritten. An
   edit by hand is accepted if it's well formed.
-- A sector or a warning that's already in the state stays as it is, even if it would now be refused.
+- A sector, a warning or a replacement that's already in the state stays as it is, even if it would
+  now be refused.

@@ -59,8 +59,9 @@ unnoticed,** and drop part of a sector with its warnings, so check a new sector 
 An announcement may name one older warning that it replaces, whether or not that one has arrived.
 This cancels it, and `ingest` prints a line for each of the two. The field isn't part of the
 wording, so it outlasts amendments and never causes a conflict. To replace several warnings, send
-the announcement once for each. A line is refused if it names its own number, or if it's an
-amendment or a cancellation that has the field.
+the announcement once for each. A line is refused if it names its own number or a later one in its
+series, which is a later year or a higher serial of the same year. Any number of another series is
+allowed. An amendment or a cancellation that has the field is refused too.
 
     {"action":"announce","number":"SG-3/27","text":"Wreck, now buoyed.","area":{"point":"01-11N 103-40E"},"replaces":"SG-1/27"}
 
@@ -70,6 +71,9 @@ amendment or a cancellation that has the field.
   under CANCELED as usual.
 - Acknowledging the replacement acknowledges the cancellations that were shown with it. An old
   number can be acknowledged alone, too.
+
+**A mistyped cancellation, or any other mistyped `replaces`, still cancels for good.** The warning
+that it names stays canceled, even if it has yet to arrive, and its number isn't listed as missing.
 
 ## Temporary warnings
 

@@ -28,6 +28,10 @@ pub spec fn Bulletin.cancels(self, number: Number) -> Bool {
 
 spec fn Bulletin.is_from_replaces(self) -> Bool { @action is :cancel(some(_)) }
 
+pub spec fn Bulletin.cancels_later_number(self) -> Bool {
+  @action is :cancel(some(newer)) and @number.is_issued_after(newer)
+}
+
 type Line = announce(Announcement) | amend(Amendment) | cancel(Cancellation)
 Line is Json { tag = :member("action") }
 
@@ -86,9 +90,7 @@ pub fn parse(line: [u8]) -> List<Bulletin> {
 
   // No announcement cancels a later number of its own series, which may be yet to be issued.
   claim if succeeds {
-    every bulletin in result {
-      if bulletin.action is :cancel(some(newer)) { not bulletin.number.is_issued_after(newer) }
-    }
+    every bulletin in result { not bulletin.cancels_later_number() }
   }
 
   claim if succeeds {
@@ -106,6 +108,10 @@ pub fn parse(line: [u8]) -> List<Bulletin> {
       older = replaces else return [announcement]
       if older == number {
         fail Refusal { reason: `"replaces": can't be the warning's own number` }
+      }
+
+      if older.sequence.series == number.sequence.series and older > number {
+        fail Refusal { reason: `"replaces": can't be a later number in the same series` }
       }
 
       [announcement, Bulletin { number: older, action: :cancel(number) }]

@@ -169,6 +169,7 @@ fn ingest(folder: Path, files: [cli.FileOrDash], now: Moment) -> Outcome {
   var received = List<Bulletin>(), bad_lines = List<BadLine>(), exit_code: u8 = 0
   for at, file in files {
     invariant every bulletin in received { was_read(bulletin) }
+    invariant every bulletin in received { not bulletin.cancels_later_number() }
     invariant every done in files[..at] { read_input(done) returned _ }
     invariant every read_input(_) returned contents {
       every bulletin in bulletins.parse_all(contents).bulletins { received.has(bulletin) }

@@ -1199,15 +1199,12 @@ test "replaces acts as a separate cancellation would, whatever came before" with
   with_station(() => {
     _ = output_of("--data apart setup roster.json")
     newer = timed(worded("SG-2/27", 0, "Buoyed"), until: each("05T00:00", "25T00:00"))
-    older = worded("SG-4/27", 0, "Wreck")
-    before = each("", older, canceled("SG-4/27"))
+    named = each("SG-1/27", "MY-4/27")
+    older = worded(named, 0, "Wreck")
+    before = each("", older, canceled(named))
       + each("", newer, worded("SG-2/27", each(0, 1), "Lit"), canceled("SG-2/27"))
-    expect output_at("10T00:00", "ingest -", before + replacing(newer, "SG-4/27") + older)
-      == output_at(
-        "10T00:00",
-        "--data apart ingest -",
-        before + newer + canceled("SG-4/27") + older,
-      )
+    expect output_at("10T00:00", "ingest -", before + replacing(newer, named) + older)
+      == output_at("10T00:00", "--data apart ingest -", before + newer + canceled(named) + older)
     expect output_at("10T00:00", "list") == output_at("10T00:00", "--data apart list")
   })
 }
