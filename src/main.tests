@@ -85,6 +85,23 @@ test "a sector may go round an island" with scenarios {
   })
 }
 
+// It comes up to its own edge on 01-05N from the south, follows it, and leaves to the north.
+const long_bow_tie: List<Text> = [
+  "01-10N 103-45E", "01-05N 103-45E", "01-05N 103-30E", "01-00N 103-30E", "01-05N 103-35E",
+  "01-05N 103-40E",
+]
+
+test "a sector that crosses itself along a stretch of its boundary is refused" with scenarios {
+  with_tool(() => {
+    write_file("wrong", roster_with(long_bow_tie))
+    expect run_command("setup wrong") == failure(
+      1,
+      "the roster is refused: sector west crosses itself: list its corners in order around it",
+    )
+    expect read_file(state_file) is none
+  })
+}
+
 test "a damaged state is never overwritten" with scenarios {
   with_tool(() => {
     _ = output_of("setup roster.json")
@@ -608,6 +625,25 @@ test "a warning for all longitudes is refused, and so is on every sheet" with sc
     outcome = send_refused(all_longitudes)
     expect outcome.stderr.contains("180") and outcome.stdout == "No numbers are missing.\n"
     expect output_of("brief {each("tan", "lim")}").contains("| {all_longitudes}\n")
+  })
+}
+
+// Like `worded`, for a polygon.
+fn outlined(name: Str, revision: Int, text: Str, corners: List<Text>) -> Text {
+  worded(name, revision, text)
+    .replace("\"point\":\"{in_west}\"", "\"polygon\":{json.encode(corners)}")
+}
+
+const swapped_box: List<Text> = [
+  "00-50N 103-20E", "00-50N 103-32E", "01-30N 103-20E", "01-30N 103-32E",
+]
+
+test "a warning whose polygon crosses itself is refused, and so is on every sheet" with scenarios {
+  with_station(() => {
+    line = outlined("SG-1/27", each(0, 1), "Firing.", each(swapped_box, long_bow_tie))
+    expect send_refused(line).stdout == "No numbers are missing.\n"
+    expect output_of("brief {each("tan", "lim")}")
+      .ends_with("  1: \"area\": crosses itself: list its corners in order around it\n    | {line}")
   })
 }
 
