@@ -93,6 +93,13 @@ pub fn parse(line: [u8]) -> List<Bulletin> {
     every bulletin in result { not bulletin.cancels_later_number() }
   }
 
+  // No boundary that crosses itself is taken in, since it may miss water that was meant.
+  claim if succeeds {
+    every bulletin in result {
+      if bulletin.action is :word(_, wording) { not wording.area.crosses_itself() }
+    }
+  }
+
   claim if succeeds {
     result.count(bulletin => not bulletin.is_from_replaces()) == 1
   }

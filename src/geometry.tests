@@ -70,6 +70,30 @@ test "a polygon that crosses itself exactly at a corner is found" {
   expect any_drawing(corners).crosses_itself()
 }
 
+test "a polygon that joins its own path from one side, and leaves on the other, is found" {
+  corners: List<(Int, Int)> = match each(0..4) {
+    // It follows one edge, backward and then forward.
+    0 => [(3, 2), (3, 1), (0, 1), (0, 0), (1, 1), (2, 1)]
+    1 => [(0, 1), (5, 1), (5, 0), (1, 0), (1, 1), (2, 1), (2, 2), (0, 2)]
+    // It follows several edges.
+    2 => [(0, 0), (4, 0), (4, 4), (8, 4), (8, 6), (6, 4), (4, 4), (4, 0), (2, 0), (0, -2)]
+    // It goes back and forth on the way.
+    else => [(9, 2), (9, 1), (0, 1), (0, 0), (1, 1), (5, 1), (3, 1), (7, 1)]
+  }
+
+  expect any_drawing(corners).crosses_itself()
+}
+
+test "a cable that's traced out and back doesn't cross itself, and nor does a second lap" {
+  corners: List<(Int, Int)> = match each(0..3) {
+    0 => [(0, 0), (2, 2), (4, 0), (6, 2), (4, 0), (2, 2)]
+    1 => [(0, 0), (2, 0), (2, 2), (2, 0), (6, 0), (4, 0), (4, -2), (4, 0)]
+    else => [(0, 0), (4, 0), (0, 4), (0, 0), (4, 0), (0, 4)]
+  }
+
+  expect not any_drawing(corners).crosses_itself()
+}
+
 test "a polygon may touch itself, as one that goes round an island does" {
   corners: List<(Int, Int)> = match each(0..3) {
     0 => [(0, 0), (4, 0), (4, 4), (2, 0), (0, 4)]
@@ -173,4 +197,108 @@ test "the nearest possible miss is told from a touch" {
   sector = area_at([(0, 0), (length, 1), (0, degree)], middle)
   expect not sector.touches(area_at([(1, 0)], middle))
   expect sector.touches(area_at([(length - 1, 1)], middle))
+}
+
+// A model of crossing. A pen traces the boundary, and where that runs along itself, it may draw in
+// any lane beside its earlier lines. The boundary crosses itself if every choice of lanes makes the
+// pen cut its own line. The pen goes round twice, so that it doesn't matter where it starts.
+fn model_crosses_itself(shape: [Offset]) -> Bool {
+  legs = legs_of(shape)
+  legs.any(((a, b)) => legs.any(((c, d)) => model_crosses(a, b, c, d)))
+    or not can_trace(legs + legs, [])
+}
+
+type Leg = (Offset, Offset)
+
+// The boundary, cut wherever it passes a whole spot, so that legs that overlap have the same ends.
+fn legs_of(shape: [Offset]) -> List<Leg> {
+  ring_sides(shape).flat_map(((a, b)) => {
+    count = (b.0 - a.0).gcd(b.1 - a.1)
+    stops = List.filled_by(count + 1, at => {
+      (a.0 + (b.0 - a.0) * at / max(count, 1), a.1 + (b.1 - a.1) * at / max(count, 1))
+    })
+
+    List.filled_by(count, at => (stops[at], stops[at + 1]))
+  })
+}
+
+// Whether the rest of the path can be drawn, when its first legs are in these lanes.
+fn can_trace(path: [Leg], lanes: [Int]) -> Bool {
+  if lanes.size == path.size { return true }
+  next = path[lanes.size]
+  beside = List.filled_by(lanes.size, at => path[at] == next or path[at] == (next.1, next.0))
+  for lane in 0..=beside.count(is_beside => is_beside) {
+    var widened = List.filled_by(lanes.size, at => {
+      if beside[at] and lanes[at] >= lane { lanes[at] + 1 } else { lanes[at] }
+    })
+
+    widened.push(lane)
+    if not last_turn_cuts(path, widened) and can_trace(path, widened) { return true }
+  }
+
+  false
+}
+
+// Two turns at one spot cut each other if their lines alternate around it.
+fn last_turn_cuts(path: [Leg], lanes: [Int]) -> Bool {
+  last = lanes.size - 1
+  for earlier in 1..last {
+    if path[earlier].0 != path[last].0 { continue }
+    (one, other) = (turn_lines(path, lanes, earlier), turn_lines(path, lanes, last))
+    if one.count(line => (line < other[0]) != (line < other[1])) == 1 { return true }
+  }
+
+  false
+}
+
+// The two lines that meet where this leg starts, each by its bearing from there and then its lane.
+fn turn_lines(path: [Leg], lanes: [Int], at: Int) -> List<(F64, Int)> {
+  spot = path[at].0
+  [(path[at - 1].0, lanes[at - 1]), (path[at].1, lanes[at])].map(((far, lane)) => {
+    (F64(far.1 - spot.1).atan2(F64(far.0 - spot.0)), if spot < far { lane } else { -lane })
+  })
+}
+
+// Returns whether it crosses itself.
+fn compare_crossing_with_model(shape: [Offset]) -> Bool {
+  expected = model_crosses_itself(shape)
+  for (middle, step) in [(0, 1), (104, 29 * degree + 1), (180, degree)] {
+    area = area_at(shape.map(((x, y)) => (x * step, y * step)), middle)
+    expect area.crosses_itself() == expected
+  }
+
+  expected
+}
+
+// Most edges follow a few lines of a small grid, so that they often run along each other.
+fn random_course(edit rng: random.Rng, corners: Int, may_turn_back: Bool) -> List<Offset> {
+  var shape: List<Offset> = [(0, 0)], course = (0, 0)
+  while shape.size < corners {
+    (east, north) = [(1, 0), (0, 1), (-1, 0), (0, -1), (1, 1), (-1, -1)][rng.below(6)]
+    (from, length) = (shape[shape.size - 1], rng.below(3))
+    to = (from.0 + east * length, from.1 + north * length)
+    if max(to.0.abs(), to.1.abs()) > 1 or (course == (-east, -north) and not may_turn_back) {
+      continue
+    }
+
+    if length > 0 { course = (east, north) }
+    shape.push(to)
+  }
+
+  shape
+}
+
+test "crossing agrees with a model, for boundaries that run along themselves" {
+  (corners, may_turn_back, mirror) = (each(8, 12, 16), each(true, false), each(1, -1))
+  var rng = random.new(mirror), crossing = 0
+  for _ in 0..1000 {
+    shape = random_course(edit rng, corners, may_turn_back).map(((x, y)) => (x * mirror, y))
+    if compare_crossing_with_model(shape) { crossing += 1 }
+  }
+
+  expect 5 < crossing < 900
+}
+
+test "crossing agrees with a model, for any shape on a grid" (shape: GridShape) {
+  _ = compare_crossing_with_model(shape.map(((x, y)) => (x, y)))
 }

@@ -22,6 +22,10 @@ pub data Refusal { reason: Text }
 
 // The mistakes that are refused here would each hide warnings from an officer, with no sign of it.
 pub fn parse(source: [u8]) -> Roster {
+  claim if succeeds {
+    every _, corners in result.sectors { not Area.polygon(corners).crosses_itself() }
+  }
+
   roster = json.decode_strict<Roster>(source) catch e { fail Refusal { reason: "{e}" } }
   for name, corners in roster.sectors {
     area = Area.polygon(corners)
