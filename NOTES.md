@@ -29,6 +29,7 @@
     cancellation would.
 14. A sheet says that one warning replaces another only if an announcement said so.
 15. No announcement cancels a later number of its own series.
+16. No boundary that crosses itself is taken in, for a sector or a warning.
 
 ## Other rules
 - Each series counts from 1 every year, so a center that starts in mid-year sees the earlier numbers
@@ -75,8 +76,11 @@
 - A polygon's edges are straight in latitude and longitude, and take the short way round the world.
   One that reaches across both the prime meridian and the 180th is refused, and so is a bulletin's
   that has an edge from 180-00W to 180-00E, or back.
-- A sector whose boundary crosses itself is refused even if it does so exactly at a corner. A
-  warning's polygon may cross itself or double back, and water that it circles twice is inside it.
+- A boundary crosses itself even if it does so exactly at a corner, or goes back and forth along its
+  own path before it leaves on the other side. So an island has to be circled the opposite way to
+  the boundary around it, and a cable whose route crosses itself is refused.
+- A boundary that just goes round the same path again doesn't cross itself. Water that a polygon
+  circles twice is inside it.
 - A bulletin with an unknown field is refused. If one of its files can't be read, `ingest` saves
   nothing.
 - A warning that's announced and then canceled or ended between an officer's sheets is on neither.

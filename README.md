@@ -51,8 +51,12 @@ one that arrives later. Sending a corrected bulletin doesn't clear the line.
 each officer's sectors. `setup` refuses a sector whose boundary crosses itself or turns straight
 back along the edge that it came by, or whose corners are all one place. So a jetty needs some
 width. A corner that's repeated in a row counts once, and the last joins the first. A boundary may
-otherwise touch or run along itself, to go round an island. **Other misordered corners may go
-unnoticed,** and drop part of a sector with its warnings, so check a new sector on a chart.
+otherwise touch or run along itself, to go round an island, but it crosses itself if it joins its
+own path from one side and leaves on the other. **Other misordered corners may go unnoticed,** and
+drop part of a sector with its warnings, so check a new sector on a chart.
+
+A warning's polygon is refused too if it crosses itself. It may double back or enclose no water, as
+when it traces a cable out and back.
 
 ## Replacing a warning
 

@@ -63,10 +63,11 @@ Cancellation is Json { null_is_none = false }
 
 type LaterRevision = Int where it >= 1
 
-// This isn't a rule of Area, since a state that was saved earlier may have such a warning.
+// These aren't rules of Area, since a state that was saved earlier may have such a warning.
 type SentArea = Area
   where not it.joins_180w_to_180e(),
-    "can't have an edge between 180-00W and 180-00E, which are the same meridian"
+    "can't have an edge between 180-00W and 180-00E, which are the same meridian",
+    not it.crosses_itself(), "crosses itself: list its corners in order around it"
 
 pub data Refusal { reason: Text }
 

@@ -153,7 +153,9 @@ test "a box that's taken in covers some water between its sides" {
   expect spots.any(spot => wording.area.touches(:point(spot)))
 }
 
-test "a polygon is refused just if its way round the world is unclear" (drawing: Drawing) {
+test "a polygon is refused just if its way round the world is unclear, or it crosses itself" (
+  drawing: Drawing,
+) {
   corners = drawing.map(((meridian, north)) => position(meridian.east, north))
   var is_unclear = Corners.of(corners) is none
   for at, (meridian, _) in drawing {
@@ -162,5 +164,11 @@ test "a polygon is refused just if its way round the world is unclear" (drawing:
   }
 
   verdict = refusal(polygon_line(corners))
-  expect if is_unclear { verdict.contains("180") } else { verdict == "accepted" }
+  if is_unclear {
+    expect verdict.contains("180")
+  } else if Area.polygon(corners).crosses_itself() {
+    expect verdict == `"area": crosses itself: list its corners in order around it`
+  } else {
+    expect verdict == "accepted"
+  }
 }

@@ -1,6 +1,6 @@
 // Points and polygons, and whether two of them touch. Edges are straight in latitude and longitude,
 // and the arithmetic is exact, so a point on a boundary is never rounded to one side of it.
-part proofs/outlines
+part crossings, proofs/outlines
 
 import json { Json }
 import ./plane { Spot, share_a_place }
@@ -47,15 +47,6 @@ pub fn Area.touches(self, other: Area) -> Bool {
   outlines_touch(outline, other.outline(0))
     or outlines_touch(outline, other.outline(1))
     or outlines_touch(outline, other.outline(-1))
-}
-
-// Whether the boundary passes through itself, as it does if corners are listed out of order.
-pub fn Area.crosses_itself(self) -> Bool {
-  boundary = @boundary()
-  bends = bends_of(boundary)
-  boundary.any(edge => boundary.any(other => edge.straddles(other) and other.straddles(edge)))
-    or bends.any(bend => bends.any(other => bend.crosses(other)))
-    or bends.any(bend => boundary.any(edge => bend.crosses_edge(edge)))
 }
 
 // Whether the boundary turns straight back along the edge that it came by, at any corner.
@@ -216,8 +207,6 @@ fn Edge.side(self, point: Point) -> Int {
   ((@to.x - @from.x) * (point.y - @from.y) - (@to.y - @from.y) * (point.x - @from.x)).sign()
 }
 
-fn Edge.straddles(self, other: Edge) -> Bool { other.side(@from) * other.side(@to) < 0 }
-
 // The test of the bounds decides for edges that lie on one line.
 fn Edge.meets(self, other: Edge) -> Bool {
   claim result == plane.meets(@from.spot(), @to.spot(), other.from.spot(), other.to.spot())
@@ -242,22 +231,6 @@ fn bends_of(boundary: [Edge]) -> List<Bend> {
 fn Bend.is_reversal(self) -> Bool {
   Edge { from: @before, to: @at }.side(@after) == 0
     and (@before.x - @at.x) * (@after.x - @at.x) + (@before.y - @at.y) * (@after.y - @at.y) > 0
-}
-
-// 1 if the point is to the left of the path, -1 if it's to the right, and 0 if it's along it.
-fn Bend.side(self, point: Point) -> Int {
-  arriving = Edge { from: @before, to: @at }
-  (first, second) = (arriving.side(point), Edge { from: @at, to: @after }.side(point))
-  if arriving.side(@after) > 0 { min(first, second) } else { max(first, second) }
-}
-
-fn Bend.crosses(self, other: Bend) -> Bool {
-  @at == other.at and other.side(@before) * other.side(@after) < 0
-}
-
-fn Bend.crosses_edge(self, edge: Edge) -> Bool {
-  edge.meets(Edge { from: @at, to: @at })
-    and @crosses(Bend { before: edge.from, at: @at, after: edge.to })
 }
 
 // Whether the boundary winds around a point that isn't on it. Water that it circles twice counts as

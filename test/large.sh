@@ -92,3 +92,26 @@ expect_lines 199998 'This replaces SG-'
 expect_lines 1 '^tan, sheet 2: acknowledged SG-2/27, SG-6/27, .* SG-39998/27, SG-2/28, '
 "$PROGRAM" ack tan 2 SG-1/28 > out
 expect_lines 1 '^Still to acknowledge: SG-20001/28, '
+
+# Announces $1 warnings whose polygons have $2 corners. A ring meets itself nowhere. A cable is
+# traced out and back. A shuttle goes to and fro on one line, so that every edge meets every other.
+polygons() {
+  awk -v count="$1" -v size="$2" -v shape="$3" 'BEGIN {
+    for (serial = 1; serial <= count; serial++) {
+      printf "{\"action\":\"announce\",\"number\":\"%s-%d/27\",", shape, serial
+      printf "\"text\":\"Cable\",\"area\":{\"polygon\":["
+      for (i = 0; i < size; i++) {
+        x = shape == "SHUTTLE" ? i % 2 * (i + 1) : i < size / 2 ? i : size - i
+        y = shape == "SHUTTLE" ? 0 : x % 2 + (shape == "RING" && i >= size / 2 ? 5 : 0)
+        printf "%s\"01-10.%04dN 103-%02d.%04dE\"", i ? "," : "", y, x / 10000, x % 10000
+      }
+      print "]}}"
+    }
+  }'
+}
+
+export NAVWARN_DATA=polygons
+"$PROGRAM" setup roster.json > out
+{ polygons 500 1000 CABLE; polygons 5 1000 SHUTTLE; polygons 1 200000 RING; } > polygons.jsonl
+"$PROGRAM" ingest polygons.jsonl > out
+expect_lines 506 'now in force'
