@@ -1335,6 +1335,52 @@ test "it's under CANCELED if the replacement had been acknowledged, too" with sc
   })
 }
 
+test "a replaced warning under CANCELED names its replacement" with scenarios {
+  with_wrecks(() => {
+    newer = reissue("SG-11/27", "SG-9/27")
+    (lines, named) = each(
+      (newer.replace(in_west, in_east), "SG-11/27"),
+      (newer + reissue("SG-12/27", "SG-11/27"), "SG-11/27"),
+      (timed(newer, until: "05T00:00"), "SG-11/27"),
+      (
+        ["SG-1/28", "SG-100/27", "MY-200/28", "SG-11/27", "SG-1/28"]
+          .map(name => reissue(name, "SG-9/27") + canceled(name))
+          .join(""),
+        "MY-200/28, SG-11/27, SG-100/27, SG-1/28",
+      ),
+    )
+    _ = send(lines + canceled("SG-10/27"))
+    expect output_of("brief tan").contains("""
+      == CANCELED (2) ==
+
+      SG-9/27, in west
+        | Bow
+        Point: 01-10.00N 103-45.00E
+        Replaced by {named}.
+
+      SG-10/27, in west
+        | Stern
+        Point: 01-10.00N 103-45.00E
+
+      Missing numbers
+      """)
+  })
+}
+
+test "naming a replacement changes neither the sheet's number nor what ack covers" with scenarios {
+  with_wrecks(() => {
+    _ = output_of("ack tan 1")
+    amendment = worded("SG-10/27", 1, "Both ends")
+    _ = send(amendment + canceled("SG-9/27"))
+    expect not output_of("brief tan").contains("Replaced by")
+    _ = send(replacing(worded("SG-10/27", 0, "Stern"), "SG-9/27"))
+    page = output_of("brief tan")
+    expect page.contains("E\n  Replaced by SG-10/27.\n\n") and suggested(page) == "ack tan 2"
+    chosen = each("SG-9/27", "SG-10/27")
+    expect output_of("ack tan 2 {chosen}").starts_with("tan, sheet 2: acknowledged {chosen}.\n")
+  })
+}
+
 test "a replaces that came after the sheet isn't acknowledged with it" with scenarios {
   with_wrecks(() => {
     _ = send(worded("SG-11/27", 0, "Buoyed") + each("", canceled("SG-9/27")))
