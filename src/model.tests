@@ -429,6 +429,11 @@ pub fn Model.brief(edit self, officer: Officer) -> Text {
       text.add("  This replaces {older.number()}, which is canceled:\n{last.lines("    ")}")
     }
 
+    successors = Warning.all.filter(newer => @reissued.has((newer, warning)))
+    if heading == "CANCELED" and not successors.is_empty() {
+      text.add("  Replaced by {numbers(successors)}.\n")
+    }
+
     if not paired.any(((_, older)) => older == warning) { sections[heading].push(text) }
   }
 

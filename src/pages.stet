@@ -101,7 +101,8 @@ table heading_of(section: Section) -> Str {
 // The sheet that `Station.brief` has just issued to this officer.
 pub fn sheet(station: Station, officer: Str, now: Moment, invocation: Invocation) -> Text {
   // Each warning that `ack` would take as read is printed, in the version that it would record.
-  // So is each cancellation, as an item of its own or as a warning that's replaced.
+  // So is each cancellation, as a warning that's replaced, or as an item of its own that ends by
+  // naming every warning that replaced it.
   claim if succeeds {
     every number: Number {
       shows(
@@ -163,11 +164,20 @@ spec fn shows_item(
     some(:not_started(version)) => page.contains(entry(number, version, sectors, is_early: true))
     some(:in_force(version) | :ended(version)) =>
       page.contains(entry(number, version, sectors, is_early: false))
-    some(:canceled | :outside) => (any shown in briefing.replacements { shown.older == number })
+    some(:canceled) => (any shown in briefing.replacements { shown.older == number })
       or (register.latest(number) is some(version)
-        and page.contains(entry(number, version, sectors, is_early: false)))
+        and page.contains(
+          entry(number, version, sectors, is_early: false)
+            + replaced_by(replacements_of(register, number))
+        ))
+    some(:outside) => register.latest(number) is some(version)
+      and page.contains(entry(number, version, sectors, is_early: false))
     none => true
   }
+}
+
+spec fn replacements_of(register: Register, older: Number) -> [Replacement] {
+  register.replacements.keys().filter(said => said.older == older)
 }
 
 proof fn still_shown(
@@ -300,6 +310,14 @@ fn item(register: Register, briefing: Briefing, number: Number, sectors: [Sector
   text = entry(number, version, sectors, is_early: briefing.waiting[number] is :not_started(_))
   earlier = briefing.amended_version(number) else return text
   text + "  This replaces what you acknowledged:\n" + indented(wordings(earlier))
+}
+
+// The last line of a replaced warning's item, which would otherwise read as if the hazard had gone.
+fn replaced_by(replacements: [Replacement]) -> Text {
+  claim every said in replacements { result.contains("{said.newer}") }
+
+  if replacements.is_empty() { return "" }
+  "  Replaced by {listed(replacements.map(said => said.newer))}.\n"
 }
 
 fn indented(text: Str) -> Text { text.lines().map(line => "  {line}\n").join("") }
