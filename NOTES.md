@@ -1,10 +1,7 @@
 # Notes
 
 ## Open questions about the spec
-- **Should an item under CANCELED name its replacement?** A replaced warning keeps its own item
-  there when no replacement is under NEW on that sheet, so that rule 6 holds. That's so if the
-  replacement is outside the officer's sectors, has ended, is canceled or was acknowledged earlier.
-  Here the item reads as any other cancellation, so it could still be taken for "wreck gone".
+None.
 
 ## Rules that must always hold
 1. A canceled warning stays canceled, even if its original or an amendment arrives later.
@@ -30,6 +27,7 @@
 14. A sheet says that one warning replaces another only if an announcement said so.
 15. No announcement cancels a later number of its own series.
 16. No boundary that crosses itself is taken in, for a sector or a warning.
+17. A replaced warning is never under CANCELED without its replacement's number.
 
 ## Other rules
 - Each series counts from 1 every year, so a center that starts in mid-year sees the earlier numbers
@@ -69,7 +67,9 @@
   `"replaces": null` is refused.
 - Years run from 00 to 99, so a warning of 00 can't replace one of 99 in its series.
 - Replacing doesn't carry along a chain. If SG-3/27 replaces SG-2/27, which replaced SG-1/27, an
-  officer who only knew of SG-1/27 gets it under CANCELED.
+  officer who only knew of SG-1/27 gets it under CANCELED, as replaced by SG-2/27.
+- "Replaced by" lists numbers by series, then year, then serial. It changes neither the sheet's
+  number nor what acknowledging covers.
 - Once a cancellation is acknowledged, alone or with one replacement, no replacement shows it.
 - Acknowledging a replacement covers just the cancellations that the sheet showed with it.
 - A boundary counts as touching, so a warning on the line between two sectors is in both.

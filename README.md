@@ -72,7 +72,8 @@ allowed. An amendment or a cancellation that has the field is refused too.
 - For an officer who was told of the old warning, the replacement's item under NEW ends with "This
   replaces SG-1/27, which is canceled:" and its latest wording. Others see just the new one.
 - If no replacement is under NEW on that sheet, as when it's in another sector, the old warning is
-  under CANCELED as usual.
+  under CANCELED. Its item ends with a line such as "Replaced by SG-5/27, SG-6/27.", which has every
+  warning whose announcement named it, wherever that is and whether or not it's still in force.
 - Acknowledging the replacement acknowledges the cancellations that were shown with it. An old
   number can be acknowledged alone, too.
 

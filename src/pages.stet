@@ -228,10 +228,20 @@ fn items(register: Register, briefing: Briefing, numbers: [Number], sectors: [Se
   claim every number in numbers { shows(result, register, briefing, number, sectors) }
 
   by_newer = briefing.replacements.keys().group_by(shown => shown.newer)
+  by_older = register.replacements.keys().group_by(said => said.older)
   var text = ""
-  for number in numbers {
-    text.add("\n" + item(register, briefing, number, sectors))
-    if by_newer.get(number) is some(shown) { text.add(replaced_entries(register, shown)) }
+  for at, number in numbers {
+    invariant every done in numbers[..at] { shows(text, register, briefing, done, sectors) }
+
+    var listing = item(register, briefing, number, sectors, by_older.get(number) else [])
+    if by_newer.get(number) is some(shown) { listing.add(replaced_entries(register, shown)) }
+    proof {
+      prove shows(listing, register, briefing, number, sectors)
+      still_shown([], text, "\n" + listing, register, briefing, sectors)
+      still_shown(text + "\n", listing, [], register, briefing, sectors)
+    }
+
+    text.add("\n" + listing)
   }
 
   text
@@ -299,7 +309,14 @@ pub fn acknowledgment(
 
 fn listed(numbers: [Number]) -> Text { numbers.sorted().map(number => "{number}").join(", ") }
 
-fn item(register: Register, briefing: Briefing, number: Number, sectors: [Sector]) -> Text {
+fn item(
+  register: Register,
+  briefing: Briefing,
+  number: Number,
+  sectors: [Sector],
+  replacements: [Replacement],
+) -> Text {
+  proved require replacements == replacements_of(register, number)
   claim shows_item(result, register, briefing, number, sectors)
 
   version = match briefing.waiting[number] {
@@ -308,6 +325,7 @@ fn item(register: Register, briefing: Briefing, number: Number, sectors: [Sector
   }
 
   text = entry(number, version, sectors, is_early: briefing.waiting[number] is :not_started(_))
+  if briefing.waiting[number] is :canceled { return text + replaced_by(replacements) }
   earlier = briefing.amended_version(number) else return text
   text + "  This replaces what you acknowledged:\n" + indented(wordings(earlier))
 }

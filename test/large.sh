@@ -93,6 +93,17 @@ expect_lines 1 '^tan, sheet 2: acknowledged SG-2/27, SG-6/27, .* SG-39998/27, SG
 "$PROGRAM" ack tan 2 SG-1/28 > out
 expect_lines 1 '^Still to acknowledge: SG-20001/28, '
 
+# The same, with the new ones outside the sector.
+export NAVWARN_DATA=moved
+"$PROGRAM" setup roster.json > out
+"$PROGRAM" ingest bulletins.jsonl > out
+"$PROGRAM" brief tan > out
+sed 's/103-20E/103-40E/' reissues.jsonl | "$PROGRAM" ingest - > out
+"$PROGRAM" brief tan > out
+expect_lines 1 '^== CANCELED (50000) ==$'
+expect_lines 50000 '^  Replaced by SG-1/28, '
+expect_lines 1 '^  Replaced by SG-1/28, SG-2/28, .*, SG-100000/28\.$'
+
 # Announces $1 warnings whose polygons have $2 corners. A ring meets itself nowhere. A cable is
 # traced out and back. A shuttle goes to and fro on one line, so that every edge meets every other.
 polygons() {
