@@ -647,6 +647,18 @@ test "a warning whose polygon crosses itself is refused, and so is on every shee
   })
 }
 
+test "a sheet says which field a refused line shouldn't have" with scenarios {
+  with_station(() => {
+    (ending, reason) = each(
+      (`},"radius":2,"depth":9}`, `"radius": isn't allowed here`),
+      (`,"radius":2}}`, `"area": must have just a point or just a polygon`),
+    )
+    line = worded("SG-1/27", 0, "Diving.").replace("}}", ending)
+    expect send_refused(line).stderr == "navwarn: -:1: not taken in: {reason}\n"
+    expect output_of("brief tan").ends_with("  1: {reason}\n    | {line}")
+  })
+}
+
 test "refused lines are shown, sent again and dismissed, and the sector is as it was"
     with scenarios {
   with_tool(() => {
