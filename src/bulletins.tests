@@ -31,6 +31,77 @@ test "a refusal says what's wrong" {
     == `"area.polygon": must have at least 3 corners`
 }
 
+// The fields of a good line of each kind, with all that it may have.
+fn good_fields() -> List<(Text, Text)> {
+  wording: List<(Text, Text)> = [
+    ("number", `"SG-2/27"`),
+    ("text", `"Wreck"`),
+    ("area", `{"point":"01-10N 103-45E"}`),
+    ("from", `"2027-01-20T16:00Z"`),
+    ("until", `"2027-01-21T16:00Z"`),
+  ]
+  match each(0..3) {
+    0 => wording + [("replaces", `"SG-1/27"`), ("action", `"announce"`)]
+    1 => [("action", `"amend"`), ("revision", "1")] + wording
+    else => [("action", `"cancel"`), ("number", `"SG-2/27"`)]
+  }
+}
+
+fn object(fields: [(Text, Text)]) -> Text {
+  "\{{fields.map(((name, value)) => "{json.quote(name)}:{value}").join(",")}}"
+}
+
+// The name goes in each place of each kind of line, which may have other faults too.
+fn expect_named(name: Str, value: Str) {
+  var fields = good_fields()
+  if name == "replaces" or fields.any(((known, _)) => known == name) { return }
+  number_at = fields.find_where(((known, _)) => known == "number") else panic("it has one")
+  fault = each(0..4)
+  if fault == 1 { fields[number_at].1 = `"SG-2"` }
+  if fault == 2 { _ = fields.remove(number_at) }
+  fields.insert(each(0..=fields.size), (name, value))
+  if fault == 3 { fields.append([("depth", "9"), (name, value)]) }
+  expect refusal(object(fields)) == "{json.quote(name)}: isn't allowed here"
+}
+
+test "the first unknown field is named, whatever it's called" (name: Text) {
+  expect_named(name, "2")
+}
+
+test "a field of another kind of line, or a near miss, is named too" {
+  name = each("revision", "text", "area", "from", "until", "txt", "Number", "point", "", "a.b\n\"")
+  expect_named(name, each("null", `{"a":1,"b":2}`, `"\ud800"`, "[".repeat(200) + "]".repeat(200)))
+}
+
+table AreaField | value: Str {
+  point         | `"01-10N 103-45E"`
+  polygon       | `["01-10N 103-45E","01-11N 103-45E","01-11N 103-46E"]`
+  radius        | "2"
+}
+
+type CrowdedArea = List<AreaField> where 2 <= it.size <= 4
+
+test "an area with several fields is refused for that" (crowded: CrowdedArea) {
+  var fields = good_fields()
+  at = fields.find_where(((name, _)) => name == "area") else return
+  fields[at].1 = object(crowded.map(field => (Text(field.name), Text(field.value))))
+  expect refusal(object(fields)) == `"area": must have just a point or just a polygon`
+}
+
+test "a field that a line may have is never called unknown" {
+  var fields = good_fields()
+  expect refusal(object(fields)) == "accepted"
+  at = each(0..fields.size)
+  fields[at].1 = "true"
+  reason = refusal(object(fields))
+  expect reason.starts_with("\"{fields[at].0}\": ") and not reason.contains("allowed")
+}
+
+test "a line with two actions isn't judged by either one's fields" {
+  expect refusal("\{\"action\":\"announce\",{buoy},\"action\":\"cancel\"}")
+    .ends_with("appears twice")
+}
+
 test "an amendment has to give its revision" {
   expect parse("\{\"action\":\"amend\",{buoy}}") fails Refusal { .. }
 }
