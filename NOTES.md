@@ -81,8 +81,11 @@ None.
   the boundary around it, and a cable whose route crosses itself is refused.
 - A boundary that just goes round the same path again doesn't cross itself. Water that a polygon
   circles twice is inside it.
-- A bulletin with an unknown field is refused. If one of its files can't be read, `ingest` saves
-  nothing.
+- A bulletin with an unknown field is refused, and so is one whose area has more than one field. The
+  reason names the first of those in the line, ahead of any other fault, so long as the line is JSON
+  and has one valid action. A field of another kind of bulletin counts as unknown, except
+  `replaces`.
+- If one of its files can't be read, `ingest` saves nothing.
 - A warning that's announced and then canceled or ended between an officer's sheets is on neither.
 - A sheet gets a new number when its items change, and the old number can't then be acknowledged.
   Printing the same items again keeps the number. An item has changed if it starts or ends while
@@ -97,4 +100,4 @@ None.
 - Only `setup` starts a new state. A state that's damaged is reported, and never overwritten. An
   edit by hand is accepted if it's well formed.
 - A sector, a warning or a replacement that's already in the state stays as it is, even if it would
-  now be refused.
+  now be refused. A saved line keeps its reason, even if it would now get another.

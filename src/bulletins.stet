@@ -61,6 +61,16 @@ Amendment is Json { null_is_none = false }
 data Cancellation { number: Number, replaces: Number? }
 Cancellation is Json { null_is_none = false }
 
+// The fields of each kind of line above, by its action.
+fn fields_of(action: Str) -> List<Text>? {
+  match action {
+    "announce" => ["action", "number", "text", "area", "from", "until", "replaces"]
+    "amend" => ["action", "number", "revision", "text", "area", "from", "until", "replaces"]
+    "cancel" => ["action", "number", "replaces"]
+    else => none
+  }
+}
+
 type LaterRevision = Int where it >= 1
 
 // These aren't rules of Area, since a state that was saved earlier may have such a warning.
@@ -107,7 +117,7 @@ pub fn parse(line: [u8]) -> List<Bulletin> {
 
   decoded = json.decode_strict<Line>(line) catch e {
     // The caller knows which line of the file this is.
-    fail Refusal { reason: "{e}".trim_prefix("line 1: ") }
+    fail Refusal { reason: extra_field_reason(line) else "{e}".trim_prefix("line 1: ") }
   }
 
   match decoded {
@@ -135,7 +145,25 @@ pub fn parse(line: [u8]) -> List<Bulletin> {
   }
 }
 
-// Other lines read this field only to refuse it by name. An unknown one is refused by its column.
+// Why the line is refused, if it or its area has a field too many. The decoder would give just that
+// field's column, or blame the one before it.
+fn extra_field_reason(line: [u8]) -> Text? {
+  lenient = json.Options { allow_duplicates: true, keep_deeper_raw: true }
+  sent = json.parse_with(line, lenient) catch _ { return none }
+  fields = (try sent.root().as_object()).list()
+  [action] = fields.filter(field => field.name == "action") else return none
+  allowed = try fields_of(try action.value.as_text())
+  for field in fields {
+    if not allowed.has(field.name) { return "{json.quote(field.name)}: isn't allowed here" }
+    if field.name == "area" and field.value.as_object() is some(parts) and parts.count() > 1 {
+      return `"area": must have just a point or just a polygon`
+    }
+  }
+
+  none
+}
+
+// Other lines read this field only to say where it's allowed.
 fn refuse_if_given(replaces: Number?) {
   if replaces is not none {
     fail Refusal { reason: `"replaces": is only allowed in an announcement` }

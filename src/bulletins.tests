@@ -19,8 +19,7 @@ test "each kind of bulletin is read" {
 test "a refusal says what's wrong" {
   expect refusal("\{\"action\":\"amend\",\"revision\":0,{buoy}}")
     == `"revision": must be at least 1`
-  expect refusal("\{\"action\":\"announce\",\"radius\":2,{buoy}}")
-    == "the name at column 22 isn't allowed here"
+  expect refusal("\{\"action\":\"announce\",\"radius\":2,{buoy}}") == `"radius": isn't allowed here`
   expect refusal(`{"action":"cancel","number":"12"}`)
     == `"number": must be a warning number, such as SG-12/27`
 
