@@ -32,4 +32,21 @@ failed=0
 cd folders
 follow_pages '-'
 follow_pages 'caf\351'
+
+# Each byte that a name can have, alone and then all together.
+all=
+for code in $(seq 1 46) $(seq 48 255); do
+  byte=$(printf '\\%03o' "$code")
+  [ "$byte" = '\055' ] || follow_pages "$byte"
+  all=$all$byte
+done
+follow_pages "$all"
+
+# Names that look like options, escapes or expansions, or that a shell would trim. The last is the
+# character that stands for the byte \351 inside the program.
+for name in '--' '--help' '-\351' '\3511' 'a\\351\351' '%%s\351' '$(x)\351' 'a\nb' 'a\n\n' \
+  '\351\n' ' a ' 'a/./b' '\351/b/' 'caf\303\251' '\342\200\256a' '\364\217\273\251'; do
+  follow_pages "$name"
+done
+
 exit $failed
