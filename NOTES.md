@@ -92,7 +92,9 @@ None.
   it's waiting, if it's reworded while it's under ENDED, or if it gains a warning that it replaces.
   Acknowledging part of a sheet, even a replaced warning alone, keeps the number.
 - Each folder numbers its own sheets. So the command at the foot of a sheet or a confirmation names
-  the folder, as it was given, if `--data` or `NAVWARN_DATA` chose it.
+  the folder, as it was given, if `--data` or `NAVWARN_DATA` chose it. It's always one line for
+  `sh`: the folder `-` is written `./-`, and a name that isn't UTF-8 or has control characters is
+  written as in `"$(printf 'caf\351')"`.
 - Cancellations, ends and warnings that have left an officer's sectors stay on the sheet until
   they're acknowledged too.
 - An officer is known by their exact name, and gets their acknowledgments back if they're taken off
