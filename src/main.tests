@@ -1536,6 +1536,182 @@ test "a mistyped replaces doesn't hide a warning that's yet to be issued" with s
   })
 }
 
+test "slips are refused, and reissued warnings say what replaced them" with scenarios {
+  with_tool(() => {
+    write_file("island", roster_with([
+      "01-02N 103-30E", "01-02N 103-45E", "01-18N 103-45E", "01-18N 103-30E", "01-15N 103-30E",
+      "01-15N 103-33E", "01-15N 103-35E", "01-16N 103-37E", "01-14N 103-37E", "01-15N 103-35E",
+      "01-15N 103-30E",
+    ]))
+    expect output_of("setup island") == "Saved 1 sector and 1 officer.\n"
+
+    (wreck_at, next_door) = ("01-11N 103-40E", "01-11N 103-50E")
+    buoyed = worded("SG-2/27", 0, "Wreck, now buoyed.", wreck_at)
+    (next_serial, next_year) = (replacing(buoyed, "SG-3/27"), replacing(buoyed, "SG-1/28"))
+    first = replacing(worded("SG-1/27", 0, "Wreck, unmarked.", wreck_at), "SG-2/26")
+      + next_serial
+      + next_year
+      + worded("SG-3/27", 0, "Container adrift.", "01-05N 103-35E")
+      + replacing(worded("MY-1/27", 0, "Buoy unlit.", next_door), "SG-1/26")
+    expect send_refused(first).stdout == """
+      SG-1/27: now in force
+      SG-2/26: canceled
+      SG-3/27: now in force
+      MY-1/27: now in force
+      SG-1/26: canceled
+      Missing numbers, which may be warnings for any sector:
+        SG-2/27
+
+      """
+    expect output_of("--now 2027-03-01T00:10Z brief tan") == """
+      HANDOVER SHEET for tan
+      Sectors: west
+      Printed: 2027-03-01 00:10 UTC
+
+      == NEW (2) ==
+
+      SG-1/27, in west
+        | Wreck, unmarked.
+        Point: 01-11.00N 103-40.00E
+
+      SG-3/27, in west
+        | Container adrift.
+        Point: 01-05.00N 103-35.00E
+
+      Missing numbers, which may be warnings for any sector:
+        SG-2/27
+
+      Refused lines, which may be warnings for any sector:
+        1: "replaces": can't be a later number in the same series
+          | {next_serial.trim()}
+        2: "replaces": can't be a later number in the same series
+          | {next_year.trim()}
+
+      When you have read this sheet, acknowledge it with: navwarn ack tan 1
+
+      """
+    expect output_of("ack tan 1") == "tan, sheet 1: acknowledged SG-1/27, SG-3/27.\n"
+
+    firing = outlined("SG-6/27", 0, "Firing.", swapped_box)
+    salvage = outlined("SG-4/27", 1, "Salvage.", long_bow_tie)
+    cable: List<Text> = ["01-04N 103-32E", "01-06N 103-36E", "01-04N 103-40E", "01-06N 103-36E"]
+    second = replacing(buoyed, "SG-1/27")
+      + replacing(worded("SG-4/27", 0, "Wreck, buoyed and lit.", wreck_at), "SG-2/27")
+      + replacing(worded("SG-5/27", 0, "Container drifting east.", next_door), "SG-3/27")
+      + replacing(worded("MY-2/27", 0, "Container adrift.", next_door), "SG-3/27")
+      + firing
+      + salvage
+      + outlined("SG-7/27", 0, "Cable laying.", cable)
+    expect send_refused(second).stdout == """
+      SG-2/27: now in force
+      SG-1/27: canceled
+      SG-4/27: now in force
+      SG-2/27: canceled
+      SG-5/27: now in force
+      SG-3/27: canceled
+      MY-2/27: now in force
+      SG-3/27: no change, stays canceled
+      SG-7/27: now in force
+      Missing numbers, which may be warnings for any sector:
+        SG-6/27
+
+      """
+
+    diving = worded("SG-8/27", 0, "Diving.", wreck_at)
+    radius_beside = diving.replace("}}", `},"radius":2,"depth":9}`)
+    radius_within = diving.replace("}}", `,"radius":2}}`)
+    expect send_refused(radius_beside + radius_within).stdout.ends_with("sector:\n  SG-6/27\n")
+    expect output_of("--now 2027-03-02T00:10Z brief tan") == """
+      HANDOVER SHEET for tan
+      Sectors: west
+      Printed: 2027-03-02 00:10 UTC
+
+      == NEW (2) ==
+
+      SG-4/27, in west
+        | Wreck, buoyed and lit.
+        Point: 01-11.00N 103-40.00E
+
+      SG-7/27, in west
+        | Cable laying.
+        Area:  01-04.00N 103-32.00E, 01-06.00N 103-36.00E, 01-04.00N 103-40.00E,
+               01-06.00N 103-36.00E
+
+      == CANCELED (2) ==
+
+      SG-1/27, in west
+        | Wreck, unmarked.
+        Point: 01-11.00N 103-40.00E
+        Replaced by SG-2/27.
+
+      SG-3/27, in west
+        | Container adrift.
+        Point: 01-05.00N 103-35.00E
+        Replaced by MY-2/27, SG-5/27.
+
+      Missing numbers, which may be warnings for any sector:
+        SG-6/27
+
+      Refused lines, which may be warnings for any sector:
+        1: "replaces": can't be a later number in the same series
+          | {next_serial.trim()}
+        2: "replaces": can't be a later number in the same series
+          | {next_year.trim()}
+        3: "area": crosses itself: list its corners in order around it
+          | {firing.trim()}
+        4: "area": crosses itself: list its corners in order around it
+          | {salvage.trim()}
+        5: "radius": isn't allowed here
+          | {radius_beside.trim()}
+        6: "area": must have just a point or just a polygon
+          | {radius_within.trim()}
+
+      When you have read this sheet, acknowledge it with: navwarn ack tan 2
+
+      """
+  })
+}
+
+// Its sector and SG-1/27 cross themselves, SG-1/27 replaces SG-2/27, and a reason gives a column.
+const lenient_state = `
+  {"roster":{"sectors":{"west":["01-10.00N 103-45.00E","01-05.00N 103-45.00E",
+  "01-05.00N 103-30.00E","01-00.00N 103-30.00E","01-05.00N 103-35.00E","01-05.00N 103-40.00E"]},
+  "officers":{"tan":["west"]}},"register":{"warnings":{"SG-2/27":{"is_canceled":true,
+  "latest":{"revision":0,"wordings":[{"text":"Wreck","area":{"point":"01-06.00N 103-44.00E"}}]}},
+  "SG-1/27":{"is_canceled":false,"latest":{"revision":0,"wordings":[{"text":"Firing",
+  "area":{"polygon":["00-50.00N 103-20.00E","00-50.00N 103-32.00E","01-30.00N 103-20.00E",
+  "01-30.00N 103-32.00E"]}}]}}},"explanations":[],"replacements":[{"newer":"SG-1/27",
+  "older":"SG-2/27"}]},"handovers":{"tan":{"sheet":2,"briefing":{"acknowledged":{},
+  "awaiting_start":[],"waiting":{"SG-2/27":"canceled"},"replacements":[]}}},"sheets_issued":2,
+  "refused":{"lines":[{"text":"{\"action\":\"cancel\",\"number\":\"SG-1/27\",\"radius\":2}",
+  "reason":"the name at column 39 isn't allowed here","is_dismissed":false}]}}
+  `
+
+test "a saved sector, warning, replacement or reason stays as it is" with scenarios {
+  with_tool(() => {
+    write_file(state_file, lenient_state)
+    _ = send_refused(`{"action":"cancel","number":"SG-1/27","radius":2}`)
+    expect output_of("list").starts_with("1 warning in force.\n\nSG-1/27, outside the sectors\n")
+    expect output_of("brief tan").ends_with("""
+      == CANCELED (1) ==
+
+      SG-2/27, in west
+        | Wreck
+        Point: 01-06.00N 103-44.00E
+        Replaced by SG-1/27.
+
+      No numbers are missing.
+
+      Refused lines, which may be warnings for any sector:
+        1: the name at column 39 isn't allowed here
+          | \{"action":"cancel","number":"SG-1/27","radius":2}
+
+      When you have read this sheet, acknowledge it with: navwarn ack tan 2
+
+      """)
+  })
+}
+
 fn bulletin_line(
   warning: Warning,
   revision: Int,
