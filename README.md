@@ -122,6 +122,8 @@ end with the state that's handed over to be saved. Three things that they rely o
   revision stands.
 - `replaces` leaves the same warnings in force, and the same numbers missing, as a separate
   cancellation would.
+- No announcement cancels a later number of its own series. That other numbers are allowed is only
+  tested.
 - The same bulletins, in any order and however often each comes, leave the same warnings in force
   at any time, in the same words, and the same numbers missing. A repeat doesn't change its warning
   at all.
@@ -139,6 +141,8 @@ end with the state that's handed over to be saved. Three things that they rely o
   on either side of the 180th meridian. The arithmetic can't overflow. This is about a flat chart of
   latitude and longitude, where each edge takes the short way round the world.
   [src/plane.stet](src/plane.stet) says what counts as inside.
+- No bulletin or roster is read with a boundary that's found to cross itself. Finding the crossings
+  is only tested.
 
 **Sheets**
 - A warning in force that touches an officer's sector is on their sheet until they've acknowledged
@@ -162,7 +166,8 @@ end with the state that's handed over to be saved. Three things that they rely o
 **The printed page**
 - The page that `brief` makes has an entry for:
   - each item on the sheet, with each wording that acknowledging it would record. A replaced warning
-    may have a "This replaces" entry instead of its own.
+    may have a "This replaces" entry instead of its own. If it doesn't, its own entry ends with the
+    number of every warning that replaced it.
   - each start and end in the next 24 hours of a warning in force in the officer's sectors.
   - each refused line that hasn't been dismissed.
 - The rest is only tested: that an entry spells out the right number, mark, words, area and times,
@@ -181,7 +186,8 @@ end with the state that's handed over to be saved. Three things that they rely o
   explanation or replacement is forgotten.
 - Only `ingest` changes what's saved of a warning, and none is saved as canceled unless its
   cancellation, or a `replaces` that names it, was read. So a wrong clock can't cancel one.
-- No warning is saved as replacing another unless an announcement that said so was read.
+- No warning is saved as replacing another unless an announcement that said so was read. Nor is one
+  saved as replacing a later number of its series, unless the state had that already.
 - What an officer has acknowledged only changes to what their sheet said.
 - A refused line keeps its number, text and reason. It's only dismissed by a `dismiss` whose range
   has it, and then stays so.
@@ -196,17 +202,20 @@ end with the state that's handed over to be saved. Three things that they rely o
 
 ## What's only tested
 
-- Reading bulletins and rosters, and refusing a sector that crosses itself, turns back or is one
-  place, and a bulletin with an edge from 180W to 180E.
+- Reading bulletins and rosters, the reasons for refusing them, and refusing a sector that turns
+  back or is one place, and a bulletin with an edge from 180W to 180E.
+- Which boundaries cross themselves. That's compared with a model that traces them with a pen, on
+  thousands that touch, run along themselves and turn back.
 - Printing. Whole sheets, lists, confirmations and explanations from the real commands are compared
   with a model over thousands of steps, with several texts, points, polygons, times, replacements,
   missing numbers and refused lines, and a clock that jumps both ways. The model says what `ingest`
   prints, too. The commands that pages print are run as they stand, with odd names and other
-  folders.
+  folders, and in `sh` with every byte that a folder's name can have.
 - Saving: that a state is written and reads back the same, that an earlier one opens, commands at
   the same time, and a kill, a power cut or a failing disk at each step.
 - That the proof's idea of touching is the usual one: it's compared with a model that uses other
   methods, on shapes from a meter across to an ocean.
 - Size: each command on 100,000 warnings, `ingest`, `list`, `brief` and `ack` on as many that start
   and end, `ingest`, `brief` and `ack` on as many that are replaced, and `ingest`, `brief`,
-  `dismiss` and `missing` on as many refused lines.
+  `dismiss` and `missing` on as many refused lines. Also `ingest` on a polygon of 200,000 corners,
+  and on ones of 1,000 whose edges all meet.
