@@ -58,8 +58,8 @@ proof fn passing_changes_at_ends(a: Spot, b: Spot, p: Spot, q: Spot) {
     // One segment is wholly east of the other, which settles the side of each end.
     beside(a, b, p)
     beside(a, b, q)
-    beside(p, q, a)
-    beside(p, q, b)
+    beside(p, q, a)  // The same goes for the other segment's first end,
+    beside(p, q, b)  // and for its last.
   } else if same_sign(side(p, q, a), side(p, q, b)) {
     opposite(a, b, p, q)
     opposite(a, b, q, p)
@@ -74,6 +74,7 @@ proof fn stays_on_side(a: Spot, b: Spot, m: Spot, p: Spot, q: Spot) {
   require is_on(a, b, m)
   claim if same_sign(side(p, q, a), side(p, q, b)) { same_sign(side(p, q, m), side(p, q, a)) }
 
+  // The side of m is a weighted mean of the ends', whether it's measured along x or along y.
   prove side(p, q, m) * (b.x - a.x)
     == side(p, q, a) * (b.x - m.x) + side(p, q, b) * (m.x - a.x) + side(a, b, m) * (q.x - p.x)
   prove side(p, q, m) * (b.y - a.y)
@@ -103,7 +104,7 @@ proof fn part_meets_no_more(a: Spot, b: Spot, m: Spot, p: Spot, q: Spot) {
 
   stays_on_side(a, b, m, p, q)
   same_line(a, b, m, p)
-  same_line(a, b, m, q)
+  same_line(a, b, m, q)  // Both ends of p-q keep their sides.
 }
 
 spec fn same_order(m: Int, n: Int, big_m: Int, big_n: Int) -> Bool {
@@ -132,7 +133,6 @@ proof fn zoom_keeps_meeting(a: Spot, b: Spot, p: Spot, q: Spot, zoom: Int) {
   zoom_keeps_side(p, q, b, zoom)
   zoom_keeps_order(a, p, zoom)
   zoom_keeps_order(b, p, zoom)
-  zoom_keeps_order(b, q, zoom)
 }
 
 // The spot that divides a-b in the ratio `near` to `far`, magnified by their sum.
@@ -226,10 +226,6 @@ proof fn side_at_level(p: Spot, q: Spot, y: Int, zoom: Int, m: Spot) {
   scaling_keeps_order(p.y, y, zoom)
   lead = crossing(p, q, y).x * zoom - m.x * height(p, q)
   sign_of_product(lead, zoom)
-  if q.y <= y < p.y {
-    prove side(p.times(zoom), q.times(zoom), m) == -(lead * zoom)
-  }
-
   if spans(p, q, y) and lead == 0 { in_line_is_on(p.times(zoom), q.times(zoom), m) }
 }
 
