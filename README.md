@@ -100,7 +100,18 @@ Dates in a warning's text aren't read.
 preview:** `brief` still issues a sheet, which replaces the officer's last one, and `ack` still
 saves. If a later run's time is earlier, what was acknowledged too soon comes back under NEW.
 
-[NOTES.md](NOTES.md) has the finer rules, and the open questions.
+## Limits to know about
+
+- A well-formed slip is taken as sent. A revision that's too high hides later amendments, a wrong
+  `until` ends a warning, and a wrong position moves it.
+- A replacement cancels the old warning at once, even if the new one hasn't started.
+- A conflict hides a wording's own start and end from the next 24 hours.
+- A box more than half the world wide is taken the short way round.
+- A sector may have no officer, and a new officer inherits a namesake's acknowledgments.
+- Restoring an older state reuses sheet numbers, so an old page's command may acknowledge a new one.
+- A printed command that names no folder acts on the default folder of wherever it's run.
+
+[NOTES.md](NOTES.md) has the finer rules.
 
 ## What's proved
 
