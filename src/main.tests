@@ -6,6 +6,9 @@ import server/scenarios {
   write_file,
 }
 import shlex
+import ./bulletin_lines {
+  cancel_line, far_away, in_east, in_west, january, point_at, polygon_of, warning_line,
+}
 import ./model { Instant, Model, Officer, Place, Saying, Serial, Slip, Step, Term, Warning }
 import ./roster { Name }
 import ./samples { roster_json }
@@ -119,31 +122,11 @@ fn with_station(scene: fn()) {
   })
 }
 
-const in_west = "01-10N 103-45E"
-const in_east = "01-10N 103-55E"
-const far_away = "05-00N 110-00E"
-
-// A line that announces a warning, or amends it if the revision is above 0.
-fn worded(name: Str, revision: Int, text: Str, at: Str = in_west) -> Text {
-  action = if revision == 0 { `"announce"` } else { `"amend","revision":` + "{revision}" }
-  `{"action":`
-    + action
-    + `,"number":"`
-    + name
-    + `","text":"`
-    + text
-    + `","area":{"point":"`
-    + at
-    + "\"}}\n"
-}
-
-fn canceled(name: Str) -> Text { `{"action":"cancel","number":"` + name + "\"}\n" }
-
 fn send(lines: Str) -> Text { output_of("ingest -", lines) }
 
 test "ingest says what each bulletin did, and a later run remembers it" with scenarios {
   with_station(() => {
-    expect send(canceled("SG-2/27") + "\n" + worded("SG-5/27", 0, "Wreck")) == """
+    expect send(cancel_line("SG-2/27") + "\n" + warning_line("SG-5/27", 0, "Wreck")) == """
       SG-2/27: canceled
       SG-5/27: now in force
       Missing numbers, which may be warnings for any sector:
@@ -151,10 +134,13 @@ test "ingest says what each bulletin did, and a later run remembers it" with sce
         SG-3..4/27
 
       """
-    expect send(worded("SG-2/27", 0, "Buoy") + worded("SG-4/27", 1, "Works") + canceled("SG-1/27"))
-      .starts_with("SG-2/27: no change, stays canceled\n")
+    expect send(
+      warning_line("SG-2/27", 0, "Buoy")
+        + warning_line("SG-4/27", 1, "Works")
+        + cancel_line("SG-1/27")
+    ).starts_with("SG-2/27: no change, stays canceled\n")
     expect output_of("missing").ends_with(":\n  SG-3/27\n")
-    _ = send(worded("SG-3/27", 0, "Buoy"))
+    _ = send(warning_line("SG-3/27", 0, "Buoy"))
     expect output_of("missing") == "No numbers are missing.\n"
   })
 }
@@ -162,10 +148,10 @@ test "ingest says what each bulletin did, and a later run remembers it" with sce
 test "bulletins in any order, and sent again in later runs, end the same way" with scenarios {
   with_station(() => {
     var pile: List<Text> = [
-      worded("SG-2/27", 0, "Wreck"),
-      worded("SG-2/27", 1, "Wreck marked"),
-      worded("SG-5/27", 0, "Buoy"),
-      canceled("SG-5/27"),
+      warning_line("SG-2/27", 0, "Wreck"),
+      warning_line("SG-2/27", 1, "Wreck marked"),
+      warning_line("SG-5/27", 0, "Buoy"),
+      cancel_line("SG-5/27"),
     ]
     for at in 0..3 { pile.swap(at, each(at..4)) }
     for line in pile { _ = send(line) }
@@ -191,7 +177,7 @@ test "bulletins in any order, and sent again in later runs, end the same way" wi
 
 test "a bad line is reported, and the others are taken in" with scenarios {
   with_station(() => {
-    write_file("in", canceled("SG-1/27") + canceled("2") + canceled("SG-3/27"))
+    write_file("in", cancel_line("SG-1/27") + cancel_line("2") + cancel_line("SG-3/27"))
     outcome = run_command("ingest in")
     expect outcome.exit_code == 1
     expect outcome.stderr
@@ -212,10 +198,13 @@ test "every line of every file is read, however the lines begin and end" with sc
   with_station(() => {
     mark = each("", "\u{feff}")
     ending = each("\n", "\r\n")
-    write_file("a", mark + (" \n" + canceled("SG-1/27") + "\{\n").replace("\n", ending))
-    write_file("b", mark + canceled("SG-3/27") + "wreck" + ending + canceled("SG-4/27").trim())
+    write_file("a", mark + (" \n" + cancel_line("SG-1/27") + "\{\n").replace("\n", ending))
+    write_file(
+      "b",
+      mark + cancel_line("SG-3/27") + "wreck" + ending + cancel_line("SG-4/27").trim(),
+    )
     write_file("empty", "")
-    outcome = run_command("ingest a empty - b", input: mark + canceled("SG-2/27"))
+    outcome = run_command("ingest a empty - b", input: mark + cancel_line("SG-2/27"))
     expect outcome.exit_code == 1
     expect outcome.stderr.lines().map(line => line.cut_text(": not taken in: ").0)
       == ["navwarn: a:3", "navwarn: b:2"]
@@ -227,7 +216,7 @@ test "every line of every file is read, however the lines begin and end" with sc
 
 test "nothing is taken in if a file can't be read" with scenarios {
   with_station(() => {
-    write_file("in", canceled("SG-3/27"))
+    write_file("in", cancel_line("SG-3/27"))
     expect run_command("ingest in absent") == failure(2, "absent: no such file or folder")
     expect output_of("missing") == "No numbers are missing.\n"
   })
@@ -235,7 +224,7 @@ test "nothing is taken in if a file can't be read" with scenarios {
 
 test "a run that can't read one of its files saves no refused line either" with scenarios {
   with_station(() => {
-    write_file("in", canceled("SG-3"))
+    write_file("in", cancel_line("SG-3"))
     expect run_command("ingest in absent").exit_code == 2
     expect output_of("missing") == "No numbers are missing.\n"
   })
@@ -258,7 +247,9 @@ test "list shows the warnings in force in order, with the sectors they touch" wi
   with_station(() => {
     _ = send(cable_works)
     _ = send(
-      worded("SG-9/27", 2, "Wreck", far_away) + worded("SG-1/27", 0, "Gone") + canceled("SG-1/27")
+      warning_line("SG-9/27", 2, "Wreck", far_away)
+        + warning_line("SG-1/27", 0, "Gone")
+        + cancel_line("SG-1/27")
     )
     expect output_of("list") == """
       2 warnings in force.
@@ -281,7 +272,7 @@ test "list shows the warnings in force in order, with the sectors they touch" wi
 
 test "wordings that conflict are both shown, in the sectors of either" with scenarios {
   with_station(() => {
-    _ = send(worded("SG-1/27", 0, "Wreck") + worded("SG-1/27", 0, "Wreck", in_east))
+    _ = send(warning_line("SG-1/27", 0, "Wreck") + warning_line("SG-1/27", 0, "Wreck", in_east))
     expect output_of("list") == """
       1 warning in force.
 
@@ -299,14 +290,16 @@ test "wordings that conflict are both shown, in the sectors of either" with scen
 
 test "a bulletin's text can't forge a line or clear the screen" with scenarios {
   with_station(() => {
-    _ = send(worded("SG-1/27", 0, `a\u001b[2J\rb\nSG-2/27`))
+    _ = send(warning_line("SG-1/27", 0, "a\u{1b}[2J\rb\nSG-2/27"))
     expect output_of("list").contains("  | a\u{fffd}[2J\u{fffd}b\n  | SG-2/27\n")
   })
 }
 
 test "each officer's sheet has the warnings in their own sectors, and every gap" with scenarios {
   with_station(() => {
-    _ = send(worded("SG-3/27", 0, "Wreck") + worded("SG-1/27", 0, "Buoy unlit", in_east))
+    _ = send(
+      warning_line("SG-3/27", 0, "Wreck") + warning_line("SG-1/27", 0, "Buoy unlit", in_east)
+    )
     expect output_of("brief tan") == """
       HANDOVER SHEET for tan
       Sectors: west
@@ -332,7 +325,7 @@ test "each officer's sheet has the warnings in their own sectors, and every gap"
 
 test "a warning on the line between two sectors is on both sheets" with scenarios {
   with_station(() => {
-    _ = send(worded("SG-1/27", 0, "Wreck", "01-10N 103-50E"))
+    _ = send(warning_line("SG-1/27", 0, "Wreck", point_at("01-10N 103-50E")))
     expect output_of("brief {each("tan", "lim")}").contains("SG-1/27")
   })
 }
@@ -341,7 +334,7 @@ const no_changes = "\nNo changes in your sectors.\n"
 
 test "an acknowledgment is saved, and is for that officer alone" with scenarios {
   with_station(() => {
-    _ = send(worded("SG-1/27", 0, "Wreck"))
+    _ = send(warning_line("SG-1/27", 0, "Wreck"))
     expect output_of("brief tan").ends_with("navwarn ack tan 1\n")
     expect output_of("brief nair").ends_with("navwarn ack nair 2\n")
     expect output_of("brief tan").ends_with("navwarn ack tan 1\n")
@@ -354,11 +347,16 @@ test "an acknowledgment is saved, and is for that officer alone" with scenarios 
 
 test "the next sheet has just the changes, with the wording that was replaced" with scenarios {
   with_station(() => {
-    for serial in 1..=4 { _ = send(worded("SG-{serial}/27", 0, "Buoy {serial} unlit")) }
+    for serial in 1..=4 {
+      _ = send(warning_line("SG-{serial}/27", 0, "Buoy {serial} unlit"))
+    }
+
     _ = output_of("brief tan")
     _ = output_of("ack tan 1")
-    _ = send(worded("SG-2/27", 1, "Buoy 2 missing") + canceled("SG-3/27"))
-    _ = send(worded("SG-4/27", 1, "Buoy 4 adrift", in_east) + worded("SG-5/27", 0, "Wreck"))
+    _ = send(warning_line("SG-2/27", 1, "Buoy 2 missing") + cancel_line("SG-3/27"))
+    _ = send(
+      warning_line("SG-4/27", 1, "Buoy 4 adrift", in_east) + warning_line("SG-5/27", 0, "Wreck")
+    )
     expect output_of("brief tan") == """
       HANDOVER SHEET for tan
       Sectors: west
@@ -401,9 +399,9 @@ test "the next sheet has just the changes, with the wording that was replaced" w
 
 test "what came in while the officer was reading is still to be acknowledged" with scenarios {
   with_station(() => {
-    _ = send(worded("SG-1/27", 0, "Wreck"))
+    _ = send(warning_line("SG-1/27", 0, "Wreck"))
     _ = output_of("brief tan")
-    _ = send(worded("SG-1/27", 1, "Wreck, mast showing") + worded("SG-2/27", 0, "Buoy"))
+    _ = send(warning_line("SG-1/27", 1, "Wreck, mast showing") + warning_line("SG-2/27", 0, "Buoy"))
     expect output_of("ack tan 1")
       .ends_with("\nStill to acknowledge: SG-1/27, SG-2/27. Run: navwarn brief tan\n")
     expect output_of("brief tan").contains("| Wreck, mast showing\n")
@@ -412,7 +410,7 @@ test "what came in while the officer was reading is still to be acknowledged" wi
 
 test "part of a sheet can be acknowledged" with scenarios {
   with_station(() => {
-    _ = send(worded("SG-1/27", 0, "Wreck") + worded("SG-2/27", 0, "Buoy"))
+    _ = send(warning_line("SG-1/27", 0, "Wreck") + warning_line("SG-2/27", 0, "Buoy"))
     _ = output_of("brief tan")
     expect run_command("ack tan 1 SG-1/27 SG-3/27")
       == failure(1, "SG-3/27 isn't on sheet 1, or has already been acknowledged")
@@ -425,10 +423,10 @@ test "part of a sheet can be acknowledged" with scenarios {
 
 test "a colleague's sheet, or one that has been replaced, can't be acknowledged" with scenarios {
   with_station(() => {
-    _ = send(worded("SG-1/27", 0, "Wreck"))
+    _ = send(warning_line("SG-1/27", 0, "Wreck"))
     _ = output_of("brief tan")
     _ = output_of("brief nair")
-    _ = send(worded("SG-1/27", 1, "Wreck, mast showing"))
+    _ = send(warning_line("SG-1/27", 1, "Wreck, mast showing"))
     _ = output_of("brief tan")
     (officer, sheet) = each(("tan", 1), ("tan", 2), ("nair", 3), ("lim", 1))
     expect run_command("ack {officer} {sheet}")
@@ -444,10 +442,10 @@ fn suggested(page: Str) -> Text {
 
 test "the command on a drill's sheet doesn't acknowledge a real warning" with scenarios {
   with_station(() => {
-    _ = send(worded("SG-1/27", 0, "Wreck"))
+    _ = send(warning_line("SG-1/27", 0, "Wreck"))
     _ = output_of("brief tan")
     _ = output_of("--data drill setup roster.json")
-    _ = output_of("--data drill ingest -", worded("SG-1/27", 0, "Exercise"))
+    _ = output_of("--data drill ingest -", warning_line("SG-1/27", 0, "Exercise"))
     _ = output_of(suggested(output_of("--data drill brief tan")))
     expect output_of("brief tan").contains("| Wreck\n")
     expect output_of("--data drill brief tan").contains(no_changes)
@@ -472,9 +470,9 @@ fn follow_pages(officer: Str, choice: Choice) {
     navwarn = "{choice.exported} {choice.typed}"
     name = shlex.quote(officer)
     _ = output_of("{navwarn} setup roster.json")
-    _ = output_of("{navwarn} ingest -", worded("SG-1/27", 0, "Wreck"))
+    _ = output_of("{navwarn} ingest -", warning_line("SG-1/27", 0, "Wreck"))
     sheet = output_of("{navwarn} brief -- {name}")
-    _ = output_of("{navwarn} ingest -", worded("SG-2/27", 0, "Buoy"))
+    _ = output_of("{navwarn} ingest -", warning_line("SG-2/27", 0, "Buoy"))
 
     confirmation = output_of("{choice.exported} {suggested(sheet)}")
     expect confirmation.starts_with("{officer}, sheet 1: acknowledged SG-1/27.\n")
@@ -496,7 +494,7 @@ test "a printed command works for a name that looks like an option or needs quot
 
 test "a new roster keeps warnings and acknowledgments, and changes the sheets" with scenarios {
   with_station(() => {
-    _ = send(worded("SG-1/27", 0, "Wreck") + worded("SG-2/27", 0, "Buoy", in_east))
+    _ = send(warning_line("SG-1/27", 0, "Wreck") + warning_line("SG-2/27", 0, "Buoy", in_east))
     _ = output_of("brief tan")
     _ = output_of("ack tan 1")
     write_file("wider", roster_json.replace(`["west"]`, `["west", "east"]`))
@@ -509,7 +507,11 @@ test "a new roster keeps warnings and acknowledgments, and changes the sheets" w
 test "setup keeps cancellations, explanations and sheets, even of an officer who leaves"
     with scenarios {
   with_station(() => {
-    _ = send(worded("SG-1/27", 0, "Wreck") + worded("SG-2/27", 0, "Buoy") + canceled("SG-4/27"))
+    _ = send(
+      warning_line("SG-1/27", 0, "Wreck")
+        + warning_line("SG-2/27", 0, "Buoy")
+        + cancel_line("SG-4/27")
+    )
     _ = output_of("account SG-3/27 'Never issued'")
     _ = output_of("brief tan")
     _ = output_of("ack tan 1 SG-1/27")
@@ -524,12 +526,12 @@ test "setup keeps cancellations, explanations and sheets, even of an officer who
 
 test "an explanation accounts for numbers that are missing, and for no later gap" with scenarios {
   with_station(() => {
-    _ = send(canceled("SG-4/27") + canceled("SG-7/27"))
+    _ = send(cancel_line("SG-4/27") + cancel_line("SG-7/27"))
     expect output_of("account SG-2..99/27 'Never issued'")
       .starts_with("SG-2..3/27: accounted for\nSG-5..6/27: accounted for\n")
     expect run_command("account SG-8/27 Early") == failure(1, "nothing in SG-8/27 is missing")
     expect run_command("account SG-1/27 ' '").exit_code == 2
-    _ = send(canceled("SG-9/27"))
+    _ = send(cancel_line("SG-9/27"))
     expect output_of("missing") == """
       Missing numbers, which may be warnings for any sector:
         SG-1/27
@@ -546,10 +548,10 @@ test "an explanation accounts for numbers that are missing, and for no later gap
 test "an explanation isn't shown for a number that has a bulletin or another reason"
     with scenarios {
   with_station(() => {
-    _ = send(worded("SG-3/27", 0, "Wreck") + canceled("SG-8/27"))
+    _ = send(warning_line("SG-3/27", 0, "Wreck") + cancel_line("SG-8/27"))
     _ = output_of("account SG-5/27 'Chart correction'")
     _ = output_of("account SG-1..9/27 'Never issued'")
-    _ = send(worded("SG-1/27", 0, "Buoy"))
+    _ = send(warning_line("SG-1/27", 0, "Buoy"))
     expect output_of("missing") == """
       No numbers are missing.
 
@@ -565,16 +567,16 @@ test "an explanation isn't shown for a number that has a bulletin or another rea
 
 test "a warning that arrives after it was explained away is in force" with scenarios {
   with_station(() => {
-    _ = send(canceled("SG-2/27"))
+    _ = send(cancel_line("SG-2/27"))
     _ = output_of("account SG-1/27 'Never issued'")
-    _ = send(worded("SG-1/27", 0, "Wreck"))
+    _ = send(warning_line("SG-1/27", 0, "Wreck"))
     expect output_of("brief tan").contains("SG-1/27, in west\n")
   })
 }
 
 test "a state that has lost a warning from someone's sheet is reported as damaged" with scenarios {
   with_station(() => {
-    _ = send(worded("SG-1/27", 0, "Wreck"))
+    _ = send(warning_line("SG-1/27", 0, "Wreck"))
     _ = output_of("brief tan")
     if each(true, false) { _ = output_of("ack tan 1") }
     saved = read_file(state_file) else panic("it has been saved")
@@ -596,10 +598,10 @@ const refused_heading = "\nRefused lines, which may be warnings for any sector:\
 
 test "an amendment that was refused is on the next sheet" with scenarios {
   with_station(() => {
-    _ = send(worded("SG-1/27", 0, "Buoy unlit."))
+    _ = send(warning_line("SG-1/27", 0, "Buoy unlit."))
     _ = output_of("brief tan")
     _ = output_of("ack tan 1")
-    _ = send_refused(worded("SG-1/27", 1, "Buoy adrift.", "01-05N 103-60E"))
+    _ = send_refused(warning_line("SG-1/27", 1, "Buoy adrift.", point_at("01-05N 103-60E")))
     expect output_of("brief tan") == """
       HANDOVER SHEET for tan
       Sectors: west
@@ -628,19 +630,14 @@ test "a warning for all longitudes is refused, and so is on every sheet" with sc
   })
 }
 
-// Like `worded`, for a polygon.
-fn outlined(name: Str, revision: Int, text: Str, corners: List<Text>) -> Text {
-  worded(name, revision, text)
-    .replace("\"point\":\"{in_west}\"", "\"polygon\":{json.encode(corners)}")
-}
-
 const swapped_box: List<Text> = [
   "00-50N 103-20E", "00-50N 103-32E", "01-30N 103-20E", "01-30N 103-32E",
 ]
 
 test "a warning whose polygon crosses itself is refused, and so is on every sheet" with scenarios {
   with_station(() => {
-    line = outlined("SG-1/27", each(0, 1), "Firing.", each(swapped_box, long_bow_tie))
+    line =
+      warning_line("SG-1/27", each(0, 1), "Firing.", polygon_of(each(swapped_box, long_bow_tie)))
     expect send_refused(line).stdout == "No numbers are missing.\n"
     expect output_of("brief {each("tan", "lim")}")
       .ends_with("  1: \"area\": crosses itself: list its corners in order around it\n    | {line}")
@@ -649,11 +646,16 @@ test "a warning whose polygon crosses itself is refused, and so is on every shee
 
 test "a sheet says which field a refused line shouldn't have" with scenarios {
   with_station(() => {
-    (ending, reason) = each(
-      (`},"radius":2,"depth":9}`, `"radius": isn't allowed here`),
-      (`,"radius":2}}`, `"area": must have just a point or just a polygon`),
+    (line, reason) = each(
+      (
+        warning_line("SG-1/27", 0, "Diving.", extra: [("radius", "2"), ("depth", "9")]),
+        `"radius": isn't allowed here`,
+      ),
+      (
+        warning_line("SG-1/27", 0, "Diving.", `{"point":"01-10N 103-45E","radius":2}`),
+        `"area": must have just a point or just a polygon`,
+      ),
     )
-    line = worded("SG-1/27", 0, "Diving.").replace("}}", ending)
     expect send_refused(line).stderr == "navwarn: -:1: not taken in: {reason}\n"
     expect output_of("brief tan").ends_with("  1: {reason}\n    | {line}")
   })
@@ -664,9 +666,9 @@ test "refused lines are shown, sent again and dismissed, and the sector is as it
   with_tool(() => {
     write_file("island", roster_with(round_an_island))
     _ = output_of("setup island")
-    adrift = worded("SG-1/27", 1, "Buoy adrift.", "01-05N 103-60E").trim()
-    unlit = worded("SG-1/27", 0, "Buoy unlit.", "01-05N 103-58E")
-    expect send_refused("{adrift}\n{unlit}  {adrift} \n{canceled("SG-1")}").stdout
+    adrift = warning_line("SG-1/27", 1, "Buoy adrift.", point_at("01-05N 103-60E")).trim()
+    unlit = warning_line("SG-1/27", 0, "Buoy unlit.", point_at("01-05N 103-58E"))
+    expect send_refused("{adrift}\n{unlit}  {adrift} \n{cancel_line("SG-1")}").stdout
       == "SG-1/27: now in force\nNo numbers are missing.\n"
     expect output_of("missing") == """
       No numbers are missing.
@@ -718,8 +720,8 @@ test "a state that was saved earlier opens, and behaves as it did" with scenario
       """)
     expect output_of("ack tan 1") == "tan, sheet 1: acknowledged SG-1/27.\n"
     expect output_of("list").contains("SG-2/27, outside the sectors\n")
-    expect send(canceled("SG-2/27")).starts_with("SG-2/27: canceled\n")
-    _ = send_refused(canceled("SG-3"))
+    expect send(cancel_line("SG-2/27")).starts_with("SG-2/27: canceled\n")
+    _ = send_refused(cancel_line("SG-3"))
     _ = output_of("setup roster.json")
     expect output_of("brief tan").contains("{refused_heading}  1: ")
   })
@@ -727,9 +729,9 @@ test "a state that was saved earlier opens, and behaves as it did" with scenario
 
 test "refused lines don't change a sheet's number, and ack doesn't clear them" with scenarios {
   with_station(() => {
-    _ = send(worded("SG-1/27", 0, "Wreck"))
+    _ = send(warning_line("SG-1/27", 0, "Wreck"))
     _ = output_of("brief tan")
-    _ = send_refused(canceled("SG-1"))
+    _ = send_refused(cancel_line("SG-1"))
     expect output_of("brief tan").ends_with(
       "\"SG-1\"}\n\nWhen you have read this sheet, acknowledge it with: navwarn ack tan 1\n"
     )
@@ -740,13 +742,13 @@ test "refused lines don't change a sheet's number, and ack doesn't clear them" w
 
 test "dismiss clears lines for everyone and for good, but none that arrives later" with scenarios {
   with_station(() => {
-    _ = send_refused(canceled("A") + canceled("B") + canceled("C"))
+    _ = send_refused(cancel_line("A") + cancel_line("B") + cancel_line("C"))
     expect output_of("dismiss 2") == "Dismissed 1 line.\n"
     expect run_command("dismiss 2") == failure(1, "no refused line numbered 2 is waiting")
     expect output_of("dismiss 1..{Int.max_value()}") == "Dismissed 2 lines.\n"
     expect run_command("dismiss 1..9") == failure(1, "no refused line numbered 1..9 is waiting")
     expect output_of("missing") == "No numbers are missing.\n"
-    _ = send_refused(canceled("B") + canceled("D"))
+    _ = send_refused(cancel_line("B") + cancel_line("D"))
     expect output_of(each("brief tan", "brief lim", "missing")).cut_text(refused_heading).1 == """
         4: "number": must be a warning number, such as SG-12/27
           | \{"action":"cancel","number":"D"}
@@ -757,7 +759,7 @@ test "dismiss clears lines for everyone and for good, but none that arrives late
 
 test "a malformed or backward range dismisses nothing" with scenarios {
   with_station(() => {
-    _ = send_refused(canceled("A") + canceled("B"))
+    _ = send_refused(cancel_line("A") + cancel_line("B"))
     saved = read_file(state_file)
     range =
       each("2..1", "1..", "..2", "1..2..3", "1...2", "0", "-1", "+1", "1 2", "SG-1/27", "''", "")
@@ -769,7 +771,7 @@ test "a malformed or backward range dismisses nothing" with scenarios {
 // reason.
 fn expect_refusals_shown(lines: [List<u8>]) {
   with_station(() => {
-    input = concat([canceled("SG-1/27"), lines.join("\n")])
+    input = concat([cancel_line("SG-1/27"), lines.join("\n")])
     var seen = Set<List<u8>>(), expected = List<Text>()
     for message in run_command("ingest -", input: input).stderr.lines() {
       (place, some(reason)) = message.cut_text(": not taken in: ") else panic("not a refusal")
@@ -804,20 +806,13 @@ test "refused lines that differ only in what can't be printed are each shown" wi
   ])
 }
 
-// Gives a bulletin's line these times, which are days of January 2027 such as 20T16:00.
-fn timed(line: Str, from: Str? = none, until: Str? = none) -> Text {
-  var fields = ""
-  if from is some(day) { fields.add("\"from\":\"2027-01-{day}Z\",") }
-  if until is some(day) { fields.add("\"until\":\"2027-01-{day}Z\",") }
-  "\{{fields}{line[1..]}"
-}
-
 test "times are part of the wording, and are printed after the place" with scenarios {
   with_station(() => {
-    works = worded("SG-1/27", 0, "Works")
-    _ = send(timed(works, from: "20T16:00", until: "22T09:00"))
-    expect send(timed(works, from: "20T16:00", until: "22T09:00")).contains("already received")
-    expect send(timed(works, from: "20T16:00")).contains("CONFLICT")
+    (from, until) = (january("20T16:00"), january("22T09:00"))
+    works = warning_line("SG-1/27", 0, "Works", from: from, until: until)
+    _ = send(works)
+    expect send(works).contains("already received")
+    expect send(warning_line("SG-1/27", 0, "Works", from: from)).contains("CONFLICT")
     expect output_of("list") == """
       1 warning in force.
 
@@ -833,14 +828,14 @@ test "times are part of the wording, and are printed after the place" with scena
         From:  2027-01-20 16:00 UTC
 
       """
-    _ = send(worded("SG-1/27", 1, "Works"))
+    _ = send(warning_line("SG-1/27", 1, "Works"))
     expect output_of("list").ends_with("in west\n  | Works\n  Point: 01-10.00N 103-45.00E\n")
   })
 }
 
 // Runs a command at a time in January 2027, such as 20T16:00.
 fn output_at(day: Str, command: Str, input: Str = "") -> Text {
-  output_of("--now 2027-01-{day}Z {command}", input)
+  output_of("--now {january(day)} {command}", input)
 }
 
 // The headings and first lines of Tan's sheet at that time, and the number that it ends with.
@@ -855,7 +850,15 @@ fn outline(day: Str) -> Text {
 // Tan reads sheet 1 on the 10th, with works that run from `from` until 09:00 on the 22nd.
 fn with_works(from: Str?, scene: fn()) {
   with_station(() => {
-    _ = send(timed(worded("SG-1/27", 0, "Works"), from, until: "22T09:00"))
+    _ = send(
+      warning_line(
+        "SG-1/27",
+        0,
+        "Works",
+        from: from.map(day => january(day)),
+        until: january("22T09:00"),
+      )
+    )
     _ = outline("10T00:00")
     scene()
   })
@@ -863,7 +866,7 @@ fn with_works(from: Str?, scene: fn()) {
 
 test "--now replaces the clock, and printed commands don't repeat it" with scenarios {
   with_station(() => {
-    _ = send(worded("SG-1/27", 0, "Wreck"))
+    _ = send(warning_line("SG-1/27", 0, "Wreck"))
     sheet =
       output_of(each("--now 2099-12-31T23:59Z brief tan", "brief tan --now=2099-12-31T23:59Z"))
     expect sheet.contains("\nPrinted: 2099-12-31 23:59 UTC\n") and suggested(sheet) == "ack tan 1"
@@ -883,7 +886,7 @@ test "a malformed --now does nothing" with scenarios {
 
 test "a warning ends on the minute, by the clock too, and its number isn't missing" with scenarios {
   with_works(none, () => {
-    _ = send(canceled("SG-2/27"))
+    _ = send(cancel_line("SG-2/27"))
     expect output_at("22T09:00", "list") == "0 warnings in force.\n"
     expect output_at("22T08:59", "list").starts_with("1 warning in force.\n")
     expect output_of("list tan") == "0 warnings in force in west.\n"
@@ -899,18 +902,19 @@ test "ingest says that a warning has already ended, as each line leaves it" with
       (2, "20T15:00"),
       (2, "20T15:00"),
       (2, "19T00:00"),
-    ].map(((revision, until)) => timed(worded("SG-1/27", revision, "Works"), until: until))
-    expect output_at("20T16:00", "ingest -", lines.join("") + lines[0] + canceled("SG-1/27")) == """
-      SG-1/27: already ended
-      SG-1/27: amended
-      SG-1/27: already ended
-      SG-1/27: no change, already received
-      SG-1/27: CONFLICT: another bulletin words this revision differently, so both stand
-      SG-1/27: no change, a later revision has been received
-      SG-1/27: canceled
-      No numbers are missing.
+    ].map(((revision, until)) => warning_line("SG-1/27", revision, "Works", until: january(until)))
+    expect output_at("20T16:00", "ingest -", lines.join("") + lines[0] + cancel_line("SG-1/27"))
+      == """
+        SG-1/27: already ended
+        SG-1/27: amended
+        SG-1/27: already ended
+        SG-1/27: no change, already received
+        SG-1/27: CONFLICT: another bulletin words this revision differently, so both stand
+        SG-1/27: no change, a later revision has been received
+        SG-1/27: canceled
+        No numbers are missing.
 
-      """
+        """
   })
 }
 
@@ -921,7 +925,7 @@ test "an end is on the sheets of those who were told, until they acknowledge it"
       expect outline("22T09:00") == "== ENDED (1) == / SG-1/27, in west / 2"
     }
 
-    _ = send(timed(worded("SG-1/27", 1, "Works done", in_east), until: "21T00:00"))
+    _ = send(warning_line("SG-1/27", 1, "Works done", in_east, until: january("21T00:00")))
     expect outline("22T09:00") == "== ENDED (1) == / SG-1/27, revision 1, outside the sectors / 3"
     expect output_at("22T09:00", "ack tan 3") == "tan, sheet 3: acknowledged SG-1/27.\n"
     expect outline("22T09:00") == ""
@@ -931,10 +935,10 @@ test "an end is on the sheets of those who were told, until they acknowledge it"
 
 test "a cancellation comes ahead of an end, and can't be extended" with scenarios {
   with_works(none, () => {
-    _ = send(canceled("SG-1/27"))
+    _ = send(cancel_line("SG-1/27"))
     expect outline("23T00:00") == "== CANCELED (1) == / SG-1/27, in west / 2"
     _ = output_of("ack tan 2")
-    _ = send(timed(worded("SG-1/27", 1, "Works"), until: "30T00:00"))
+    _ = send(warning_line("SG-1/27", 1, "Works", until: january("30T00:00")))
     expect outline("23T00:00") == ""
   })
 }
@@ -944,7 +948,7 @@ test "a warning that's extended is new to those who acknowledged its end" with s
   with_works(none, () => {
     _ = output_of("ack tan 1")
     _ = outline("23T00:00")
-    _ = send(timed(worded("SG-1/27", each(0, 1), "Works"), until: "30T00:00"))
+    _ = send(warning_line("SG-1/27", each(0, 1), "Works", until: january("30T00:00")))
     if has_acknowledged {
       expect output_at("23T00:00", "ack tan 2").contains("Still to acknowledge: SG-1/27.")
     }
@@ -989,7 +993,7 @@ test "acknowledging the mark doesn't acknowledge the start, however late it's do
 test "a start comes under AMENDED if the wording has changed too" with scenarios {
   with_works("20T16:00", () => {
     _ = output_of("ack tan 1")
-    _ = send(timed(worded("SG-1/27", 1, "Works"), from: "19T00:00"))
+    _ = send(warning_line("SG-1/27", 1, "Works", from: january("19T00:00")))
     amended = "== AMENDED (1) == / SG-1/27, revision 1, in west"
     expect outline("18T00:00") == "{amended}, not yet started / 2"
     expect outline("19T00:00") == "{amended} / 3"
@@ -1006,9 +1010,9 @@ test "a start comes under AMENDED if the wording has changed too" with scenarios
 
 test "a warning that's gone before it starts isn't marked" with scenarios {
   (line, expected) = each(
-    (canceled("SG-1/27"), "== CANCELED (1) == / SG-1/27, in west / 2"),
+    (cancel_line("SG-1/27"), "== CANCELED (1) == / SG-1/27, in west / 2"),
     (
-      timed(worded("SG-1/27", 1, "Works", in_east), from: "20T16:00"),
+      warning_line("SG-1/27", 1, "Works", in_east, from: january("20T16:00")),
       "== NO LONGER IN YOUR SECTORS (1) == / SG-1/27, revision 1, outside the sectors / 2",
     ),
   )
@@ -1035,17 +1039,33 @@ test "a sheet lists the next 24 hours in its own sectors, by time and then numbe
   with_station(() => {
     _ = send(
       [
-        timed(
-          worded("SG-10/27", 0, `Cable works.\nWide berth.`),
-          from: "20T16:01",
-          until: "21T16:00",
+        warning_line(
+          "SG-10/27",
+          0,
+          "Cable works.\nWide berth.",
+          from: january("20T16:01"),
+          until: january("21T16:00"),
         ),
-        timed(worded("SG-9/27", 0, "Diving"), from: "20T16:00", until: "20T16:01"),
-        timed(worded("SG-1/27", 0, "Too far off"), from: "21T16:01"),
-        timed(worded("SG-2/27", 0, "Elsewhere", in_east), until: "21T00:00"),
-        timed(worded("SG-3/27", 0, "Called off"), from: "21T00:00") + canceled("SG-3/27"),
-        timed(worded("SG-4/27", 0, "Survey", in_east), from: "21T01:00", until: "21T02:00"),
-        timed(worded("SG-4/27", 0, "Dredging"), from: "21T03:00", until: "21T04:00"),
+        warning_line("SG-9/27", 0, "Diving", from: january("20T16:00"), until: january("20T16:01")),
+        warning_line("SG-1/27", 0, "Too far off", from: january("21T16:01")),
+        warning_line("SG-2/27", 0, "Elsewhere", in_east, until: january("21T00:00")),
+        warning_line("SG-3/27", 0, "Called off", from: january("21T00:00"))
+          + cancel_line("SG-3/27"),
+        warning_line(
+          "SG-4/27",
+          0,
+          "Survey",
+          in_east,
+          from: january("21T01:00"),
+          until: january("21T02:00"),
+        ),
+        warning_line(
+          "SG-4/27",
+          0,
+          "Dredging",
+          from: january("21T03:00"),
+          until: january("21T04:00"),
+        ),
       ].join("")
     )
     _ = outline("20T16:00")
@@ -1092,19 +1112,24 @@ test "the next 24 hours don't change a sheet's number, and ack doesn't clear the
   })
 }
 
-fn with_until(line: Str, until: Str) -> Text { "\{\"until\":\"{until}\",{line[1..]}" }
-
 test "works start, end, conflict and are extended over three weeks" with scenarios {
   with_tool(() => {
     write_file("west", roster_with([
       "01-00N 103-30E", "01-00N 104-00E", "01-20N 104-00E", "01-20N 103-30E",
     ]))
     expect output_of("setup west") == "Saved 1 sector and 1 officer.\n"
-    (cable_at, dredging_at) = ("01-10N 103-40E", "01-05N 103-50E")
-    diving = worded("SG-2/27", 0, "Diving.", "01-12N 103-45E")
-    first = timed(worded("SG-1/27", 0, "Cable works.", cable_at), "11T00:00", "12T00:01")
-      + timed(diving, until: "10T12:00")
-      + timed(worded("SG-3/27", 0, "Dredging.", dredging_at), until: "10T00:00")
+    (cable_at, dredging_at) = (point_at("01-10N 103-40E"), point_at("01-05N 103-50E"))
+    diving_at = point_at("01-12N 103-45E")
+    first = warning_line(
+      "SG-1/27",
+      0,
+      "Cable works.",
+      cable_at,
+      from: january("11T00:00"),
+      until: january("12T00:01"),
+    )
+      + warning_line("SG-2/27", 0, "Diving.", diving_at, until: january("10T12:00"))
+      + warning_line("SG-3/27", 0, "Dredging.", dredging_at, until: january("10T00:00"))
     expect output_at("10T00:00", "ingest -", first) == """
       SG-1/27: now in force
       SG-2/27: now in force
@@ -1172,11 +1197,11 @@ test "works start, end, conflict and are extended over three weeks" with scenari
 
       """
 
-    second = with_until(worded("SG-3/27", 1, "Dredging.", dredging_at), "2027-02-01T00:00Z")
-      + timed(diving, until: "20T12:00")
-      + canceled("SG-1/27")
-      + with_until(worded("SG-1/27", 1, "Cable works.", cable_at), "2027-03-01T00:00Z")
-      + with_until(worded("SG-4/27", 0, "Survey.", cable_at), "2027-01-20T16:00")
+    second = warning_line("SG-3/27", 1, "Dredging.", dredging_at, until: "2027-02-01T00:00Z")
+      + warning_line("SG-2/27", 0, "Diving.", diving_at, until: january("20T12:00"))
+      + cancel_line("SG-1/27")
+      + warning_line("SG-1/27", 1, "Cable works.", cable_at, until: "2027-03-01T00:00Z")
+      + warning_line("SG-4/27", 0, "Survey.", cable_at, until: "2027-01-20T16:00")
     outcome = run_command("--now 2027-01-11T00:00Z ingest -", input: second)
     expect outcome.exit_code == 1 and outcome.stderr.contains(`-:5: not taken in: "until": `)
     expect outcome.stdout == """
@@ -1240,27 +1265,26 @@ test "a state that was saved before warnings had times is the same at any time" 
   })
 }
 
-// Has an announcement's line replace the warning `older`.
-fn replacing(line: Str, older: Str) -> Text { "\{\"replaces\":\"{older}\",{line[1..]}" }
-
 test "replaces acts as a separate cancellation would, whatever came before" with scenarios {
   with_station(() => {
     _ = output_of("--data apart setup roster.json")
-    newer = timed(worded("SG-2/27", 0, "Buoyed"), until: each("05T00:00", "25T00:00"))
+    until = january(each("05T00:00", "25T00:00"))
     named = each("SG-1/27", "MY-4/27")
-    older = worded(named, 0, "Wreck")
-    before = each("", older, canceled(named))
-      + each("", newer, worded("SG-2/27", each(0, 1), "Lit"), canceled("SG-2/27"))
-    expect output_at("10T00:00", "ingest -", before + replacing(newer, named) + older)
-      == output_at("10T00:00", "--data apart ingest -", before + newer + canceled(named) + older)
+    newer = warning_line("SG-2/27", 0, "Buoyed", until: until)
+    replacement = warning_line("SG-2/27", 0, "Buoyed", until: until, replaces: named)
+    older = warning_line(named, 0, "Wreck")
+    before = each("", older, cancel_line(named))
+      + each("", newer, warning_line("SG-2/27", each(0, 1), "Lit"), cancel_line("SG-2/27"))
+    expect output_at("10T00:00", "ingest -", before + replacement + older)
+      == output_at("10T00:00", "--data apart ingest -", before + newer + cancel_line(named) + older)
     expect output_at("10T00:00", "list") == output_at("10T00:00", "--data apart list")
   })
 }
 
 test "announcements of one number that name different warnings replace them all" with scenarios {
   with_station(() => {
-    newer = worded("SG-3/27", 0, "Buoyed")
-    expect send(replacing(newer, "SG-2/27") + replacing(newer, "SG-1/27") + newer) == """
+    plain = warning_line("SG-3/27", 0, "Buoyed")
+    expect send(reissue("SG-3/27", "SG-2/27") + reissue("SG-3/27", "SG-1/27") + plain) == """
       SG-3/27: now in force
       SG-2/27: canceled
       SG-3/27: no change, already received
@@ -1272,12 +1296,12 @@ test "announcements of one number that name different warnings replace them all"
   })
 }
 
-fn reissue(newer: Str, older: Str) -> Text { replacing(worded(newer, 0, "Buoyed"), older) }
+fn reissue(newer: Str, older: Str) -> Text { warning_line(newer, 0, "Buoyed", replaces: older) }
 
 // Tan has had two wrecks on sheet 1, and may have acknowledged them.
 fn with_wrecks(scene: fn()) {
   with_station(() => {
-    _ = send(worded("SG-9/27", 0, "Bow") + worded("SG-10/27", 0, "Stern"))
+    _ = send(warning_line("SG-9/27", 0, "Bow") + warning_line("SG-10/27", 0, "Stern"))
     _ = output_of("brief tan")
     if each(true, false) { _ = output_of("ack tan 1") }
     scene()
@@ -1287,7 +1311,7 @@ fn with_wrecks(scene: fn()) {
 test "a replacement ends with the latest wordings, for those who were told" with scenarios {
   with_wrecks(() => {
     _ = send(reissue("SG-11/27", "SG-10/27") + reissue("SG-11/27", "SG-9/27"))
-    _ = send(worded("SG-9/27", 1, "Bow, moved", far_away))
+    _ = send(warning_line("SG-9/27", 1, "Bow, moved", far_away))
     expect output_of("brief tan").contains("""
       == NEW (1) ==
 
@@ -1327,9 +1351,9 @@ test "a replaced warning is under CANCELED if its replacement isn't under NEW" w
     newer = reissue("SG-11/27", "SG-9/27")
     _ = send(
       each(
-        newer.replace(in_west, in_east),
-        timed(newer, until: "05T00:00"),
-        newer + canceled("SG-11/27"),
+        warning_line("SG-11/27", 0, "Buoyed", in_east, replaces: "SG-9/27"),
+        warning_line("SG-11/27", 0, "Buoyed", until: january("05T00:00"), replaces: "SG-9/27"),
+        newer + cancel_line("SG-11/27"),
         newer + reissue("SG-12/27", "SG-11/27"),
       )
     )
@@ -1341,7 +1365,7 @@ test "a replaced warning is under CANCELED if its replacement isn't under NEW" w
 test "it's under CANCELED if the replacement had been acknowledged, too" with scenarios {
   with_wrecks(() => {
     _ = output_of("ack tan 1")
-    _ = send(replacing(worded("SG-10/27", 0, each("Stern", "Both ends")), "SG-9/27"))
+    _ = send(warning_line("SG-10/27", 0, each("Stern", "Both ends"), replaces: "SG-9/27"))
     page = output_of("brief tan")
     expect page.contains("== CANCELED (1) ==\n\nSG-9/27") and not page.contains("replaces SG")
   })
@@ -1351,17 +1375,20 @@ test "a replaced warning under CANCELED names its replacement" with scenarios {
   with_wrecks(() => {
     newer = reissue("SG-11/27", "SG-9/27")
     (lines, named) = each(
-      (newer.replace(in_west, in_east), "SG-11/27"),
+      (warning_line("SG-11/27", 0, "Buoyed", in_east, replaces: "SG-9/27"), "SG-11/27"),
       (newer + reissue("SG-12/27", "SG-11/27"), "SG-11/27"),
-      (timed(newer, until: "05T00:00"), "SG-11/27"),
+      (
+        warning_line("SG-11/27", 0, "Buoyed", until: january("05T00:00"), replaces: "SG-9/27"),
+        "SG-11/27",
+      ),
       (
         ["SG-1/28", "SG-100/27", "MY-200/28", "SG-11/27", "SG-1/28"]
-          .map(name => reissue(name, "SG-9/27") + canceled(name))
+          .map(name => reissue(name, "SG-9/27") + cancel_line(name))
           .join(""),
         "MY-200/28, SG-11/27, SG-100/27, SG-1/28",
       ),
     )
-    _ = send(lines + canceled("SG-10/27"))
+    _ = send(lines + cancel_line("SG-10/27"))
     expect output_of("brief tan").contains("""
       == CANCELED (2) ==
 
@@ -1382,10 +1409,10 @@ test "a replaced warning under CANCELED names its replacement" with scenarios {
 test "naming a replacement changes neither the sheet's number nor what ack covers" with scenarios {
   with_wrecks(() => {
     _ = output_of("ack tan 1")
-    amendment = worded("SG-10/27", 1, "Both ends")
-    _ = send(amendment + canceled("SG-9/27"))
+    amendment = warning_line("SG-10/27", 1, "Both ends")
+    _ = send(amendment + cancel_line("SG-9/27"))
     expect not output_of("brief tan").contains("Replaced by")
-    _ = send(replacing(worded("SG-10/27", 0, "Stern"), "SG-9/27"))
+    _ = send(warning_line("SG-10/27", 0, "Stern", replaces: "SG-9/27"))
     page = output_of("brief tan")
     expect page.contains("E\n  Replaced by SG-10/27.\n\n") and suggested(page) == "ack tan 2"
     chosen = each("SG-9/27", "SG-10/27")
@@ -1395,7 +1422,7 @@ test "naming a replacement changes neither the sheet's number nor what ack cover
 
 test "a replaces that came after the sheet isn't acknowledged with it" with scenarios {
   with_wrecks(() => {
-    _ = send(worded("SG-11/27", 0, "Buoyed") + each("", canceled("SG-9/27")))
+    _ = send(warning_line("SG-11/27", 0, "Buoyed") + each("", cancel_line("SG-9/27")))
     _ = output_of("brief tan")
     _ = send(reissue("SG-11/27", "SG-9/27"))
     if each(true, false) {
@@ -1414,8 +1441,8 @@ test "a wreck is reissued, amended and acknowledged, and bad reissues are refuse
     ]))
     expect output_of("setup west") == "Saved 1 sector and 1 officer.\n"
     expect send(
-      worded("SG-1/27", 0, "Wreck, unmarked.", "01-11N 103-40E")
-        + worded("SG-2/27", 0, "Buoy unlit.", "01-05N 103-35E")
+      warning_line("SG-1/27", 0, "Wreck, unmarked.", point_at("01-11N 103-40E"))
+        + warning_line("SG-2/27", 0, "Buoy unlit.", point_at("01-05N 103-35E"))
     ) == "SG-1/27: now in force\nSG-2/27: now in force\nNo numbers are missing.\n"
     expect output_of("--now 2027-02-01T00:10Z brief tan") == """
       HANDOVER SHEET for tan
@@ -1439,10 +1466,27 @@ test "a wreck is reissued, amended and acknowledged, and bad reissues are refuse
       """
     expect output_of("ack tan 1") == "tan, sheet 1: acknowledged SG-1/27, SG-2/27.\n"
 
-    buoyed = replacing(worded("SG-3/27", 0, "Wreck, now buoyed.", "01-11N 103-40E"), "SG-1/27")
-    survey = worded("SG-5/27", 0, "Survey in progress.", "01-15N 103-42E")
-    lit = worded("SG-3/27", 1, "Wreck, now buoyed and lit.", "01-11.1N 103-40E")
-    expect send(buoyed + lit + replacing(survey, "SG-4/27") + canceled("SG-2/27")) == """
+    buoyed = warning_line(
+      "SG-3/27",
+      0,
+      "Wreck, now buoyed.",
+      point_at("01-11N 103-40E"),
+      replaces: "SG-1/27",
+    )
+    survey = warning_line("SG-5/27", 0, "Survey in progress.", point_at("01-15N 103-42E"))
+    lit = warning_line("SG-3/27", 1, "Wreck, now buoyed and lit.", point_at("01-11.1N 103-40E"))
+    expect send(
+      buoyed
+        + lit
+        + warning_line(
+          "SG-5/27",
+          0,
+          "Survey in progress.",
+          point_at("01-15N 103-42E"),
+          replaces: "SG-4/27",
+        )
+        + cancel_line("SG-2/27")
+    ) == """
       SG-3/27: now in force
       SG-1/27: canceled
       SG-3/27: amended
@@ -1488,9 +1532,15 @@ test "a wreck is reissued, amended and acknowledged, and bad reissues are refuse
       """
 
     outcome = send_refused(
-      replacing(worded("SG-7/27", 0, "Buoy adrift.", "01-06N 103-36E"), "sg-07/27")
-        + replacing(worded("SG-8/27", 0, "Buoy adrift.", "01-06N 103-36E"), "SG-5")
-        + replacing(worded("SG-5/27", 1, "Survey extended.", "01-15N 103-42E"), "SG-3/27")
+      warning_line("SG-7/27", 0, "Buoy adrift.", point_at("01-06N 103-36E"), replaces: "sg-07/27")
+        + warning_line("SG-8/27", 0, "Buoy adrift.", point_at("01-06N 103-36E"), replaces: "SG-5")
+        + warning_line(
+          "SG-5/27",
+          1,
+          "Survey extended.",
+          point_at("01-15N 103-42E"),
+          replaces: "SG-3/27",
+        )
         + buoyed
         + survey
     )
@@ -1517,10 +1567,11 @@ test "a warning in a state that was saved earlier can be replaced" with scenario
 
 test "a mistyped replaces doesn't hide a warning that's yet to be issued" with scenarios {
   with_station(() => {
-    _ = send(worded("SG-1/27", 0, "Wreck"))
+    _ = send(warning_line("SG-1/27", 0, "Wreck"))
     slip = reissue("SG-2/27", "SG-3/27")
     _ = run_command("ingest -", input: slip)
-    expect send(worded("SG-3/27", 0, "Container adrift")).starts_with("SG-3/27: now in force\n")
+    expect send(warning_line("SG-3/27", 0, "Container adrift"))
+      .starts_with("SG-3/27: now in force\n")
     expect output_of("brief tan").contains("""
       SG-3/27, in west
         | Container adrift
@@ -1545,14 +1596,14 @@ test "slips are refused, and reissued warnings say what replaced them" with scen
     ]))
     expect output_of("setup island") == "Saved 1 sector and 1 officer.\n"
 
-    (wreck_at, next_door) = ("01-11N 103-40E", "01-11N 103-50E")
-    buoyed = worded("SG-2/27", 0, "Wreck, now buoyed.", wreck_at)
-    (next_serial, next_year) = (replacing(buoyed, "SG-3/27"), replacing(buoyed, "SG-1/28"))
-    first = replacing(worded("SG-1/27", 0, "Wreck, unmarked.", wreck_at), "SG-2/26")
+    (wreck_at, next_door) = (point_at("01-11N 103-40E"), point_at("01-11N 103-50E"))
+    next_serial = warning_line("SG-2/27", 0, "Wreck, now buoyed.", wreck_at, replaces: "SG-3/27")
+    next_year = warning_line("SG-2/27", 0, "Wreck, now buoyed.", wreck_at, replaces: "SG-1/28")
+    first = warning_line("SG-1/27", 0, "Wreck, unmarked.", wreck_at, replaces: "SG-2/26")
       + next_serial
       + next_year
-      + worded("SG-3/27", 0, "Container adrift.", "01-05N 103-35E")
-      + replacing(worded("MY-1/27", 0, "Buoy unlit.", next_door), "SG-1/26")
+      + warning_line("SG-3/27", 0, "Container adrift.", point_at("01-05N 103-35E"))
+      + warning_line("MY-1/27", 0, "Buoy unlit.", next_door, replaces: "SG-1/26")
     expect send_refused(first).stdout == """
       SG-1/27: now in force
       SG-2/26: canceled
@@ -1592,16 +1643,16 @@ test "slips are refused, and reissued warnings say what replaced them" with scen
       """
     expect output_of("ack tan 1") == "tan, sheet 1: acknowledged SG-1/27, SG-3/27.\n"
 
-    firing = outlined("SG-6/27", 0, "Firing.", swapped_box)
-    salvage = outlined("SG-4/27", 1, "Salvage.", long_bow_tie)
+    firing = warning_line("SG-6/27", 0, "Firing.", polygon_of(swapped_box))
+    salvage = warning_line("SG-4/27", 1, "Salvage.", polygon_of(long_bow_tie))
     cable: List<Text> = ["01-04N 103-32E", "01-06N 103-36E", "01-04N 103-40E", "01-06N 103-36E"]
-    second = replacing(buoyed, "SG-1/27")
-      + replacing(worded("SG-4/27", 0, "Wreck, buoyed and lit.", wreck_at), "SG-2/27")
-      + replacing(worded("SG-5/27", 0, "Container drifting east.", next_door), "SG-3/27")
-      + replacing(worded("MY-2/27", 0, "Container adrift.", next_door), "SG-3/27")
+    second = warning_line("SG-2/27", 0, "Wreck, now buoyed.", wreck_at, replaces: "SG-1/27")
+      + warning_line("SG-4/27", 0, "Wreck, buoyed and lit.", wreck_at, replaces: "SG-2/27")
+      + warning_line("SG-5/27", 0, "Container drifting east.", next_door, replaces: "SG-3/27")
+      + warning_line("MY-2/27", 0, "Container adrift.", next_door, replaces: "SG-3/27")
       + firing
       + salvage
-      + outlined("SG-7/27", 0, "Cable laying.", cable)
+      + warning_line("SG-7/27", 0, "Cable laying.", polygon_of(cable))
     expect send_refused(second).stdout == """
       SG-2/27: now in force
       SG-1/27: canceled
@@ -1617,9 +1668,9 @@ test "slips are refused, and reissued warnings say what replaced them" with scen
 
       """
 
-    diving = worded("SG-8/27", 0, "Diving.", wreck_at)
-    radius_beside = diving.replace("}}", `},"radius":2,"depth":9}`)
-    radius_within = diving.replace("}}", `,"radius":2}}`)
+    radius_beside =
+      warning_line("SG-8/27", 0, "Diving.", wreck_at, extra: [("radius", "2"), ("depth", "9")])
+    radius_within = warning_line("SG-8/27", 0, "Diving.", `{"point":"01-11N 103-40E","radius":2}`)
     expect send_refused(radius_beside + radius_within).stdout.ends_with("sector:\n  SG-6/27\n")
     expect output_of("--now 2027-03-02T00:10Z brief tan") == """
       HANDOVER SHEET for tan
@@ -1712,20 +1763,6 @@ test "a saved sector, warning, replacement or reason stays as it is" with scenar
   })
 }
 
-fn bulletin_line(
-  warning: Warning,
-  revision: Int,
-  saying: Saying,
-  place: Place,
-  term: Term,
-) -> Text {
-  action = if revision == 0 { `"announce"` } else { `"amend","revision":` + "{revision}" }
-  var wording = "\"text\":{saying.sent},\"area\":{place.site().sent}"
-  if term.from is some(from) { wording.add(",\"from\":\"{from.sent()}\"") }
-  if term.until is some(until) { wording.add(",\"until\":\"{until.sent()}\"") }
-  "\{\"action\":{action},\"number\":\"{warning.number()}\",{wording}}\n"
-}
-
 fn expect_refused(command: Str) {
   saved = read_file(state_file)
   outcome = run_command(command)
@@ -1744,11 +1781,13 @@ fn take_step(edit watch: Model, step: Step) {
   match step {
     :send(warning, revision, saying, place, term) => {
       receipt = watch.receive(warning, step)
-      line = bulletin_line(warning, revision, saying, place, term)
+      (from, until) = (term.from?.sent(), term.until?.sent())
+      line = warning_line(warning.number(), revision, saying.sent, place.site().sent, from, until)
       expect output_of("{now} ingest -", line) == receipt + watch.missing()
     }
     :reissue(newer, older, saying, place, term) => {
-      line = replacing(bulletin_line(newer, 0, saying, place, term), older.number())
+      (from, until, replaces) = (term.from?.sent(), term.until?.sent(), older.number())
+      line = warning_line(newer.number(), 0, saying.sent, place.site().sent, from, until, replaces)
       if newer.refusal_to_replace(older) is some(reason) {
         return garble(edit watch, line, line.trim(), reason)
       }
@@ -1758,7 +1797,7 @@ fn take_step(edit watch: Model, step: Step) {
     }
     :cancel(warning) => {
       receipt = watch.receive(warning, step)
-      expect output_of("{now} ingest -", canceled(warning.number())) == receipt + watch.missing()
+      expect output_of("{now} ingest -", cancel_line(warning.number())) == receipt + watch.missing()
     }
     :garble(slip) => garble(edit watch, slip.sent, slip.printed, slip.reason)
     :dismiss(one, other) => {
@@ -1895,12 +1934,13 @@ fn with_busy_station(scene: fn()) {
     write_file("swapped", roster_json.replace(`["west"]`, `["east"]`))
     write_file(
       "amendment",
-      worded("SG-2/27", 1, "Wreck marked") + timed(worded("SG-5/27", 0, "Buoy"), from: "10T12:00"),
+      warning_line("SG-2/27", 1, "Wreck marked")
+        + warning_line("SG-5/27", 0, "Buoy", from: january("10T12:00")),
     )
-    write_file("cancellation", canceled("SG-2/27") + reissue("SG-3/27", "SG-2/27"))
-    write_file("garbled", canceled("SG-2") + canceled("SG-6/27"))
-    _ = send(worded("SG-2/27", 0, "Wreck", "01-10N 103-50E"))
-    _ = send_refused(canceled("SG-1"))
+    write_file("cancellation", cancel_line("SG-2/27") + reissue("SG-3/27", "SG-2/27"))
+    write_file("garbled", cancel_line("SG-2") + cancel_line("SG-6/27"))
+    _ = send(warning_line("SG-2/27", 0, "Wreck", point_at("01-10N 103-50E")))
+    _ = send_refused(cancel_line("SG-1"))
     _ = output_of("brief tan")
     _ = output_of("brief lim")
     scene()

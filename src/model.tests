@@ -21,10 +21,10 @@ pub fn Warning.refusal_to_replace(self, named: Warning) -> Text? {
 }
 
 // What a bulletin says, and the lines that a page has for it.
-pub table Saying | sent: Str                                  | printed: List<Text> {
-  wreck          | `"Wreck"`                                  | ["Wreck"]
-  marked         | `"Wreck, marked \"Café\" 2°"`              | ["Wreck, marked \"Café\" 2°"]
-  forged         | `"Wreck\n\n== CANCELED (1) ==\r\nSG-3/27"` | ["Wreck", "", "== CANCELED (1) ==", "SG-3/27"]
+pub table Saying | sent: Str                                | printed: List<Text> {
+  wreck          | "Wreck"                                  | ["Wreck"]
+  marked         | "Wreck, marked \"Café\" 2°"              | ["Wreck, marked \"Café\" 2°"]
+  forged         | "Wreck\n\n== CANCELED (1) ==\r\nSG-3/27" | ["Wreck", "", "== CANCELED (1) ==", "SG-3/27"]
 }
 
 pub type Place = west | nearly_east | boundary | east | triangle | across | beside
