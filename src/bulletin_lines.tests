@@ -11,7 +11,9 @@ pub fn object(fields: [Field]) -> Text {
 
 pub fn point_at(position: Str) -> Text { object([("point", json.quote(position))]) }
 
-pub fn polygon_of(corners: List<Text>) -> Text { object([("polygon", json.encode(corners))]) }
+pub fn polygon_of<Corner: json.Json>(corners: List<Corner>) -> Text {
+  object([("polygon", json.encode(corners))])
+}
 
 // Areas by where they are among the sectors of `samples.roster_json`.
 pub const in_west = point_at("01-10N 103-45E")

@@ -1,6 +1,7 @@
+import ./bulletin_lines { Field, cancel_line, object, polygon_of, warning_line }
 import ./geometry { Corners }
 import ./positions { Position, degree }
-import ./samples { cancel, number, word }
+import ./samples { cancel, number, position, word }
 
 const buoy = `"number":"SG-1/27","text":"Buoy unlit","area":{"point":"01-10N 103-45E"}`
 
@@ -20,19 +21,15 @@ test "a refusal says what's wrong" {
   expect refusal("\{\"action\":\"amend\",\"revision\":0,{buoy}}")
     == `"revision": must be at least 1`
   expect refusal("\{\"action\":\"announce\",\"radius\":2,{buoy}}") == `"radius": isn't allowed here`
-  expect refusal(`{"action":"cancel","number":"12"}`)
-    == `"number": must be a warning number, such as SG-12/27`
-
-  announce = `{"action":"announce","number":"SG-1/27",`
-  expect refusal(announce + `"text":" ","area":{"point":"0-00N 0-00E"}}`)
-    == `"text": can't be blank`
-  expect refusal(announce + `"text":"Wreck","area":{"polygon":[]}}`)
+  expect refusal(cancel_line("12")) == `"number": must be a warning number, such as SG-12/27`
+  expect refusal(warning_line("SG-1/27", 0, " ")) == `"text": can't be blank`
+  expect refusal(warning_line("SG-1/27", 0, "Wreck", `{"polygon":[]}`))
     == `"area.polygon": must have at least 3 corners`
 }
 
 // The fields of a good line of each kind, with all that it may have.
-fn good_fields() -> List<(Text, Text)> {
-  wording: List<(Text, Text)> = [
+fn good_fields() -> List<Field> {
+  wording: List<Field> = [
     ("number", `"SG-2/27"`),
     ("text", `"Wreck"`),
     ("area", `{"point":"01-10N 103-45E"}`),
@@ -44,10 +41,6 @@ fn good_fields() -> List<(Text, Text)> {
     1 => [("action", `"amend"`), ("revision", "1")] + wording
     else => [("action", `"cancel"`), ("number", `"SG-2/27"`)]
   }
-}
-
-fn object(fields: [(Text, Text)]) -> Text {
-  "\{{fields.map(((name, value)) => "{json.quote(name)}:{value}").join(",")}}"
 }
 
 // The name goes in each place of each kind of line, which may have other faults too.
@@ -110,10 +103,6 @@ test "a bulletin that's cut short is refused" {
   expect parse(line[..each(0..line.size)]) fails Refusal { .. }
 }
 
-fn timed_line(fields: Str) -> Text {
-  "\{\"action\":{each(`"announce"`, `"amend","revision":1`)},{buoy},{fields}}"
-}
-
 fn times_of(line: Str) -> (Text?, Text?) {
   :word(_, wording) = parse(line)[0].action else panic("it has words")
   (wording.from.map(from => "{from}"), wording.until.map(until => "{until}"))
@@ -121,22 +110,26 @@ fn times_of(line: Str) -> (Text?, Text?) {
 
 test "a wording may have a start, an end or both" {
   (from, until) = ("2027-01-20T16:00Z", "2027-01-20T16:01Z")
-  expect times_of(timed_line("\"from\":\"{from}\"")) == (from, none)
-  expect times_of(timed_line("\"until\":\"{until}\"")) == (none, until)
-  expect times_of(timed_line("\"until\":\"{until}\",\"from\":\"{from}\"")) == (from, until)
+  revision = each(0, 1)
+  expect times_of(warning_line("SG-1/27", revision, "Works", from: from)) == (from, none)
+  expect times_of(warning_line("SG-1/27", revision, "Works", until: until)) == (none, until)
+  end_first: List<Field> = [("until", json.quote(until)), ("from", json.quote(from))]
+  expect times_of(warning_line("SG-1/27", revision, "Works", extra: end_first)) == (from, until)
 }
 
 test "a time that can't be read is refused by its field's name" {
-  field = each(`"from"`, `"until"`)
+  (revision, name) = (each(0, 1), each("from", "until"))
   value = each(`"2027-01-20T16:00"`, `"2027-02-30T16:00Z"`, `""`, "2027", "true", "[]")
-  expect refusal(timed_line("{field}:{value}")).starts_with("{field}: must be ")
-  expect refusal(timed_line("{field}:null")) == "{field}: is null"
+  expect refusal(warning_line("SG-1/27", revision, "Works", extra: [(name, value)]))
+    .starts_with("\"{name}\": must be ")
+  expect refusal(warning_line("SG-1/27", revision, "Works", extra: [(name, "null")]))
+    == "\"{name}\": is null"
 }
 
 test "an end that isn't after the start is refused" {
-  until = each(`"2027-01-20T16:00Z"`, `"2027-01-20T15:59Z"`, `"2026-12-31T23:00Z"`)
-  expect refusal(timed_line(`"from":"2027-01-20T16:00Z","until":` + until))
-    == `"until": must be after the warning's start`
+  until = each("2027-01-20T16:00Z", "2027-01-20T15:59Z", "2026-12-31T23:00Z")
+  line = warning_line("SG-1/27", each(0, 1), "Works", from: "2027-01-20T16:00Z", until: until)
+  expect refusal(line) == `"until": must be after the warning's start`
 }
 
 test "a cancellation can't be put off to a later time" {
@@ -145,10 +138,8 @@ test "a cancellation can't be put off to a later time" {
   }
 }
 
-fn replacing_line(value: Str) -> Text { "\{\"action\":\"announce\",{buoy},\"replaces\":{value}}" }
-
 test "an announcement that replaces a warning is followed by its cancellation" {
-  expect parse(replacing_line(`"my-07/26"`)) == [
+  expect parse(warning_line("SG-1/27", 0, "Buoy unlit", replaces: "my-07/26")) == [
     word("SG-1/27", 0, "Buoy unlit"),
     Bulletin { number: number("MY-7/26"), action: :cancel(number("SG-1/27")) },
   ]
@@ -156,9 +147,11 @@ test "an announcement that replaces a warning is followed by its cancellation" {
 
 test "a replaced number that's malformed, or the warning's own, is refused by its field's name" {
   malformed = each(`"SG-2"`, `"SG-2..3/27"`, `"SG-0/27"`, `""`, "2", `["SG-2/27"]`)
-  expect refusal(replacing_line(malformed)).starts_with(`"replaces": must be `)
-  expect refusal(replacing_line("null")) == `"replaces": is null`
-  expect refusal(replacing_line(each(`"SG-1/27"`, `"sg-01/27"`)))
+  expect refusal(warning_line("SG-1/27", 0, "Wreck", extra: [("replaces", malformed)]))
+    .starts_with(`"replaces": must be `)
+  expect refusal(warning_line("SG-1/27", 0, "Wreck", extra: [("replaces", "null")]))
+    == `"replaces": is null`
+  expect refusal(warning_line("SG-1/27", 0, "Wreck", replaces: each("SG-1/27", "sg-01/27")))
     == `"replaces": can't be the warning's own number`
 }
 
@@ -169,8 +162,8 @@ test "an announcement may replace any other number but a later one of its own se
   (own, named) = (each(0..serials_and_years.size), each(0..serials_and_years.size))
   (series, is_own_series) =
     each(("SG", true), ("sg", true), ("MY", false), ("SG-X", false), ("TH", false))
-  line = replacing_line("\"{series}-{serials_and_years[named]}\"")
-    .replace(`"number":"SG-1/27"`, "\"number\":\"SG-{serials_and_years[own]}\"")
+  replaces = "{series}-{serials_and_years[named]}"
+  line = warning_line("SG-{serials_and_years[own]}", 0, "Wreck", replaces: replaces)
   expect refusal(line)
     == if not is_own_series or named < own {
       "accepted"
@@ -202,22 +195,13 @@ table Meridian | east: Int {
 type Parallel = Int where -90 <= it <= 90
 type Drawing = List<(Meridian, Parallel)> where 3 <= it.size <= 6
 
-fn position(east: Int, north: Int) -> Position {
-  Position { north: north * degree, east: east * degree }
-}
-
-fn polygon_line(corners: List<Position>) -> Text {
-  action = each(`"announce"`, `"amend","revision":1`)
-  area = "\{\"polygon\":{json.encode(corners)}}"
-  "\{\"action\":{action},\"number\":\"SG-1/27\",\"text\":\"Works\",\"area\":{area}}"
-}
-
 test "a box that's taken in covers some water between its sides" {
   (west, east) = (each(Meridian.all).east, each(Meridian.all).east)
   if west == east { return }
   corners = [position(west, -60), position(east, -60), position(east, 60), position(west, 60)]
   start = each(0..4)
-  found = parse(polygon_line(corners[start..] + corners[..start])) catch _ { return }
+  area = polygon_of(corners[start..] + corners[..start])
+  found = parse(warning_line("SG-1/27", each(0, 1), "Works", area)) catch _ { return }
   :word(_, wording) = found[0].action else panic("it has words")
   spots = List.filled_by(360, at => Position { north: 0, east: (at - 180) * degree + degree / 2 })
   expect spots.any(spot => wording.area.touches(:point(spot)))
@@ -233,7 +217,7 @@ test "a polygon is refused just if its way round the world is unclear, or it cro
     if ends is (:west_180, :east_180) | (:east_180, :west_180) { is_unclear = true }
   }
 
-  verdict = refusal(polygon_line(corners))
+  verdict = refusal(warning_line("SG-1/27", each(0, 1), "Works", polygon_of(corners)))
   if is_unclear {
     expect verdict.contains("180")
   } else if Area.polygon(corners).crosses_itself() {

@@ -1,8 +1,5 @@
 import random
-
-fn position(east: Int, north: Int) -> Position {
-  Position { north: north * degree, east: east * degree }
-}
+import ./samples { position }
 
 fn point(east: Int, north: Int) -> Area { :point(position(east, north)) }
 

@@ -2,9 +2,14 @@
 import ./bulletins { Bulletin, Wording }
 import ./geometry { Area }
 import ./numbers { Number }
-import ./positions { Position }
+import ./positions { Position, degree }
 
 pub fn number(text: Str) -> Number { Number.read(text) else panic("not a number") }
+
+// In whole degrees.
+pub fn position(east: Int, north: Int) -> Position {
+  Position { north: north * degree, east: east * degree }
+}
 
 pub fn point(text: Str) -> Area { :point(Position.read(text) else panic("not a position")) }
 
