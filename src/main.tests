@@ -11,24 +11,57 @@ import ./bulletin_lines {
 }
 import ./model { Instant, Model, Officer, Place, Saying, Serial, Slip, Step, Term, Warning }
 import ./roster { Name }
-import ./samples { roster_json }
+import ./samples { long_bow_tie, roster_json, roster_with, round_an_island, swapped_box }
 
-const state_file = "navwarn-data/state.json"
+pub const state_file = "navwarn-data/state.json"
 
-fn with_tool(scene: fn()) {
+// Runs the scene on a machine that has roster.json, and no state yet.
+pub fn with_tool(scene: fn()) {
   scenarios.run(main, autostart: false, files: [("roster.json", roster_json)], scene)
 }
 
+// The same, after `setup`.
+pub fn with_station(scene: fn()) {
+  with_tool(() => {
+    _ = output_of("setup roster.json")
+    scene()
+  })
+}
+
 // Runs a command that should succeed, and returns what it prints.
-fn output_of(command: Str, input: Str = "") -> Text {
+pub fn output_of(command: Str, input: Str = "") -> Text {
   outcome = run_command(command, input: input)
   expect (outcome.exit_code, outcome.stderr) == (0, "")
   outcome.stdout
 }
 
-fn failure(exit_code: Int, message: Str) -> CommandResult {
+// Runs a command at a time in January 2027, such as 20T16:00.
+pub fn output_at(day: Str, command: Str, input: Str = "") -> Text {
+  output_of("--now {january(day)} {command}", input)
+}
+
+pub fn send(lines: Str) -> Text { output_of("ingest -", lines) }
+
+// Takes in lines of which some are refused.
+pub fn send_refused(lines: [u8]) -> CommandResult {
+  outcome = run_command("ingest -", input: lines)
+  expect outcome.exit_code == 1 and outcome.stderr.contains(": not taken in: ")
+  outcome
+}
+
+pub fn failure(exit_code: Int, message: Str) -> CommandResult {
   CommandResult { exit_code, stderr: "navwarn: {message}\n" }
 }
+
+// The arguments of the command that a page ends with.
+pub fn suggested(page: Str) -> Text {
+  last_line = page.lines().last() else panic("the page is empty")
+  last_line.cut_text(": navwarn ").1 else panic("the page ends with no command")
+}
+
+pub const no_changes = "\nNo changes in your sectors.\n"
+
+pub const refused_heading = "\nRefused lines, which may be warnings for any sector:\n"
 
 test "setup saves in the folder that --data or the environment names" with scenarios {
   with_tool(() => {
@@ -51,11 +84,6 @@ test "a roster that's missing or wrong saves nothing" with scenarios {
   })
 }
 
-// A roster in which Tan watches one sector, west.
-fn roster_with(corners: List<Text>) -> Text {
-  `{"sectors": {"west": ` + json.encode(corners) + `}, "officers": {"tan": ["west"]}}`
-}
-
 test "a sector with two corners of one side swapped, or with no area, is refused" with scenarios {
   with_tool(() => {
     corners: List<Text> = match each(0..3) {
@@ -74,25 +102,12 @@ test "a sector with two corners of one side swapped, or with no area, is refused
   })
 }
 
-// It has a corner in the middle of a side, runs both ways along a cut, and ends where it began.
-const round_an_island: List<Text> = [
-  "01-00N 103-30E", "01-00N 103-45E", "01-00N 104-00E", "01-20N 104-00E", "01-20N 103-30E",
-  "01-10N 103-30E", "01-10N 103-40E", "01-15N 103-50E", "01-05N 103-50E", "01-10N 103-40E",
-  "01-10N 103-30E", "01-00N 103-30E",
-]
-
 test "a sector may go round an island" with scenarios {
   with_tool(() => {
     write_file("island", roster_with(round_an_island))
     expect output_of("setup island") == "Saved 1 sector and 1 officer.\n"
   })
 }
-
-// It comes up to its own edge on 01-05N from the south, follows it, and leaves to the north.
-const long_bow_tie: List<Text> = [
-  "01-10N 103-45E", "01-05N 103-45E", "01-05N 103-30E", "01-00N 103-30E", "01-05N 103-35E",
-  "01-05N 103-40E",
-]
 
 test "a sector that crosses itself along a stretch of its boundary is refused" with scenarios {
   with_tool(() => {
@@ -114,15 +129,6 @@ test "a damaged state is never overwritten" with scenarios {
     expect read_file(state_file) == "\{"
   })
 }
-
-fn with_station(scene: fn()) {
-  with_tool(() => {
-    _ = output_of("setup roster.json")
-    scene()
-  })
-}
-
-fn send(lines: Str) -> Text { output_of("ingest -", lines) }
 
 test "ingest says what each bulletin did, and a later run remembers it" with scenarios {
   with_station(() => {
@@ -330,8 +336,6 @@ test "a warning on the line between two sectors is on both sheets" with scenario
   })
 }
 
-const no_changes = "\nNo changes in your sectors.\n"
-
 test "an acknowledgment is saved, and is for that officer alone" with scenarios {
   with_station(() => {
     _ = send(warning_line("SG-1/27", 0, "Wreck"))
@@ -432,12 +436,6 @@ test "a colleague's sheet, or one that has been replaced, can't be acknowledged"
     expect run_command("ack {officer} {sheet}")
       == failure(1, "sheet {sheet} isn't {officer}'s latest: run navwarn brief, and read that one")
   })
-}
-
-// The arguments of the command that a page ends with.
-fn suggested(page: Str) -> Text {
-  last_line = page.lines().last() else panic("the page is empty")
-  last_line.cut_text(": navwarn ").1 else panic("the page ends with no command")
 }
 
 test "the command on a drill's sheet doesn't acknowledge a real warning" with scenarios {
@@ -587,15 +585,6 @@ test "a state that has lost a warning from someone's sheet is reported as damage
   })
 }
 
-// Takes in lines of which some are refused.
-fn send_refused(lines: [u8]) -> CommandResult {
-  outcome = run_command("ingest -", input: lines)
-  expect outcome.exit_code == 1 and outcome.stderr.contains(": not taken in: ")
-  outcome
-}
-
-const refused_heading = "\nRefused lines, which may be warnings for any sector:\n"
-
 test "an amendment that was refused is on the next sheet" with scenarios {
   with_station(() => {
     _ = send(warning_line("SG-1/27", 0, "Buoy unlit."))
@@ -629,10 +618,6 @@ test "a warning for all longitudes is refused, and so is on every sheet" with sc
     expect output_of("brief {each("tan", "lim")}").contains("| {all_longitudes}\n")
   })
 }
-
-const swapped_box: List<Text> = [
-  "00-50N 103-20E", "00-50N 103-32E", "01-30N 103-20E", "01-30N 103-32E",
-]
 
 test "a warning whose polygon crosses itself is refused, and so is on every sheet" with scenarios {
   with_station(() => {
@@ -695,7 +680,7 @@ test "refused lines are shown, sent again and dismissed, and the sector is as it
 }
 
 // Saved before refused lines were kept, with a sector and a warning that would now be refused.
-const earlier_state = `
+const state_before_refused_lines = `
   {"roster":{"sectors":{"west":["01-00.00N 103-30.00E","01-00.00N 104-00.00E",
   "01-00.00N 103-45.00E","01-20.00N 104-00.00E","01-20.00N 103-30.00E"]},
   "officers":{"tan":["west"]}},"register":{"warnings":{"SG-1/27":{"is_canceled":false,"latest":
@@ -709,7 +694,7 @@ const earlier_state = `
 
 test "a state that was saved earlier opens, and behaves as it did" with scenarios {
   with_tool(() => {
-    write_file(state_file, earlier_state)
+    write_file(state_file, state_before_refused_lines)
     expect output_of("brief tan").ends_with("""
       103-35.00E
 
@@ -833,13 +818,8 @@ test "times are part of the wording, and are printed after the place" with scena
   })
 }
 
-// Runs a command at a time in January 2027, such as 20T16:00.
-fn output_at(day: Str, command: Str, input: Str = "") -> Text {
-  output_of("--now {january(day)} {command}", input)
-}
-
 // The headings and first lines of Tan's sheet at that time, and the number that it ends with.
-fn outline(day: Str) -> Text {
+fn sheet_summary(day: Str) -> Text {
   output_at(day, "brief tan")
     .lines()
     .filter(line => line.starts_with("== ") or line.starts_with("SG-") or line.starts_with("When"))
@@ -847,19 +827,12 @@ fn outline(day: Str) -> Text {
     .join(" / ")
 }
 
-// Tan reads sheet 1 on the 10th, with works that run from `from` until 09:00 on the 22nd.
-fn with_works(from: Str?, scene: fn()) {
+// Tan reads sheet 1 on the 10th, with works that run from `start` until 09:00 on the 22nd.
+fn with_works(start: Str?, scene: fn()) {
   with_station(() => {
-    _ = send(
-      warning_line(
-        "SG-1/27",
-        0,
-        "Works",
-        from: from.map(day => january(day)),
-        until: january("22T09:00"),
-      )
-    )
-    _ = outline("10T00:00")
+    from = start.map(day => january(day))
+    _ = send(warning_line("SG-1/27", 0, "Works", from: from, until: january("22T09:00")))
+    _ = sheet_summary("10T00:00")
     scene()
   })
 }
@@ -922,13 +895,14 @@ test "an end is on the sheets of those who were told, until they acknowledge it"
   with_works(none, () => {
     if each(true, false) { _ = output_of("ack tan 1") }
     for _ in 0..2 {
-      expect outline("22T09:00") == "== ENDED (1) == / SG-1/27, in west / 2"
+      expect sheet_summary("22T09:00") == "== ENDED (1) == / SG-1/27, in west / 2"
     }
 
     _ = send(warning_line("SG-1/27", 1, "Works done", in_east, until: january("21T00:00")))
-    expect outline("22T09:00") == "== ENDED (1) == / SG-1/27, revision 1, outside the sectors / 3"
+    expect sheet_summary("22T09:00")
+      == "== ENDED (1) == / SG-1/27, revision 1, outside the sectors / 3"
     expect output_at("22T09:00", "ack tan 3") == "tan, sheet 3: acknowledged SG-1/27.\n"
-    expect outline("22T09:00") == ""
+    expect sheet_summary("22T09:00") == ""
     expect output_at("22T09:00", "brief nair").contains(no_changes)
   })
 }
@@ -936,10 +910,10 @@ test "an end is on the sheets of those who were told, until they acknowledge it"
 test "a cancellation comes ahead of an end, and can't be extended" with scenarios {
   with_works(none, () => {
     _ = send(cancel_line("SG-1/27"))
-    expect outline("23T00:00") == "== CANCELED (1) == / SG-1/27, in west / 2"
+    expect sheet_summary("23T00:00") == "== CANCELED (1) == / SG-1/27, in west / 2"
     _ = output_of("ack tan 2")
     _ = send(warning_line("SG-1/27", 1, "Works", until: january("30T00:00")))
-    expect outline("23T00:00") == ""
+    expect sheet_summary("23T00:00") == ""
   })
 }
 
@@ -947,22 +921,22 @@ test "a warning that's extended is new to those who acknowledged its end" with s
   (has_acknowledged, heading) = each((true, "NEW"), (false, "AMENDED"))
   with_works(none, () => {
     _ = output_of("ack tan 1")
-    _ = outline("23T00:00")
+    _ = sheet_summary("23T00:00")
     _ = send(warning_line("SG-1/27", each(0, 1), "Works", until: january("30T00:00")))
     if has_acknowledged {
       expect output_at("23T00:00", "ack tan 2").contains("Still to acknowledge: SG-1/27.")
     }
 
-    expect outline("23T00:00").starts_with("== {heading} (1) == / SG-1/27")
+    expect sheet_summary("23T00:00").starts_with("== {heading} (1) == / SG-1/27")
   })
 }
 
 test "a clock that was fast doesn't end a warning for good" with scenarios {
   with_works(none, () => {
     _ = output_of("ack tan 1")
-    _ = outline("23T00:00")
+    _ = sheet_summary("23T00:00")
     if each(true, false) { _ = output_at("23T00:00", "ack tan 2") }
-    expect outline("11T00:00") == "== NEW (1) == / SG-1/27, in west / 3"
+    expect sheet_summary("11T00:00") == "== NEW (1) == / SG-1/27, in west / 3"
   })
 }
 
@@ -972,8 +946,8 @@ test "a warning is in force before it starts, and is marked until that minute" w
   with_works("20T16:00", () => {
     expect output_at("20T15:59", "list").starts_with("1 warning in force.\n\n{early_works}\n")
     expect output_at("20T16:00", "list").contains("\nSG-1/27, in west\n")
-    expect outline("20T15:59") == "== NEW (1) == / {early_works} / 1"
-    expect outline("20T16:00") == "== NEW (1) == / SG-1/27, in west / 2"
+    expect sheet_summary("20T15:59") == "== NEW (1) == / {early_works} / 1"
+    expect sheet_summary("20T16:00") == "== NEW (1) == / SG-1/27, in west / 2"
     expect run_command("ack tan 1").exit_code == 1
   })
 }
@@ -982,11 +956,11 @@ test "acknowledging the mark doesn't acknowledge the start, however late it's do
   with_works("20T16:00", () => {
     (day, is_late) = each(("10T00:00", false), ("21T00:00", true))
     expect output_at(day, "ack tan 1").contains("Still to acknowledge: SG-1/27.") == is_late
-    expect outline("20T15:59") == ""
-    expect outline("20T16:00") == "== STARTED (1) == / SG-1/27, in west / 2"
+    expect sheet_summary("20T15:59") == ""
+    expect sheet_summary("20T16:00") == "== STARTED (1) == / SG-1/27, in west / 2"
     _ = output_at("23T00:00", "ack tan 2")
-    expect outline("21T00:00") == ""
-    expect outline("23T00:00") == "== ENDED (1) == / SG-1/27, in west / 3"
+    expect sheet_summary("21T00:00") == ""
+    expect sheet_summary("23T00:00") == "== ENDED (1) == / SG-1/27, in west / 3"
   })
 }
 
@@ -995,8 +969,8 @@ test "a start comes under AMENDED if the wording has changed too" with scenarios
     _ = output_of("ack tan 1")
     _ = send(warning_line("SG-1/27", 1, "Works", from: january("19T00:00")))
     amended = "== AMENDED (1) == / SG-1/27, revision 1, in west"
-    expect outline("18T00:00") == "{amended}, not yet started / 2"
-    expect outline("19T00:00") == "{amended} / 3"
+    expect sheet_summary("18T00:00") == "{amended}, not yet started / 2"
+    expect sheet_summary("19T00:00") == "{amended} / 3"
     expect output_at("19T00:00", "brief tan").contains("""
         From:  2027-01-19 00:00 UTC
         This replaces what you acknowledged:
@@ -1019,17 +993,17 @@ test "a warning that's gone before it starts isn't marked" with scenarios {
   with_works("20T16:00", () => {
     _ = output_of("ack tan 1")
     _ = send(line)
-    expect outline(each("11T00:00", "21T00:00")) == expected
+    expect sheet_summary(each("11T00:00", "21T00:00")) == expected
   })
 }
 
 test "a clock that was fast doesn't hide the real start" with scenarios {
   with_works("20T16:00", () => {
-    _ = outline(each("21T00:00", "23T00:00"))
+    _ = sheet_summary(each("21T00:00", "23T00:00"))
     _ = output_of("ack tan 2")
-    expect outline("11T00:00") == "== NEW (1) == / {early_works} / 3"
+    expect sheet_summary("11T00:00") == "== NEW (1) == / {early_works} / 3"
     _ = output_of("ack tan 3")
-    expect outline("20T16:00") == "== STARTED (1) == / SG-1/27, in west / 4"
+    expect sheet_summary("20T16:00") == "== STARTED (1) == / SG-1/27, in west / 4"
   })
 }
 
@@ -1068,7 +1042,7 @@ test "a sheet lists the next 24 hours in its own sectors, by time and then numbe
         ),
       ].join("")
     )
-    _ = outline("20T16:00")
+    _ = sheet_summary("20T16:00")
     if each(true, false) { _ = output_of("ack tan 1") }
     expect output_at("20T16:00", "brief tan").contains("""
 
@@ -1120,14 +1094,8 @@ test "works start, end, conflict and are extended over three weeks" with scenari
     expect output_of("setup west") == "Saved 1 sector and 1 officer.\n"
     (cable_at, dredging_at) = (point_at("01-10N 103-40E"), point_at("01-05N 103-50E"))
     diving_at = point_at("01-12N 103-45E")
-    first = warning_line(
-      "SG-1/27",
-      0,
-      "Cable works.",
-      cable_at,
-      from: january("11T00:00"),
-      until: january("12T00:01"),
-    )
+    (from, until) = (january("11T00:00"), january("12T00:01"))
+    first = warning_line("SG-1/27", 0, "Cable works.", cable_at, from, until)
       + warning_line("SG-2/27", 0, "Diving.", diving_at, until: january("10T12:00"))
       + warning_line("SG-3/27", 0, "Dredging.", dredging_at, until: january("10T00:00"))
     expect output_at("10T00:00", "ingest -", first) == """
@@ -1236,7 +1204,7 @@ test "works start, end, conflict and are extended over three weeks" with scenari
 }
 
 // Saved before warnings had times. Tan has acknowledged SG-1/27, and sheet 2 has the other two.
-const timeless_state = `
+const state_before_times = `
   {"roster":{"sectors":{"west":["01-00.00N 103-30.00E","01-00.00N 104-00.00E",
   "01-20.00N 104-00.00E","01-20.00N 103-30.00E"]},"officers":{"tan":["west"]}},
   "register":{"warnings":{"SG-1/27":{"is_canceled":false,"latest":{"revision":0,
@@ -1256,7 +1224,7 @@ const timeless_state = `
 
 test "a state that was saved before warnings had times is the same at any time" with scenarios {
   with_tool(() => {
-    write_file(state_file, timeless_state)
+    write_file(state_file, state_before_times)
     now = "--now {each("2000-01-01T00:00Z", "2099-12-31T23:59Z")}"
     expect output_of("{now} list").starts_with("2 warnings in force.\n\nSG-1/27, in west\n")
     expect suggested(output_of("{now} brief tan")) == "ack tan 2"
@@ -1466,27 +1434,11 @@ test "a wreck is reissued, amended and acknowledged, and bad reissues are refuse
       """
     expect output_of("ack tan 1") == "tan, sheet 1: acknowledged SG-1/27, SG-2/27.\n"
 
-    buoyed = warning_line(
-      "SG-3/27",
-      0,
-      "Wreck, now buoyed.",
-      point_at("01-11N 103-40E"),
-      replaces: "SG-1/27",
-    )
-    survey = warning_line("SG-5/27", 0, "Survey in progress.", point_at("01-15N 103-42E"))
+    (wreck_at, survey_at) = (point_at("01-11N 103-40E"), point_at("01-15N 103-42E"))
+    buoyed = warning_line("SG-3/27", 0, "Wreck, now buoyed.", wreck_at, replaces: "SG-1/27")
     lit = warning_line("SG-3/27", 1, "Wreck, now buoyed and lit.", point_at("01-11.1N 103-40E"))
-    expect send(
-      buoyed
-        + lit
-        + warning_line(
-          "SG-5/27",
-          0,
-          "Survey in progress.",
-          point_at("01-15N 103-42E"),
-          replaces: "SG-4/27",
-        )
-        + cancel_line("SG-2/27")
-    ) == """
+    survey = warning_line("SG-5/27", 0, "Survey in progress.", survey_at, replaces: "SG-4/27")
+    expect send(buoyed + lit + survey + cancel_line("SG-2/27")) == """
       SG-3/27: now in force
       SG-1/27: canceled
       SG-3/27: amended
@@ -1534,15 +1486,9 @@ test "a wreck is reissued, amended and acknowledged, and bad reissues are refuse
     outcome = send_refused(
       warning_line("SG-7/27", 0, "Buoy adrift.", point_at("01-06N 103-36E"), replaces: "sg-07/27")
         + warning_line("SG-8/27", 0, "Buoy adrift.", point_at("01-06N 103-36E"), replaces: "SG-5")
-        + warning_line(
-          "SG-5/27",
-          1,
-          "Survey extended.",
-          point_at("01-15N 103-42E"),
-          replaces: "SG-3/27",
-        )
+        + warning_line("SG-5/27", 1, "Survey extended.", survey_at, replaces: "SG-3/27")
         + buoyed
-        + survey
+        + warning_line("SG-5/27", 0, "Survey in progress.", survey_at)
     )
     expect outcome.stderr.count(`not taken in: "replaces": `) == 3
     expect outcome.stdout == """
@@ -1557,7 +1503,7 @@ test "a wreck is reissued, amended and acknowledged, and bad reissues are refuse
 
 test "a warning in a state that was saved earlier can be replaced" with scenarios {
   with_tool(() => {
-    write_file(state_file, timeless_state)
+    write_file(state_file, state_before_times)
     _ = send(reissue("SG-4/27", "SG-1/27"))
     expect output_of("brief tan").contains("This replaces SG-1/27, which is canceled:\n    | Works")
     expect output_of("ack tan 3 SG-4/27")
@@ -1723,8 +1669,9 @@ test "slips are refused, and reissued warnings say what replaced them" with scen
   })
 }
 
-// Its sector and SG-1/27 cross themselves, SG-1/27 replaces SG-2/27, and a reason gives a column.
-const lenient_state = `
+// Saved when these were allowed: its sector and SG-1/27 cross themselves, SG-1/27 replaces SG-2/27,
+// and a reason gives a column.
+const state_before_stricter_checks = `
   {"roster":{"sectors":{"west":["01-10.00N 103-45.00E","01-05.00N 103-45.00E",
   "01-05.00N 103-30.00E","01-00.00N 103-30.00E","01-05.00N 103-35.00E","01-05.00N 103-40.00E"]},
   "officers":{"tan":["west"]}},"register":{"warnings":{"SG-2/27":{"is_canceled":true,
@@ -1740,7 +1687,7 @@ const lenient_state = `
 
 test "a saved sector, warning, replacement or reason stays as it is" with scenarios {
   with_tool(() => {
-    write_file(state_file, lenient_state)
+    write_file(state_file, state_before_stricter_checks)
     _ = send_refused(`{"action":"cancel","number":"SG-1/27","radius":2}`)
     expect output_of("list").starts_with("1 warning in force.\n\nSG-1/27, outside the sectors\n")
     expect output_of("brief tan").ends_with("""

@@ -1,4 +1,5 @@
 // Values that several modules' tests share.
+import json
 import ./bulletins { Bulletin, Wording }
 import ./geometry { Area }
 import ./numbers { Number }
@@ -33,3 +34,26 @@ pub const roster_json = `
     "officers": {"tan": ["west"], "lim": ["east"], "nair": ["west", "east"]}
   }
   `
+
+// A roster in which Tan watches one sector, west.
+pub fn roster_with(corners: List<Text>) -> Text {
+  `{"sectors": {"west": ` + json.encode(corners) + `}, "officers": {"tan": ["west"]}}`
+}
+
+// It has a corner in the middle of a side, runs both ways along a cut, and ends where it began.
+pub const round_an_island: List<Text> = [
+  "01-00N 103-30E", "01-00N 103-45E", "01-00N 104-00E", "01-20N 104-00E", "01-20N 103-30E",
+  "01-10N 103-30E", "01-10N 103-40E", "01-15N 103-50E", "01-05N 103-50E", "01-10N 103-40E",
+  "01-10N 103-30E", "01-00N 103-30E",
+]
+
+// It comes up to its own edge on 01-05N from the south, follows it, and leaves to the north.
+pub const long_bow_tie: List<Text> = [
+  "01-10N 103-45E", "01-05N 103-45E", "01-05N 103-30E", "01-00N 103-30E", "01-05N 103-35E",
+  "01-05N 103-40E",
+]
+
+// Its last two corners are swapped.
+pub const swapped_box: List<Text> = [
+  "00-50N 103-20E", "00-50N 103-32E", "01-30N 103-20E", "01-30N 103-32E",
+]
