@@ -1,15 +1,15 @@
-// These tests run the real main on a simulated machine.
+// Runs the real main on a simulated machine, for the tests in src/end_to_end.
 import json
 import random
+import shlex
 import server/scenarios {
   CommandResult, check_all_or_nothing, check_concurrent, read_file, run_command, start_command,
   write_file,
 }
-import shlex
 import ./bulletin_lines {
-  cancel_line, far_away, in_east, in_west, january, point_at, polygon_of, warning_line,
+  cancel_line, far_away, in_east, january, point_at, polygon_of, warning_line,
 }
-import ./model { Instant, Model, Officer, Place, Saying, Serial, Slip, Step, Term, Warning }
+import ./model { Instant, Model, Officer, Place, Saying, Slip, Step, Term, Warning }
 import ./roster { Name }
 import ./samples { long_bow_tie, roster_json, roster_with, round_an_island, swapped_box }
 
@@ -63,63 +63,6 @@ pub const no_changes = "\nNo changes in your sectors.\n"
 
 pub const refused_heading = "\nRefused lines, which may be warnings for any sector:\n"
 
-test "setup saves in the folder that --data or the environment names" with scenarios {
-  with_tool(() => {
-    expect output_of("setup roster.json") == "Saved 2 sectors and 3 officers.\n"
-    expect read_file(state_file) is not none
-    _ = output_of("NAVWARN_DATA=a setup roster.json")
-    expect read_file("a/state.json") is not none
-    _ = output_of("NAVWARN_DATA=a --data b setup roster.json")
-    expect read_file("b/state.json") is not none
-  })
-}
-
-test "a roster that's missing or wrong saves nothing" with scenarios {
-  with_tool(() => {
-    expect run_command("setup absent") == failure(2, "absent: no such file or folder")
-    write_file("wrong", roster_json.replace(`["west"]`, "[]"))
-    expect run_command("setup wrong")
-      == failure(1, "the roster is refused: officer tan has no sector")
-    expect read_file(state_file) is none
-  })
-}
-
-test "a sector with two corners of one side swapped, or with no area, is refused" with scenarios {
-  with_tool(() => {
-    corners: List<Text> = match each(0..3) {
-      0 => [
-        "01-00N 103-30E", "01-00N 104-00E", "01-00N 103-45E", "01-20N 104-00E", "01-20N 103-30E",
-      ]
-      1 => ["01-00N 103-30E", "01-00N 103-45E", "01-00N 104-00E"]
-      else => ["01-00N 103-30E", "01-00N 103-30E", "01-00N 103-30E"]
-    }
-
-    write_file("wrong", roster_with(corners))
-    outcome = run_command("setup wrong")
-    expect (outcome.exit_code, outcome.stdout) == (1, "")
-    expect outcome.stderr.starts_with("navwarn: the roster is refused: sector west ")
-    expect read_file(state_file) is none
-  })
-}
-
-test "a sector may go round an island" with scenarios {
-  with_tool(() => {
-    write_file("island", roster_with(round_an_island))
-    expect output_of("setup island") == "Saved 1 sector and 1 officer.\n"
-  })
-}
-
-test "a sector that crosses itself along a stretch of its boundary is refused" with scenarios {
-  with_tool(() => {
-    write_file("wrong", roster_with(long_bow_tie))
-    expect run_command("setup wrong") == failure(
-      1,
-      "the roster is refused: sector west crosses itself: list its corners in order around it",
-    )
-    expect read_file(state_file) is none
-  })
-}
-
 test "a damaged state is never overwritten" with scenarios {
   with_tool(() => {
     _ = output_of("setup roster.json")
@@ -127,57 +70,6 @@ test "a damaged state is never overwritten" with scenarios {
     outcome = run_command("setup roster.json")
     expect outcome.exit_code == 2 and outcome.stderr.contains("is damaged")
     expect read_file(state_file) == "\{"
-  })
-}
-
-test "ingest says what each bulletin did, and a later run remembers it" with scenarios {
-  with_station(() => {
-    expect send(cancel_line("SG-2/27") + "\n" + warning_line("SG-5/27", 0, "Wreck")) == """
-      SG-2/27: canceled
-      SG-5/27: now in force
-      Missing numbers, which may be warnings for any sector:
-        SG-1/27
-        SG-3..4/27
-
-      """
-    expect send(
-      warning_line("SG-2/27", 0, "Buoy")
-        + warning_line("SG-4/27", 1, "Works")
-        + cancel_line("SG-1/27")
-    ).starts_with("SG-2/27: no change, stays canceled\n")
-    expect output_of("missing").ends_with(":\n  SG-3/27\n")
-    _ = send(warning_line("SG-3/27", 0, "Buoy"))
-    expect output_of("missing") == "No numbers are missing.\n"
-  })
-}
-
-test "bulletins in any order, and sent again in later runs, end the same way" with scenarios {
-  with_station(() => {
-    var pile: List<Text> = [
-      warning_line("SG-2/27", 0, "Wreck"),
-      warning_line("SG-2/27", 1, "Wreck marked"),
-      warning_line("SG-5/27", 0, "Buoy"),
-      cancel_line("SG-5/27"),
-    ]
-    for at in 0..3 { pile.swap(at, each(at..4)) }
-    for line in pile { _ = send(line) }
-    listed = output_of("list") + output_of("missing")
-    expect listed == """
-      1 warning in force.
-
-      SG-2/27, revision 1, in west
-        | Wreck marked
-        Point: 01-10.00N 103-45.00E
-      Missing numbers, which may be warnings for any sector:
-        SG-1/27
-        SG-3..4/27
-
-      """
-    _ = output_of("brief tan")
-    _ = output_of("ack tan 1")
-    saved = read_file(state_file)
-    _ = send((pile + pile.reversed()).join(""))
-    expect read_file(state_file) == saved
   })
 }
 
@@ -200,104 +92,12 @@ test "a bad line is reported, and the others are taken in" with scenarios {
   })
 }
 
-test "every line of every file is read, however the lines begin and end" with scenarios {
-  with_station(() => {
-    mark = each("", "\u{feff}")
-    ending = each("\n", "\r\n")
-    write_file("a", mark + (" \n" + cancel_line("SG-1/27") + "\{\n").replace("\n", ending))
-    write_file(
-      "b",
-      mark + cancel_line("SG-3/27") + "wreck" + ending + cancel_line("SG-4/27").trim(),
-    )
-    write_file("empty", "")
-    outcome = run_command("ingest a empty - b", input: mark + cancel_line("SG-2/27"))
-    expect outcome.exit_code == 1
-    expect outcome.stderr.lines().map(line => line.cut_text(": not taken in: ").0)
-      == ["navwarn: a:3", "navwarn: b:2"]
-    expect outcome.stdout
-      == [1, 2, 3, 4].map(serial => "SG-{serial}/27: canceled\n").join("")
-        + "No numbers are missing.\n"
-  })
-}
-
-test "nothing is taken in if a file can't be read" with scenarios {
-  with_station(() => {
-    write_file("in", cancel_line("SG-3/27"))
-    expect run_command("ingest in absent") == failure(2, "absent: no such file or folder")
-    expect output_of("missing") == "No numbers are missing.\n"
-  })
-}
-
-test "a run that can't read one of its files saves no refused line either" with scenarios {
-  with_station(() => {
-    write_file("in", cancel_line("SG-3"))
-    expect run_command("ingest in absent").exit_code == 2
-    expect output_of("missing") == "No numbers are missing.\n"
-  })
-}
-
 test "a folder that was never set up isn't taken for an empty sea" with scenarios {
   with_tool(() => {
     write_file("empty/other", "")
     folder = each("absent", "empty")
     expect run_command("--data {folder} {each("missing", "ingest -")}")
       == failure(2, "nothing is saved in {folder}: check --data, or run navwarn setup")
-  })
-}
-
-// Its corners are all outside the sectors, and it crosses both.
-const cable_works = `{"action":"announce","number":"SG-10/27","text":"Cable works.\nWide berth.",`
-  + `"area":{"polygon":["01-05N 103-30E","01-05N 104-10E","01-06N 104-10E","01-06N 103-30E"]}}`
-
-test "list shows the warnings in force in order, with the sectors they touch" with scenarios {
-  with_station(() => {
-    _ = send(cable_works)
-    _ = send(
-      warning_line("SG-9/27", 2, "Wreck", far_away)
-        + warning_line("SG-1/27", 0, "Gone")
-        + cancel_line("SG-1/27")
-    )
-    expect output_of("list") == """
-      2 warnings in force.
-
-      SG-9/27, revision 2, outside the sectors
-        | Wreck
-        Point: 05-00.00N 110-00.00E
-
-      SG-10/27, in west, east
-        | Cable works.
-        | Wide berth.
-        Area:  01-05.00N 103-30.00E, 01-05.00N 104-10.00E, 01-06.00N 104-10.00E,
-               01-06.00N 103-30.00E
-
-      """
-    expect output_of("list lim").starts_with("1 warning in force in east.\n\nSG-10/27, in east\n")
-    expect run_command("list ong") == failure(1, "ong isn't on the roster")
-  })
-}
-
-test "wordings that conflict are both shown, in the sectors of either" with scenarios {
-  with_station(() => {
-    _ = send(warning_line("SG-1/27", 0, "Wreck") + warning_line("SG-1/27", 0, "Wreck", in_east))
-    expect output_of("list") == """
-      1 warning in force.
-
-      SG-1/27, in west, east
-        CONFLICTING WORDING 1 of 2:
-        | Wreck
-        Point: 01-10.00N 103-45.00E
-        CONFLICTING WORDING 2 of 2:
-        | Wreck
-        Point: 01-10.00N 103-55.00E
-
-      """
-  })
-}
-
-test "a bulletin's text can't forge a line or clear the screen" with scenarios {
-  with_station(() => {
-    _ = send(warning_line("SG-1/27", 0, "a\u{1b}[2J\rb\nSG-2/27"))
-    expect output_of("list").contains("  | a\u{fffd}[2J\u{fffd}b\n  | SG-2/27\n")
   })
 }
 
@@ -488,88 +288,6 @@ test "a command that a page prints works as it stands" (officer: Name, choice: C
 
 test "a printed command works for a name that looks like an option or needs quotes" with scenarios {
   follow_pages(each("tan", "-relief", "--help", "--", "D'Souza A/L Raj", "陈"), each(Choice.all))
-}
-
-test "a new roster keeps warnings and acknowledgments, and changes the sheets" with scenarios {
-  with_station(() => {
-    _ = send(warning_line("SG-1/27", 0, "Wreck") + warning_line("SG-2/27", 0, "Buoy", in_east))
-    _ = output_of("brief tan")
-    _ = output_of("ack tan 1")
-    write_file("wider", roster_json.replace(`["west"]`, `["west", "east"]`))
-    _ = output_of("setup wider")
-    sheet = output_of("brief tan")
-    expect sheet.contains("SG-2/27") and not sheet.contains("SG-1/27")
-  })
-}
-
-test "setup keeps cancellations, explanations and sheets, even of an officer who leaves"
-    with scenarios {
-  with_station(() => {
-    _ = send(
-      warning_line("SG-1/27", 0, "Wreck")
-        + warning_line("SG-2/27", 0, "Buoy")
-        + cancel_line("SG-4/27")
-    )
-    _ = output_of("account SG-3/27 'Never issued'")
-    _ = output_of("brief tan")
-    _ = output_of("ack tan 1 SG-1/27")
-    saved = read_file(state_file)
-    write_file("without", roster_json.replace(`"tan": ["west"], `, ""))
-    _ = output_of("setup without")
-    expect run_command("ack tan 1") == failure(1, "tan isn't on the roster")
-    _ = output_of("setup roster.json")
-    expect read_file(state_file) == saved
-  })
-}
-
-test "an explanation accounts for numbers that are missing, and for no later gap" with scenarios {
-  with_station(() => {
-    _ = send(cancel_line("SG-4/27") + cancel_line("SG-7/27"))
-    expect output_of("account SG-2..99/27 'Never issued'")
-      .starts_with("SG-2..3/27: accounted for\nSG-5..6/27: accounted for\n")
-    expect run_command("account SG-8/27 Early") == failure(1, "nothing in SG-8/27 is missing")
-    expect run_command("account SG-1/27 ' '").exit_code == 2
-    _ = send(cancel_line("SG-9/27"))
-    expect output_of("missing") == """
-      Missing numbers, which may be warnings for any sector:
-        SG-1/27
-        SG-8/27
-
-      Explanations of skipped numbers:
-        SG-2..3/27, SG-5..6/27
-          | Never issued
-
-      """
-  })
-}
-
-test "an explanation isn't shown for a number that has a bulletin or another reason"
-    with scenarios {
-  with_station(() => {
-    _ = send(warning_line("SG-3/27", 0, "Wreck") + cancel_line("SG-8/27"))
-    _ = output_of("account SG-5/27 'Chart correction'")
-    _ = output_of("account SG-1..9/27 'Never issued'")
-    _ = send(warning_line("SG-1/27", 0, "Buoy"))
-    expect output_of("missing") == """
-      No numbers are missing.
-
-      Explanations of skipped numbers:
-        SG-5/27
-          | Chart correction
-        SG-2/27, SG-4/27, SG-6..7/27
-          | Never issued
-
-      """
-  })
-}
-
-test "a warning that arrives after it was explained away is in force" with scenarios {
-  with_station(() => {
-    _ = send(cancel_line("SG-2/27"))
-    _ = output_of("account SG-1/27 'Never issued'")
-    _ = send(warning_line("SG-1/27", 0, "Wreck"))
-    expect output_of("brief tan").contains("SG-1/27, in west\n")
-  })
 }
 
 test "a state that has lost a warning from someone's sheet is reported as damaged" with scenarios {
