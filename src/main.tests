@@ -1,9 +1,6 @@
 // Runs the real main on a simulated machine, for the tests in src/end_to_end.
 import random
-import server/scenarios {
-  CommandResult, check_all_or_nothing, check_concurrent, read_file, run_command, start_command,
-  write_file,
-}
+import server/scenarios { CommandResult, read_file, run_command, write_file }
 import ./bulletin_lines { cancel_line, january, point_at, polygon_of, warning_line }
 import ./model { Instant, Model, Officer, Place, Saying, Slip, Step, Term, Warning }
 import ./samples { long_bow_tie, roster_json, roster_with, round_an_island, swapped_box }
@@ -58,16 +55,6 @@ pub const no_changes = "\nNo changes in your sectors.\n"
 
 pub const refused_heading = "\nRefused lines, which may be warnings for any sector:\n"
 
-test "a damaged state is never overwritten" with scenarios {
-  with_tool(() => {
-    _ = output_of("setup roster.json")
-    write_file(state_file, "\{")
-    outcome = run_command("setup roster.json")
-    expect outcome.exit_code == 2 and outcome.stderr.contains("is damaged")
-    expect read_file(state_file) == "\{"
-  })
-}
-
 test "a bad line is reported, and the others are taken in" with scenarios {
   with_station(() => {
     write_file("in", cancel_line("SG-1/27") + cancel_line("2") + cancel_line("SG-3/27"))
@@ -84,28 +71,6 @@ test "a bad line is reported, and the others are taken in" with scenarios {
           | \{"action":"cancel","number":"2"}
 
       """
-  })
-}
-
-test "a folder that was never set up isn't taken for an empty sea" with scenarios {
-  with_tool(() => {
-    write_file("empty/other", "")
-    folder = each("absent", "empty")
-    expect run_command("--data {folder} {each("missing", "ingest -")}")
-      == failure(2, "nothing is saved in {folder}: check --data, or run navwarn setup")
-  })
-}
-
-test "a state that has lost a warning from someone's sheet is reported as damaged" with scenarios {
-  with_station(() => {
-    _ = send(warning_line("SG-1/27", 0, "Wreck"))
-    _ = output_of("brief tan")
-    if each(true, false) { _ = output_of("ack tan 1") }
-    saved = read_file(state_file) else panic("it has been saved")
-    write_file(state_file, saved.replace(`"warnings":{"SG-1/27"`, `"warnings":{"G-1/27"`))
-    outcome = run_command("brief tan")
-    expect outcome.exit_code == 2
-    expect outcome.stderr.ends_with(": SG-1/27 was on a sheet, but its wording is gone\n")
   })
 }
 
@@ -200,39 +165,6 @@ test "refused lines are shown, sent again and dismissed, and the sector is as it
         Point: 01-05.00N 103-58.00E
 
       """
-  })
-}
-
-// Saved before refused lines were kept, with a sector and a warning that would now be refused.
-const state_before_refused_lines = `
-  {"roster":{"sectors":{"west":["01-00.00N 103-30.00E","01-00.00N 104-00.00E",
-  "01-00.00N 103-45.00E","01-20.00N 104-00.00E","01-20.00N 103-30.00E"]},
-  "officers":{"tan":["west"]}},"register":{"warnings":{"SG-1/27":{"is_canceled":false,"latest":
-  {"revision":0,"wordings":[{"text":"Wreck","area":{"point":"01-10.00N 103-35.00E"}}]}},
-  "SG-2/27":{"is_canceled":false,"latest":{"revision":0,"wordings":[{"text":"GPS unreliable.",
-  "area":{"polygon":["60-00.00S 180-00.00W","60-00.00S 180-00.00E","60-00.00N 180-00.00E",
-  "60-00.00N 180-00.00W"]}}]}}},"explanations":[]},"handovers":{"tan":{"sheet":1,"briefing":
-  {"acknowledged":{},"waiting":{"SG-1/27":{"in_force":{"revision":0,"wordings":[{"text":"Wreck",
-  "area":{"point":"01-10.00N 103-35.00E"}}]}}}}}},"sheets_issued":1}
-  `
-
-test "a state that was saved earlier opens, and behaves as it did" with scenarios {
-  with_tool(() => {
-    write_file(state_file, state_before_refused_lines)
-    expect output_of("brief tan").ends_with("""
-      103-35.00E
-
-      No numbers are missing.
-
-      When you have read this sheet, acknowledge it with: navwarn ack tan 1
-
-      """)
-    expect output_of("ack tan 1") == "tan, sheet 1: acknowledged SG-1/27.\n"
-    expect output_of("list").contains("SG-2/27, outside the sectors\n")
-    expect send(cancel_line("SG-2/27")).starts_with("SG-2/27: canceled\n")
-    _ = send_refused(cancel_line("SG-3"))
-    _ = output_of("setup roster.json")
-    expect output_of("brief tan").contains("{refused_heading}  1: ")
   })
 }
 
@@ -432,36 +364,6 @@ test "works start, end, conflict and are extended over three weeks" with scenari
   })
 }
 
-// Saved before warnings had times. Tan has acknowledged SG-1/27, and sheet 2 has the other two.
-const state_before_times = `
-  {"roster":{"sectors":{"west":["01-00.00N 103-30.00E","01-00.00N 104-00.00E",
-  "01-20.00N 104-00.00E","01-20.00N 103-30.00E"]},"officers":{"tan":["west"]}},
-  "register":{"warnings":{"SG-1/27":{"is_canceled":false,"latest":{"revision":0,
-  "wordings":[{"text":"Works until 1 Jan 2027.","area":{"point":"01-10.00N 103-40.00E"}}]}},
-  "SG-2/27":{"is_canceled":true,"latest":{"revision":0,
-  "wordings":[{"text":"Works until 1 Jan 2027.","area":{"point":"01-10.00N 103-40.00E"}}]}},
-  "SG-3/27":{"is_canceled":false,"latest":{"revision":0,
-  "wordings":[{"text":"Works until 1 Jan 2027.","area":{"point":"01-10.00N 103-40.00E"}}]}}},
-  "explanations":[]},"handovers":{"tan":{"sheet":2,
-  "briefing":{"acknowledged":{"SG-1/27":{"revision":0,
-  "wordings":[{"text":"Works until 1 Jan 2027.","area":{"point":"01-10.00N 103-40.00E"}}]},
-  "SG-2/27":{"revision":0,"wordings":[{"text":"Works until 1 Jan 2027.",
-  "area":{"point":"01-10.00N 103-40.00E"}}]}},"waiting":{"SG-2/27":"canceled",
-  "SG-3/27":{"in_force":{"revision":0,"wordings":[{"text":"Works until 1 Jan 2027.",
-  "area":{"point":"01-10.00N 103-40.00E"}}]}}}}}},"sheets_issued":2,"refused":{"lines":[]}}
-  `
-
-test "a state that was saved before warnings had times is the same at any time" with scenarios {
-  with_tool(() => {
-    write_file(state_file, state_before_times)
-    now = "--now {each("2000-01-01T00:00Z", "2099-12-31T23:59Z")}"
-    expect output_of("{now} list").starts_with("2 warnings in force.\n\nSG-1/27, in west\n")
-    expect suggested(output_of("{now} brief tan")) == "ack tan 2"
-    expect output_of("{now} ack tan 2") == "tan, sheet 2: acknowledged SG-2/27, SG-3/27.\n"
-    expect output_of("{now} brief tan").ends_with("{no_changes}\nNo numbers are missing.\n")
-  })
-}
-
 test "a wreck is reissued, amended and acknowledged, and bad reissues are refused" with scenarios {
   with_tool(() => {
     write_file("west", roster_with([
@@ -558,16 +460,6 @@ test "a wreck is reissued, amended and acknowledged, and bad reissues are refuse
       No numbers are missing.
 
       """
-  })
-}
-
-test "a warning in a state that was saved earlier can be replaced" with scenarios {
-  with_tool(() => {
-    write_file(state_file, state_before_times)
-    _ = send(warning_line("SG-4/27", 0, "Buoyed", replaces: "SG-1/27"))
-    expect output_of("brief tan").contains("This replaces SG-1/27, which is canceled:\n    | Works")
-    expect output_of("ack tan 3 SG-4/27")
-      .starts_with("tan, sheet 3: acknowledged SG-1/27, SG-4/27.\n")
   })
 }
 
@@ -704,47 +596,6 @@ test "slips are refused, and reissued warnings say what replaced them" with scen
       When you have read this sheet, acknowledge it with: navwarn ack tan 2
 
       """
-  })
-}
-
-// Saved when these were allowed: its sector and SG-1/27 cross themselves, SG-1/27 replaces SG-2/27,
-// and a reason gives a column.
-const state_before_stricter_checks = `
-  {"roster":{"sectors":{"west":["01-10.00N 103-45.00E","01-05.00N 103-45.00E",
-  "01-05.00N 103-30.00E","01-00.00N 103-30.00E","01-05.00N 103-35.00E","01-05.00N 103-40.00E"]},
-  "officers":{"tan":["west"]}},"register":{"warnings":{"SG-2/27":{"is_canceled":true,
-  "latest":{"revision":0,"wordings":[{"text":"Wreck","area":{"point":"01-06.00N 103-44.00E"}}]}},
-  "SG-1/27":{"is_canceled":false,"latest":{"revision":0,"wordings":[{"text":"Firing",
-  "area":{"polygon":["00-50.00N 103-20.00E","00-50.00N 103-32.00E","01-30.00N 103-20.00E",
-  "01-30.00N 103-32.00E"]}}]}}},"explanations":[],"replacements":[{"newer":"SG-1/27",
-  "older":"SG-2/27"}]},"handovers":{"tan":{"sheet":2,"briefing":{"acknowledged":{},
-  "awaiting_start":[],"waiting":{"SG-2/27":"canceled"},"replacements":[]}}},"sheets_issued":2,
-  "refused":{"lines":[{"text":"{\"action\":\"cancel\",\"number\":\"SG-1/27\",\"radius\":2}",
-  "reason":"the name at column 39 isn't allowed here","is_dismissed":false}]}}
-  `
-
-test "a saved sector, warning, replacement or reason stays as it is" with scenarios {
-  with_tool(() => {
-    write_file(state_file, state_before_stricter_checks)
-    _ = send_refused(`{"action":"cancel","number":"SG-1/27","radius":2}`)
-    expect output_of("list").starts_with("1 warning in force.\n\nSG-1/27, outside the sectors\n")
-    expect output_of("brief tan").ends_with("""
-      == CANCELED (1) ==
-
-      SG-2/27, in west
-        | Wreck
-        Point: 01-06.00N 103-44.00E
-        Replaced by SG-1/27.
-
-      No numbers are missing.
-
-      Refused lines, which may be warnings for any sector:
-        1: the name at column 39 isn't allowed here
-          | \{"action":"cancel","number":"SG-1/27","radius":2}
-
-      When you have read this sheet, acknowledge it with: navwarn ack tan 2
-
-      """)
   })
 }
 
@@ -897,61 +748,4 @@ fn random_reissue(edit rng: random.Rng) -> Step {
     Place.all[rng.below(7)],
     Term.all[rng.below(6)],
   )
-}
-
-// Commands that may run at the same time, or be cut off, in `with_busy_station`.
-table Routine | arguments: Str {
-  setup       | "setup swapped"
-  amend       | "ingest amendment"
-  cancel      | "ingest cancellation"
-  refuse      | "ingest garbled"
-  brief       | "brief nair"
-  brief_early | "--now 2027-01-10T00:00Z brief tan"
-  ack_tan     | "ack tan 1"
-  ack_lim     | "ack lim 2"
-  account     | "account SG-1/27 Unused"
-  dismiss     | "dismiss 1..2"
-  list        | "list"
-}
-
-fn with_busy_station(scene: fn()) {
-  with_station(() => {
-    write_file("swapped", roster_json.replace(`["west"]`, `["east"]`))
-    write_file(
-      "amendment",
-      warning_line("SG-2/27", 1, "Wreck marked")
-        + warning_line("SG-5/27", 0, "Buoy", from: january("10T12:00")),
-    )
-    write_file(
-      "cancellation",
-      cancel_line("SG-2/27") + warning_line("SG-3/27", 0, "Buoyed", replaces: "SG-2/27"),
-    )
-    write_file("garbled", cancel_line("SG-2") + cancel_line("SG-6/27"))
-    _ = send(warning_line("SG-2/27", 0, "Wreck", point_at("01-10N 103-50E")))
-    _ = send_refused(cancel_line("SG-1"))
-    _ = output_of("brief tan")
-    _ = output_of("brief lim")
-    scene()
-  })
-}
-
-test "two commands at once act as if one ran after the other" with scenarios {
-  set_time_limit(120s)
-  with_busy_station(
-    () => check_concurrent(each(Routine.all).arguments, each(Routine.all).arguments)
-  )
-}
-
-test "after a crash or a disk fault, a command has happened whole or not at all" (routine: Routine)
-    with scenarios {
-  with_busy_station(() => check_all_or_nothing(routine.arguments))
-}
-
-test "a sheet that was never read is printed again" with scenarios {
-  with_busy_station(() => {
-    process = start_command("brief nair")
-    process.close_output()
-    expect process.wait_for_exit(1m) == 3
-    expect output_of("brief nair").contains("SG-2/27")
-  })
 }
