@@ -57,3 +57,8 @@ pub const long_bow_tie: List<Text> = [
 pub const swapped_box: List<Text> = [
   "00-50N 103-20E", "00-50N 103-32E", "01-30N 103-20E", "01-30N 103-32E",
 ]
+
+// A line that has to be refused, since its edges from 180W to 180E have no length.
+pub const all_longitudes =
+  `{"action":"announce","number":"SG-2/27","text":"GPS unreliable.","area":`
+    + `{"polygon":["60-00S 180-00W","60-00S 180-00E","60-00N 180-00E","60-00N 180-00W"]}}`
