@@ -181,6 +181,16 @@ test "only an announcement can replace a warning" {
   expect refusal("\{\"replaces\":null,\"action\":{fields}}") == `"replaces": is null`
 }
 
+test "a line with bad times and a bad replaces is refused for one of them, by its kind" {
+  (revision, reason) = each(
+    (0, `"until": must be after the warning's start`),
+    (1, `"replaces": is only allowed in an announcement`),
+  )
+  time = "2027-01-20T16:00Z"
+  line = warning_line("SG-1/27", revision, "Works", from: time, until: time, replaces: "SG-1/27")
+  expect refusal(line) == reason
+}
+
 // The two spellings of the 180th meridian, its neighbors, and some others.
 table Meridian | east: Int {
   west_180     | -180

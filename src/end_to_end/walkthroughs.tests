@@ -388,3 +388,127 @@ test "slips are refused, and reissued warnings say what replaced them" with scen
       """
   })
 }
+
+const drill_roster = `
+  {
+    "sectors": {
+      "west": ["01-02N 103-30E", "01-02N 103-45E", "01-18N 103-45E", "01-18N 103-30E"],
+      "east": ["01-02N 103-45E", "01-02N 104-00E", "01-18N 104-00E", "01-18N 103-45E"]
+    },
+    "officers": {"lim wei": ["west"], "nair": ["east"]}
+  }
+  `
+
+test "in a drill, bulletins overtake their originals and a warning drifts out" with scenarios {
+  with_tool(() => {
+    write_file("roster.json", drill_roster)
+    drill = "--data drill"
+    expect output_of("{drill} --now 2027-04-01T00:00Z setup roster.json")
+      == "Saved 2 sectors and 2 officers.\n"
+
+    first = cancel_line("SG-2/27")
+      + warning_line("SG-2/27", 0, "Diving.", point_at("01-08N 103-38E"))
+      + warning_line("SG-3/27", 1, "Container drifting east.", point_at("01-10N 103-45E"))
+      + warning_line("SG-3/27", 0, "Container adrift.", point_at("01-10N 103-42E"))
+      + warning_line("SG-1/27", 0, "Buoy unlit.", point_at("01-05N 103-35E"))
+      + warning_line("SG-7/27", 0, "Survey.", point_at("01-10N 103-55E"))
+    expect output_of("{drill} --now 2027-04-01T00:05Z ingest -", first) == """
+      SG-2/27: canceled
+      SG-2/27: no change, stays canceled
+      SG-3/27: now in force
+      SG-3/27: no change, a later revision has been received
+      SG-1/27: now in force
+      SG-7/27: now in force
+      Missing numbers, which may be warnings for any sector:
+        SG-4..6/27
+
+      """
+    expect output_of("{drill} --now 2027-04-01T00:08Z account SG-5..9/27 'Never issued'") == """
+      SG-5..6/27: accounted for
+      Missing numbers, which may be warnings for any sector:
+        SG-4/27
+
+      """
+    expect output_of("{drill} --now 2027-04-01T00:10Z brief 'lim wei'") == """
+      HANDOVER SHEET for lim wei
+      Sectors: west
+      Printed: 2027-04-01 00:10 UTC
+
+      == NEW (2) ==
+
+      SG-1/27, in west
+        | Buoy unlit.
+        Point: 01-05.00N 103-35.00E
+
+      SG-3/27, revision 1, in west
+        | Container drifting east.
+        Point: 01-10.00N 103-45.00E
+
+      Missing numbers, which may be warnings for any sector:
+        SG-4/27
+
+      When you have read this sheet, acknowledge it with: navwarn --data=drill ack 'lim wei' 1
+
+      """
+    expect output_of("{drill} --now 2027-04-01T00:15Z ack 'lim wei' 1")
+      == "lim wei, sheet 1: acknowledged SG-1/27, SG-3/27.\n"
+
+    second = warning_line("SG-1/27", 1, "Buoy missing.", point_at("01-05N 103-35E"))
+      + warning_line("SG-3/27", 2, "Container drifting east.", point_at("01-10N 103-45.0001E"))
+      + warning_line("SG-5/27", 0, "Wreck.", point_at("01-12N 103-40E"))
+      + warning_line("SG-9/27", 0, "Dredging.", point_at("01-12N 103-55E"))
+    expect output_of("{drill} --now 2027-04-02T00:00Z ingest -", second) == """
+      SG-1/27: amended
+      SG-3/27: amended
+      SG-5/27: now in force
+      SG-9/27: now in force
+      Missing numbers, which may be warnings for any sector:
+        SG-4/27
+        SG-8/27
+
+      """
+    expect output_of("{drill} --now 2027-04-02T00:10Z brief 'lim wei'") == """
+      HANDOVER SHEET for lim wei
+      Sectors: west
+      Printed: 2027-04-02 00:10 UTC
+
+      == NEW (1) ==
+
+      SG-5/27, in west
+        | Wreck.
+        Point: 01-12.00N 103-40.00E
+
+      == AMENDED (1) ==
+
+      SG-1/27, revision 1, in west
+        | Buoy missing.
+        Point: 01-05.00N 103-35.00E
+        This replaces what you acknowledged:
+          | Buoy unlit.
+          Point: 01-05.00N 103-35.00E
+
+      == NO LONGER IN YOUR SECTORS (1) ==
+
+      SG-3/27, revision 2, outside the sectors
+        | Container drifting east.
+        Point: 01-10.00N 103-45.0001E
+
+      Missing numbers, which may be warnings for any sector:
+        SG-4/27
+        SG-8/27
+
+      When you have read this sheet, acknowledge it with: navwarn --data=drill ack 'lim wei' 2
+
+      """
+    expect output_of("{drill} --now 2027-04-02T00:20Z missing") == """
+      Missing numbers, which may be warnings for any sector:
+        SG-4/27
+        SG-8/27
+
+      Explanations of skipped numbers:
+        SG-6/27
+          | Never issued
+
+      """
+  })
+}
