@@ -1,4 +1,5 @@
 // Bulletins as they arrive, in lines of JSON.
+import format
 import json { Json }
 import system
 import unicode
@@ -61,15 +62,12 @@ Amendment is Json { null_is_none = false }
 data Cancellation { number: Number, replaces: Number? }
 Cancellation is Json { null_is_none = false }
 
-// The fields of each kind of line above, by its action.
-fn fields_of(action: Str) -> List<Text>? {
-  match action {
-    "announce" => ["action", "number", "text", "area", "from", "until", "replaces"]
-    "amend" => ["action", "number", "revision", "text", "area", "from", "until", "replaces"]
-    "cancel" => ["action", "number", "replaces"]
-    else => none
-  }
-}
+// The fields that each kind of line has besides its action, as its record declares them.
+const fields_by_action: Map<Text, List<Str>> = Map.of_pairs([
+  ("announce", format.names_of<Announcement, json.Format>()),
+  ("amend", format.names_of<Amendment, json.Format>()),
+  ("cancel", format.names_of<Cancellation, json.Format>()),
+])
 
 type LaterRevision = Int where it >= 1
 
@@ -152,8 +150,9 @@ fn extra_field_reason(line: [u8]) -> Text? {
   sent = json.parse_with(line, lenient) catch _ { return none }
   fields = (try sent.root().as_object()).list()
   [action] = fields.filter(field => field.name == "action") else return none
-  allowed = try fields_of(try action.value.as_text())
+  allowed = try fields_by_action.get(try action.value.as_text())
   for field in fields {
+    if field.name == "action" { continue }
     if not allowed.has(field.name) { return "{json.quote(field.name)}: isn't allowed here" }
     if field.name == "area" and field.value.as_object() is some(parts) and parts.count() > 1 {
       return `"area": must have just a point or just a polygon`
