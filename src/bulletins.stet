@@ -47,6 +47,8 @@ data Announcement {
 
 Announcement is Json { null_is_none = false }
 
+// Only an announcement may have `replaces`. An amendment and a cancellation read it just to refuse
+// it, with a reason that says where it's allowed.
 data Amendment {
   number: Number,
   revision: LaterRevision,
@@ -80,7 +82,6 @@ type SentArea = Area
 pub data Refusal { reason: Text }
 
 // A line is one bulletin, or two if it announces a warning and cancels the one that it replaces.
-// An unknown field is an error, since ignoring one such as a radius would shrink the warning.
 pub fn parse(line: [u8]) -> List<Bulletin> {
   // `replaces` adds that warning's cancellation, and leaves the announcement as it would have been.
   claim if succeeds and json.decode_strict<Line>(line) returns sent {
@@ -113,39 +114,22 @@ pub fn parse(line: [u8]) -> List<Bulletin> {
     result.count(bulletin => not bulletin.is_from_replaces()) == 1
   }
 
-  decoded = json.decode_strict<Line>(line) catch e {
+  decoded = decode(line)
+  if decoded.fault() is some(reason) { fail Refusal { reason } }
+  decoded.into_bulletins()
+}
+
+// An unknown field is an error, since ignoring one such as a radius would shrink the warning.
+fn decode(line: [u8]) -> Line {
+  json.decode_strict<Line>(line) catch e {
     // The caller knows which line of the file this is.
-    fail Refusal { reason: extra_field_reason(line) else "{e}".trim_prefix("line 1: ") }
-  }
-
-  match decoded {
-    :announce(Announcement { number, text, area, from, until, replaces }) => {
-      announcement = worded(number, 0, Wording { text, area, from, until })
-      older = replaces else return [announcement]
-      if older == number {
-        fail Refusal { reason: `"replaces": can't be the warning's own number` }
-      }
-
-      if older.sequence.series == number.sequence.series and older > number {
-        fail Refusal { reason: `"replaces": can't be a later number in the same series` }
-      }
-
-      [announcement, Bulletin { number: older, action: :cancel(number) }]
-    }
-    :amend(Amendment { number, revision, text, area, from, until, replaces }) => {
-      refuse_if_given(replaces)
-      [worded(number, revision, Wording { text, area, from, until })]
-    }
-    :cancel(Cancellation { number, replaces }) => {
-      refuse_if_given(replaces)
-      [Bulletin { number, action: :cancel(none) }]
-    }
+    fail Refusal { reason: extra_field_fault(line) else "{e}".trim_prefix("line 1: ") }
   }
 }
 
 // Why the line is refused, if it or its area has a field too many. The decoder would give just that
 // field's column, or blame the one before it.
-fn extra_field_reason(line: [u8]) -> Text? {
+fn extra_field_fault(line: [u8]) -> Text? {
   lenient = json.Options { allow_duplicates: true, keep_deeper_raw: true }
   sent = json.parse_with(line, lenient) catch _ { return none }
   fields = (try sent.root().as_object()).list()
@@ -162,19 +146,48 @@ fn extra_field_reason(line: [u8]) -> Text? {
   none
 }
 
-// Other lines read this field only to say where it's allowed.
-fn refuse_if_given(replaces: Number?) {
-  if replaces is not none {
-    fail Refusal { reason: `"replaces": is only allowed in an announcement` }
+// Why the line is refused, if its fields are each well formed but don't go together.
+fn Line.fault(self) -> Text? {
+  match self {
+    :announce(Announcement { number, from, until, replaces, .. }) =>
+      times_fault(from, until) else replaces_fault(number, replaces)
+    :amend(Amendment { replaces: some(_), .. }) | :cancel(Cancellation { replaces: some(_), .. }) =>
+      `"replaces": is only allowed in an announcement`
+    :amend(Amendment { from, until, .. }) => times_fault(from, until)
+    :cancel(_) => none
   }
 }
 
-fn worded(take number: Number, revision: Revision, take wording: Wording) -> Bulletin {
-  if wording.from is some(from) and wording.until is some(until) and until.moment <= from.moment {
-    fail Refusal { reason: `"until": must be after the warning's start` }
+fn times_fault(from: Time?, until: Time?) -> Text? {
+  if from is some(start) and until is some(end) and end.moment <= start.moment {
+    return `"until": must be after the warning's start`
   }
 
-  Bulletin { number, action: :word(revision, wording) }
+  none
+}
+
+fn replaces_fault(number: Number, replaces: Number?) -> Text? {
+  older = try replaces
+  if older == number { return `"replaces": can't be the warning's own number` }
+  if older.sequence.series == number.sequence.series and older > number {
+    return `"replaces": can't be a later number in the same series`
+  }
+
+  none
+}
+
+fn Line.into_bulletins(take self) -> List<Bulletin> {
+  match take self {
+    :announce(Announcement { number, text, area, from, until, replaces }) => {
+      announcement = Bulletin { number, action: :word(0, Wording { text, area, from, until }) }
+      older = replaces else return [announcement]
+      [announcement, Bulletin { number: older, action: :cancel(number) }]
+    }
+    :amend(Amendment { number, revision, text, area, from, until, .. }) => [
+      Bulletin { number, action: :word(revision, Wording { text, area, from, until }) },
+    ]
+    :cancel(Cancellation { number, .. }) => [Bulletin { number, action: :cancel(none) }]
+  }
 }
 
 pub data BadLine { line_number: Int, text: Text, reason: Text }
