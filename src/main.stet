@@ -7,10 +7,11 @@ import ./briefing { Briefing }
 import ./bulletins { BadLine, Bulletin, Words }
 import ./gaps { Span }
 import ./numbers { Number }
-import ./pages { Invocation }
+import ./pages
 import ./refused_lines { LineRange }
 import ./register { Register, Replacement }
 import ./roster
+import ./shell { Invocation }
 import ./station { Refusal, Station }
 import ./store
 import ./times { Time }

@@ -1,7 +1,5 @@
 // The text that officers read.
 import printf
-import shlex
-import system
 import ./ahead { Event }
 import ./briefing { Briefing, Section }
 import ./bulletins { Bulletin, Wording }
@@ -10,6 +8,7 @@ import ./numbers { Number }
 import ./refused_lines { RefusedLine, RefusedLines }
 import ./register { Effect, Register, Replacement, Version }
 import ./roster { Sector }
+import ./shell { Invocation }
 import ./station { Station }
 import ./times
 
@@ -74,36 +73,6 @@ pub fn in_force(register: Register, sectors: [Sector], now: Moment, only_touchin
 
   place = if only_touching { " in {names(sectors)}" } else { "" }
   "{count.with_noun("warning", "warnings")} in force{place}.\n{entries}"
-}
-
-// How this run was started. A command that a page suggests has to reach the same state, since a
-// sheet's number means another sheet in another folder.
-pub data Invocation { named_folder: Text? }
-
-// A line that can be pasted into a shell.
-fn Invocation.command(self, name: Str, operands: [Text]) -> Text {
-  var words: List<Text> = ["navwarn"]
-  if @named_folder is some(folder) { words.push("--data={folder_word(folder)}") }
-  words.push(name)
-  if operands.any(operand => operand.starts_with("-")) { words.push("--") }
-  words.append(operands.map(operand => shlex.quote(operand)))
-  words.join(" ")
-}
-
-// A word that sh hands to --data as this folder. If the name can't be printed, as when it isn't
-// UTF-8 or has a line break, printf spells out its bytes.
-fn folder_word(folder: Str) -> Text {
-  if folder == "-" { return "./-" }  // --data refuses a lone dash.
-  if not folder.char_list().any(char => char.is_unsafe_to_print()) { return shlex.quote(folder) }
-
-  spelled = system.raw_name_bytes(folder).map(byte => {
-    is_plain = byte.is_letter() or byte.is_digit() or byte == '/'
-    if is_plain { "{Char(byte)}" } else { "\\{Int(byte).to_radix(8, width: 3)}" }
-  })
-
-  // Without the slash, $(…) would drop a line break at the end.
-  slash = if folder.ends_with("\n") { "/" } else { "" }
-  "\"$(printf '{spelled.join("")}{slash}')\""
 }
 
 table heading_of(section: Section) -> Str {
