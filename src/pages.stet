@@ -154,7 +154,7 @@ spec fn shows_item(
       or (register.latest(number) is some(version)
         and page.contains(
           entry(number, version, sectors, is_early: false)
-            + replaced_by(replacements_of(register, number))
+            + replaced_by(register_pairs_of(register, number))
         ))
     some(:outside) => register.latest(number) is some(version)
       and page.contains(entry(number, version, sectors, is_early: false))
@@ -162,7 +162,7 @@ spec fn shows_item(
   }
 }
 
-spec fn replacements_of(register: Register, older: Number) -> [Replacement] {
+spec fn register_pairs_of(register: Register, older: Number) -> [Replacement] {
   register.replacements.keys().filter(said => said.older == older)
 }
 
@@ -213,14 +213,20 @@ fn changes(register: Register, briefing: Briefing, sectors: [Sector]) -> Text {
 fn items(register: Register, briefing: Briefing, numbers: [Number], sectors: [Sector]) -> Text {
   claim every number in numbers { shows(result, register, briefing, number, sectors) }
 
-  by_newer = briefing.replacements.keys().group_by(shown => shown.newer)
-  by_older = register.replacements.keys().group_by(said => said.older)
+  sheet_pairs = briefing.replacements.keys().group_by(shown => shown.newer)
+  register_pairs = register.replacements.keys().group_by(said => said.older)
   var text = ""
   for at, number in numbers {
     invariant every done in numbers[..at] { shows(text, register, briefing, done, sectors) }
 
-    var listing = item(register, briefing, number, sectors, by_older.get(number) else [])
-    if by_newer.get(number) is some(shown) { listing.add(replaced_entries(register, shown)) }
+    listing = item(
+      register,
+      briefing,
+      number,
+      sectors,
+      sheet_pairs.get(number) else [],
+      register_pairs.get(number) else [],
+    )
     proof {
       prove shows(listing, register, briefing, number, sectors)
       still_shown([], text, "\n" + listing, register, briefing, sectors)
@@ -233,11 +239,41 @@ fn items(register: Register, briefing: Briefing, numbers: [Number], sectors: [Se
   text
 }
 
-fn replaced_entries(register: Register, replacements: [Replacement]) -> Text {
-  claim every shown in replacements { result.contains(replaced_entry(register, shown.older)) }
+// A warning's entry, and the ending that it has under CANCELED, AMENDED or NEW. In `sheet_pairs`,
+// this sheet shows it replacing other warnings. In `register_pairs`, others have replaced it.
+fn item(
+  register: Register,
+  briefing: Briefing,
+  number: Number,
+  sectors: [Sector],
+  sheet_pairs: [Replacement],
+  register_pairs: [Replacement],
+) -> Text {
+  proved require every shown in briefing.replacements {
+    if shown.newer == number { sheet_pairs.has(shown) }
+  }
+
+  proved require register_pairs == register_pairs_of(register, number)
+  claim shows(result, register, briefing, number, sectors)
+
+  notice = briefing.waiting[number]
+  version = match notice {
+    :not_started(told) | :in_force(told) | :ended(told) => told
+    :canceled | :outside => latest_version(register, number)
+  }
+
+  var text = entry(number, version, sectors, is_early: notice is :not_started(_))
+  if notice is :canceled { text.add(replaced_by(register_pairs)) }
+  if briefing.amended_version(number) is some(earlier) { text.add(amended_from(earlier)) }
+  if not sheet_pairs.is_empty() { text.add(replaced_entries(register, sheet_pairs)) }
+  text
+}
+
+fn replaced_entries(register: Register, sheet_pairs: [Replacement]) -> Text {
+  claim every shown in sheet_pairs { result.contains(replaced_entry(register, shown.older)) }
 
   var text = ""
-  for older in replacements.map(shown => shown.older).sorted() {
+  for older in sheet_pairs.map(shown => shown.older).sorted() {
     text.add(replaced_entry(register, older))
   }
 
@@ -245,8 +281,20 @@ fn replaced_entries(register: Register, replacements: [Replacement]) -> Text {
 }
 
 fn replaced_entry(register: Register, older: Number) -> Text {
-  version = register.latest(older) else panic("it was on a sheet, so it has words")
+  version = latest_version(register, older)
   "  This replaces {older}, which is canceled:\n" + indented(wordings(version))
+}
+
+fn amended_from(earlier: Version) -> Text {
+  "  This replaces what you acknowledged:\n" + indented(wordings(earlier))
+}
+
+// The last line of a replaced warning's item, which would otherwise read as if the hazard had gone.
+fn replaced_by(register_pairs: [Replacement]) -> Text {
+  claim every said in register_pairs { result.contains("{said.newer}") }
+
+  if register_pairs.is_empty() { return "" }
+  "  Replaced by {listed(register_pairs.map(said => said.newer))}.\n"
 }
 
 spec fn shows_ahead(page: [u8], register: Register, sectors: [Sector], now: Moment) -> Bool {
@@ -271,9 +319,13 @@ fn watch_ahead(register: Register, sectors: [Sector], now: Moment) -> Text {
 }
 
 fn event_entry(register: Register, event: Event) -> Text {
-  version = register.latest(event.number) else panic("it's in force, so it has words")
+  version = latest_version(register, event.number)
   texts = version.wordings.map(wording => indented(quoted(wording.text))).join("")
   "  {times.printed(event.at)}: {event.number} {event.change.name}\n{texts}"
+}
+
+fn latest_version(register: Register, number: Number) -> Version {
+  register.latest(number) else panic("a sheet only has warnings that are or were in force")
 }
 
 // Confirms an acknowledgment, and names what it didn't cover, such as a bulletin that came in while
@@ -294,35 +346,6 @@ pub fn acknowledgment(
 }
 
 fn listed(numbers: [Number]) -> Text { numbers.sorted().map(number => "{number}").join(", ") }
-
-fn item(
-  register: Register,
-  briefing: Briefing,
-  number: Number,
-  sectors: [Sector],
-  replacements: [Replacement],
-) -> Text {
-  proved require replacements == replacements_of(register, number)
-  claim shows_item(result, register, briefing, number, sectors)
-
-  version = match briefing.waiting[number] {
-    :not_started(told) | :in_force(told) | :ended(told) => told
-    :canceled | :outside => register.latest(number) else panic("it was on a sheet, so it has words")
-  }
-
-  text = entry(number, version, sectors, is_early: briefing.waiting[number] is :not_started(_))
-  if briefing.waiting[number] is :canceled { return text + replaced_by(replacements) }
-  earlier = briefing.amended_version(number) else return text
-  text + "  This replaces what you acknowledged:\n" + indented(wordings(earlier))
-}
-
-// The last line of a replaced warning's item, which would otherwise read as if the hazard had gone.
-fn replaced_by(replacements: [Replacement]) -> Text {
-  claim every said in replacements { result.contains("{said.newer}") }
-
-  if replacements.is_empty() { return "" }
-  "  Replaced by {listed(replacements.map(said => said.newer))}.\n"
-}
 
 fn indented(text: Str) -> Text { text.lines().map(line => "  {line}\n").join("") }
 
