@@ -129,8 +129,7 @@ fn run(options: Options) -> Outcome {
 fn set_up(folder: Path, file: Path) -> Text {
   watch = roster.parse(io.read(file))
   store.set_up(folder, watch)
-  sectors = watch.sectors.size.with_noun("sector", "sectors")
-  "Saved {sectors} and {watch.officers.size.with_noun("officer", "officers")}.\n"
+  pages.roster_saved(watch)
 }
 
 // Returns the contents without a byte-order mark.
@@ -191,12 +190,8 @@ fn ingest(folder: Path, files: [cli.FileOrDash], now: Moment) -> Outcome {
 
   output = store.change(folder, (edit station) => {
     station.keep_refused(bad_lines)
-    var receipt = ""
-    for at, effect in station.receive(received) {
-      receipt.add(pages.receipt(received[at], effect, now))
-    }
-
-    receipt + pages.missing(station.register)
+    effects = station.receive(received)
+    pages.receipt(received, effects, station.register, now)
   })
 
   Outcome { output, exit_code }
@@ -250,17 +245,12 @@ fn list(folder: Path, officer: Str?, now: Moment) -> Text {
   pages.in_force(station.register, sectors, now, only_touching: officer is not none)
 }
 
-fn missing(folder: Path) -> Text {
-  station = store.load(folder)
-  pages.missing(station.register)
-    + pages.refused_lines(station.refused)
-    + pages.explanations(station.register)
-}
+fn missing(folder: Path) -> Text { pages.missing(store.load(folder)) }
 
 fn account(folder: Path, span: Span, reason: Words) -> Text {
   store.change(folder, (edit station) => {
     explained = station.account(span, reason)
-    explained.map(part => "{part}: accounted for\n").join("") + pages.missing(station.register)
+    pages.accounted_for(explained, station.register)
   })
 }
 
@@ -278,9 +268,7 @@ fn dismiss(folder: Path, range: LineRange) -> Text {
       }
   }
 
-  store.change(folder, (edit station) => {
-    "Dismissed {station.dismiss(range).with_noun("line", "lines")}.\n"
-  })
+  store.change(folder, (edit station) => pages.dismissed(station.dismiss(range)))
 }
 
 fn report(exit_code: u8, message: Str) -> u8 {

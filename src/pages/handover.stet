@@ -32,7 +32,7 @@ pub fn sheet(station: Station, officer: Str, now: Moment, invocation: Invocation
   middle = changes(station.register, handover.briefing, sectors)
   var bottom = "\n"
     + watch_ahead(station.register, sectors, now)
-    + missing(station.register)
+    + missing_numbers(station.register)
     + refused_lines(station.refused)
   if not handover.briefing.waiting.is_empty() {
     command = invocation.command("ack", [officer, "{handover.sheet}"])
