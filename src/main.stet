@@ -17,32 +17,32 @@ import ./store
 import ./times { Time }
 
 // Whatever a command saves keeps all that it has to of the state that it read.
-claim before store.encode(now) {
-  last store.decode returned found and if found is some(was) { now.may_follow(was) }
+claim before store.encode(saved) {
+  last store.decode returned found and if found is some(was) { saved.may_follow(was) }
 }
 
 // The roster that's saved is the one that was read, unless the command line said `setup`. This is
 // about the state and not about a method, so it holds whichever way a command goes about it.
-claim before store.encode(now) {
+claim before store.encode(saved) {
   (any cli.read<Options>(_, _, _, _, _) returned options { options.command is :setup(_) })
     or (last store.decode returned found
       and found is some(was)
-      and identical(now.roster, was.roster))
+      and identical(saved.roster, was.roster))
 }
 
 // Time alone never ends a warning for good: no command but `ingest` changes what's saved of one,
 // and none is saved as canceled unless it was already, or its cancellation was read.
-claim before store.encode(now) {
+claim before store.encode(saved) {
   last store.decode returned found
     and if found is some(was) {
-      identical(now.register.warnings, was.register.warnings)
+      identical(saved.register.warnings, was.register.warnings)
         or any cli.read<Options>(_, _, _, _, _) returned options { options.command is :ingest(_) }
     }
 }
 
-claim before store.encode(now) {
+claim before store.encode(saved) {
   last store.decode returned found and every number: Number {
-    not now.register.is_canceled(number)
+    not saved.register.is_canceled(number)
       or (found is some(was) and was.register.is_canceled(number))
       or any bulletin: Bulletin { bulletin.cancels(number) and was_read(bulletin) }
   }
@@ -50,18 +50,18 @@ claim before store.encode(now) {
 
 // No warning is saved as replacing another unless it was already, or a line that said so was read
 // and the other isn't a later number of its series.
-claim before store.encode(now) {
+claim before store.encode(saved) {
   last store.decode returned found and every said: Replacement {
-    not now.register.replacements.has(said)
+    not saved.register.replacements.has(said)
       or (found is some(was) and was.register.replacements.has(said))
       or (was_read(said.bulletin()) and not said.older.is_issued_after(said.newer))
   }
 }
 
 // No refused line is saved as dismissed unless it was already, or the command line dismissed it.
-claim before store.encode(now) {
+claim before store.encode(saved) {
   last store.decode returned found and every number: Int {
-    not now.refused.is_dismissed(number)
+    not saved.refused.is_dismissed(number)
       or (found is some(was) and was.refused.is_dismissed(number))
       or any cli.read<Options>(_, _, _, _, _) returned options {
         options.command is :dismiss(range) and range.has(number)
@@ -71,8 +71,9 @@ claim before store.encode(now) {
 
 claim never uses files except [files.read, store.set_up, store.change]
 
-// No other command acknowledges a warning, accounts for a number, or takes in a bulletin. These
-// name the innermost methods, so that a new method of Station can't go round them.
+// Each of these methods is reached only through the one function named. They're the innermost
+// methods, so that a new method of Station can't go round them. These claims don't say which
+// commands call those functions: that's only tested.
 claim never uses Briefing.acknowledge except [acknowledge]
 claim never uses Register.explain except [account]
 claim never uses Register.receive except [ingest]
@@ -257,14 +258,15 @@ fn account(folder: Path, span: Span, reason: Words) -> Text {
 fn dismiss(folder: Path, range: LineRange) -> Text {
   // It clears just the lines in the range that were there, and changes nothing else.
   claim if succeeds { store.change returned _ }
-  claim before store.encode(now) {
+  claim before store.encode(saved) {
     last store.decode returned found
       and found is some(was)
-      and identical(now.register, was.register)
-      and identical(now.handovers, was.handovers)
-      and now.refused.lines.size == was.refused.lines.size
+      and identical(saved.register, was.register)
+      and identical(saved.handovers, was.handovers)
+      and saved.refused.lines.size == was.refused.lines.size
       and every number: Int {
-        now.refused.is_waiting(number) == (was.refused.is_waiting(number) and not range.has(number))
+        saved.refused.is_waiting(number)
+          == (was.refused.is_waiting(number) and not range.has(number))
       }
   }
 

@@ -86,9 +86,9 @@ pub spec fn Register.keeps_all_of(self, was: Register) -> Bool {
       (not was.is_canceled(number) or @is_canceled(number))
         and (not was.warnings.has(number) or @warnings.has(number))
         and if was.latest(number) is some(earlier) {
-          @latest(number) is some(now)
-            and now.revision >= earlier.revision
-            and (now.revision > earlier.revision or earlier.wordings.is_prefix_of(now.wordings))
+          @latest(number) is some(later)
+            and later.revision >= earlier.revision
+            and (later.revision > earlier.revision or earlier.wordings.is_prefix_of(later.wordings))
         }
     }
 }
@@ -212,7 +212,7 @@ pub fn Register.receive(edit self, bulletin: Bulletin) -> Effect {
   claim match bulletin.action {
     :cancel(_) => @latest(number) == before
     :word(revision, wording) =>
-      @latest(number) is some(now) and is_merged(before, revision, wording, now)
+      @latest(number) is some(after) and is_merged(before, revision, wording, after)
   }
 
   // A repeat changes nothing at all, so it can't make an officer acknowledge a warning again.
@@ -249,10 +249,10 @@ fn Warning.reword(edit self, revision: Revision, wording: Wording) -> Effect {
   effect
 }
 
-spec fn is_merged(before: Version?, revision: Int, wording: Wording, now: Version) -> Bool {
-  if before is some(was) and was.revision > revision { return now == was }
-  now.revision == revision and every any_wording: Wording {
-    now.wordings.has(any_wording)
+spec fn is_merged(before: Version?, revision: Int, wording: Wording, after: Version) -> Bool {
+  if before is some(was) and was.revision > revision { return after == was }
+  after.revision == revision and every any_wording: Wording {
+    after.wordings.has(any_wording)
       == (any_wording == wording
         or (before is some(was) and was.revision == revision and was.wordings.has(any_wording)))
   }
@@ -265,44 +265,45 @@ pub spec fn Register.reflects(self, bulletin: Bulletin) -> Bool {
       and if replaced_by is some(newer) {
         @replacements.has(Replacement { newer, older: bulletin.number })
       }
-    :word(revision, wording) => @latest(bulletin.number) is some(now)
-      and (now.revision > revision or (now.revision == revision and now.wordings.has(wording)))
+    :word(revision, wording) => @latest(bulletin.number) is some(latest)
+      and (latest.revision > revision
+        or (latest.revision == revision and latest.wordings.has(wording)))
   }
 }
 
-// Whether `now` is `before` with these bulletins taken in: none is lost, and nothing is made up.
+// Whether `after` is `before` with these bulletins taken in: none is lost, and nothing is made up.
 // It doesn't say where a bulletin is in the pile, or how many times.
-pub spec fn has_taken_in(before: Register, pile: [Bulletin], now: Register) -> Bool {
-  now.explanations == before.explanations
-    and (every bulletin in pile { now.reflects(bulletin) })
+pub spec fn has_taken_in(before: Register, pile: [Bulletin], after: Register) -> Bool {
+  after.explanations == before.explanations
+    and (every bulletin in pile { after.reflects(bulletin) })
     and (every said: Replacement {
-      now.replacements.has(said) == (before.replacements.has(said) or pile.has(said.bulletin()))
+      after.replacements.has(said) == (before.replacements.has(said) or pile.has(said.bulletin()))
     })
-    and every number: Number { has_its_due(before, pile, now, number) }
+    and every number: Number { has_its_due(before, pile, after, number) }
 }
 
-spec fn has_its_due(before: Register, pile: [Bulletin], now: Register, number: Number) -> Bool {
-  now.warnings.has(number)
+spec fn has_its_due(before: Register, pile: [Bulletin], after: Register, number: Number) -> Bool {
+  after.warnings.has(number)
       == (before.warnings.has(number) or any bulletin in pile { bulletin.number == number })
-    and now.is_canceled(number)
+    and after.is_canceled(number)
       == (before.is_canceled(number) or any bulletin in pile { bulletin.cancels(number) })
-    and match now.latest(number) {
+    and match after.latest(number) {
       none => before.latest(number) is none
       some(version) => is_drawn_from(before.latest(number), pile, number, version)
     }
 }
 
-spec fn is_drawn_from(before: Version?, pile: [Bulletin], number: Number, now: Version) -> Bool {
-  (before?.revision else 0) <= now.revision
-    and (before?.revision == now.revision or any bulletin in pile {
+spec fn is_drawn_from(before: Version?, pile: [Bulletin], number: Number, after: Version) -> Bool {
+  (before?.revision else 0) <= after.revision
+    and (before?.revision == after.revision or any bulletin in pile {
       bulletin.number == number
         and bulletin.action is :word(revision, _)
-        and revision == now.revision
+        and revision == after.revision
     })
     and every wording: Wording {
-      now.wordings.has(wording)
-        == (pile.has(Bulletin { number, action: :word(now.revision, wording) })
-          or (before is some(was) and was.revision == now.revision and was.wordings.has(wording)))
+      after.wordings.has(wording)
+        == (pile.has(Bulletin { number, action: :word(after.revision, wording) })
+          or (before is some(was) and was.revision == after.revision and was.wordings.has(wording)))
     }
 }
 

@@ -42,14 +42,14 @@ fn encode(station: Station) -> List<u8> {
 // with no warnings in it.
 pub fn set_up(folder: Path, roster: Roster) {
   // It saves this roster, and keeps everything else as it was.
-  claim before encode(now) {
-    identical(now.roster, roster)
+  claim before encode(saved) {
+    identical(saved.roster, roster)
       and last decode returned found
       and (found is none
         or (found is some(was)
-          and identical(now.register, was.register)
-          and identical(now.handovers, was.handovers)
-          and identical(now.refused, was.refused)))
+          and identical(saved.register, was.register)
+          and identical(saved.handovers, was.handovers)
+          and identical(saved.refused, was.refused)))
   }
 
   io.make_folders(folder)
