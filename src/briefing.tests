@@ -49,14 +49,14 @@ test "an amendment or a conflict that came after the sheet isn't acknowledged wi
   expect watch.brief() == expected
 }
 
-test "an officer who was told of a warning hears of its end, until they acknowledge that" {
-  (ending, expected) = each(
+test "an officer who was told of a warning hears that it's gone, until they acknowledge that" {
+  (bulletin, expected) = each(
     (cancel("SG-1/27"), "canceled"),
     (word("SG-1/27", 1, "wreck", "01-10N 103-55E"), "outside"),
   )
   var watch = told_of_wreck()
   if each(true, false) { watch.acknowledge() }
-  watch.receive(ending)
+  watch.receive(bulletin)
   expect watch.brief() == expected
   expect watch.brief() == expected
   watch.acknowledge()

@@ -1,4 +1,6 @@
 // Everything that's saved between commands, and the handover of sheets to officers.
+part proofs/sheet_rules
+
 import json { Json }
 import ./briefing { Briefing, Notice }
 import ./bulletins { BadLine, Bulletin, Words }
@@ -141,165 +143,29 @@ pub fn Station.sectors_of(self, officer: Str) -> List<Sector> {
   @roster.sectors_of(officer) else fail Refusal.unknown_officer(officer)
 }
 
-spec fn Station.acknowledged(self, officer: Str, number: Number) -> Notice? {
-  handover = try @handovers.get(officer)
-  handover.briefing.belief(number)
-}
-
-spec fn Station.on_sheet(self, officer: Str, number: Number) -> Notice? {
-  handover = try @handovers.get(officer)
-  handover.briefing.waiting.get(number)
-}
-
-spec fn Station.says_replaces(self, officer: Str, newer: Number, older: Number) -> Bool {
-  @handovers.get(officer) is some(handover)
-    and handover.briefing.replacements.has(Replacement { newer, older })
-}
-
-// Read from the roster itself, so that the claims don't depend on how the code looks sectors up.
-spec fn concerns(roster: Roster, officer: Str, version: Version) -> Bool {
-  opaque
-  roster.officers.get(officer) is some(watched) and any name, corners in roster.sectors {
-    watched.has(name) and version.touches(Area.polygon(corners))
-  }
-}
-
-// What an officer has to know of a warning that's in force in their sectors.
-spec fn standing(version: Version, now: Moment) -> Notice {
-  if version.has_started(now) { :in_force(version) } else { :not_started(version) }
-}
-
 // Brings the officer's sheet up to date. It keeps its number if its items are the same, so that
 // printing it again doesn't spoil the copy that the officer is reading.
 pub fn Station.brief(edit self, officer: Str, now: Moment) {
   claim succeeds == @roster.officers.has(officer)
+
+  // The sheet has all that the officer has to be told. proofs/sheet_rules.stet has each rule.
+  claim if succeeds { @tells_what_is_in_force(officer, now) }
+  claim if succeeds { @tells_what_has_started(officer, now) }
+  claim if succeeds { @tells_what_is_gone(old self, officer, now) }
+  claim if succeeds { @keeps_every_item(old self, officer) }
+  claim if succeeds { @pairs_every_replacement(officer) }
+
+  // All that it says is true.
+  claim if succeeds { @has_only_true_items(officer, now) }
+  claim if succeeds { @has_only_true_pairs(officer) }
+
+  // It has nothing that the officer doesn't need.
+  claim if succeeds { @omits_what_is_acknowledged(old self, officer, now) }
+  claim if succeeds { @omits_what_went_unseen(old self, officer) }
+
+  // Printing acknowledges nothing, and changes nothing but this officer's sheet.
   claim identical(@register, old @register) and identical(@roster, old @roster)
   claim @refused == old @refused
-
-  // A warning in the officer's sectors is on the sheet, unless they've acknowledged these words,
-  // as started if it has and as not yet started if it hasn't.
-  claim if succeeds {
-    every number: Number {
-      if @register.in_force(number, now) is some(version) and concerns(@roster, officer, version) {
-        @on_sheet(officer, number) == standing(version, now)
-          or @acknowledged(officer, number) == standing(version, now)
-      }
-    }
-  }
-
-  // Nothing on the sheet is called in force unless it is, in those words, in their sectors. It's
-  // marked just if it hasn't started.
-  claim if succeeds {
-    every number: Number {
-      if @on_sheet(officer, number) is some(:not_started(version) | :in_force(version)) {
-        @register.in_force(number, now) == version
-          and concerns(@roster, officer, version)
-          and @on_sheet(officer, number) == standing(version, now)
-      }
-    }
-  }
-
-  // Nothing is called canceled or ended unless it is, or outside while it's in force in their
-  // sectors. What has ended is given in its latest words.
-  claim if succeeds {
-    every number: Number {
-      match @on_sheet(officer, number) {
-        some(:canceled) => @register.is_canceled(number)
-        some(:ended(version)) => not @register.is_canceled(number)
-          and @register.has_ended(number, now)
-          and @register.latest(number) == version
-        some(:outside) => not @register.is_canceled(number)
-          and not @register.has_ended(number, now)
-          and not (@register.in_force(number, now) is some(version)
-            and concerns(@roster, officer, version))
-        else => true
-      }
-    }
-  }
-
-  // No item drops off the sheet (`lost_warning` refuses a state whose register lacks one), and the
-  // sheet only reports the end of a warning that they knew of.
-  claim if succeeds {
-    every number: Number {
-      if (old self).on_sheet(officer, number) is not none {
-        @on_sheet(officer, number) is not none or not @register.warnings.has(number)
-      } else if @on_sheet(officer, number) is some(:ended(_) | :canceled | :outside) {
-        @acknowledged(officer, number) is not none
-      } else {
-        true
-      }
-    }
-  }
-
-  // What they've acknowledged doesn't come back while it stays as it is.
-  claim if succeeds {
-    every number: Number {
-      if @register.in_force(number, now) is some(version)
-          and concerns(@roster, officer, version)
-          and @acknowledged(officer, number) == standing(version, now)
-          and (old self).on_sheet(officer, number) is none {
-        @on_sheet(officer, number) is none
-      }
-    }
-  }
-
-  // An officer who knew of a warning is told that it's canceled, or else that it has ended, or else
-  // that it has left their sectors.
-  claim if succeeds {
-    every number: Number {
-      if (old self).on_sheet(officer, number) is not none
-          or @acknowledged(officer, number) is not none {
-        if @register.is_canceled(number) {
-          @on_sheet(officer, number) == :canceled
-        } else if @register.has_ended(number, now) {
-          @on_sheet(officer, number) is some(:ended(_))
-        } else if @register.in_force(number, now) is some(version)
-            and not concerns(@roster, officer, version) {
-          @on_sheet(officer, number) == :outside
-        } else {
-          true
-        }
-      }
-    }
-  }
-
-  // An officer who takes a warning to be still to come isn't left thinking so once it has started,
-  // whatever else has become of it.
-  claim if succeeds {
-    every number: Number {
-      if @acknowledged(officer, number) is some(:not_started(_))
-          and @register.latest(number) is some(version)
-          and version.has_started(now) {
-        @on_sheet(officer, number) is some(:in_force(_) | :ended(_) | :canceled | :outside)
-      }
-    }
-  }
-
-  // The sheet says that one warning replaces another only if an announcement said so, and only
-  // while it gives the one as in force and the other as canceled.
-  claim if succeeds {
-    every said: Replacement {
-      if @says_replaces(officer, said.newer, said.older) {
-        @register.replacements.has(said)
-          and @on_sheet(officer, said.newer) is some(:not_started(_) | :in_force(_))
-          and @on_sheet(officer, said.older) == :canceled
-      }
-    }
-  }
-
-  // The officer never gets a warning that's new to them, and the cancellation of one that it
-  // replaces, as two unrelated items.
-  claim if succeeds {
-    every said in @register.replacements {
-      if @on_sheet(officer, said.newer) is some(:not_started(_) | :in_force(_))
-          and @acknowledged(officer, said.newer) is none
-          and @on_sheet(officer, said.older) == :canceled {
-        @says_replaces(officer, said.newer, said.older)
-      }
-    }
-  }
-
-  // Printing acknowledges nothing, and leaves colleagues' sheets alone.
   claim every number: Number {
     @acknowledged(officer, number) == (old self).acknowledged(officer, number)
   }
