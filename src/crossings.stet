@@ -46,21 +46,28 @@ fn net_cuts(boundary: [Edge], start: Pair, edit counted: PairSet) -> Int {
   if not counted.add(start) { return 0 }
 
   var total = 0, waiting = Deque.of([start])
-  last = boundary.size - 1
   while waiting.pop_front() is some((first, second)) {
     (edge, nudged) = (boundary[first], boundary[second])
     total += edge.cut_by(nudged)
+    (before_first, after_first) = neighbors(first, boundary.size)
+    (before_second, after_second) = neighbors(second, boundary.size)
     for (carries_on, next) in [
-      (nudged.has(edge.from), (if first == 0 { last } else { first - 1 }, second)),
-      (nudged.has(edge.to), (if first == last { 0 } else { first + 1 }, second)),
-      (edge.has(nudged.from), (first, if second == 0 { last } else { second - 1 })),
-      (edge.has(nudged.to), (first, if second == last { 0 } else { second + 1 })),
+      (nudged.has(edge.from), (before_first, second)),
+      (nudged.has(edge.to), (after_first, second)),
+      (edge.has(nudged.from), (first, before_second)),
+      (edge.has(nudged.to), (first, after_second)),
     ] {
       if carries_on and counted.add(next) { waiting.push_back(next) }
     }
   }
 
   total
+}
+
+// The places of the edges before and after this one. The last edge is followed by the first.
+fn neighbors(at: Int, edge_count: Int) -> (Int, Int) {
+  last = edge_count - 1
+  (if at == 0 { last } else { at - 1 }, if at == last { 0 } else { at + 1 })
 }
 
 fn Edge.has(self, point: Point) -> Bool {
@@ -85,12 +92,16 @@ fn Edge.side_if_nudged(self, point: Point, way: Int) -> Int {
 }
 
 // It takes a bit for each pair, since every edge of a large polygon may meet every other.
-type PairSet { words: Map<Pair, u64> = Map() }
+type PairSet { words: Map<WordKey, u64> = Map() }
+
+// One word holds the pairs of a first edge with a block of 64 second edges.
+data WordKey { first: Int, block: Int }
 
 // Returns whether it's new.
 fn PairSet.add(edit self, pair: Pair) -> Bool {
-  edit word = @words.get_or_insert((pair.0, pair.1 / 64), 0)
-  bit = u64(1) << (pair.1 % 64)
+  (first, second) = pair
+  edit word = @words.get_or_insert(WordKey { first, block: second / 64 }, 0)
+  bit = u64(1) << (second % 64)
   is_new = (word & bit) == 0
   word |= bit
   is_new

@@ -1,6 +1,6 @@
 // Points and polygons, and whether two of them touch. Edges are straight in latitude and longitude,
 // and the arithmetic is exact, so a point on a boundary is never rounded to one side of it.
-part crossings, proofs/outlines
+part boundaries, crossings, proofs/outlines
 
 import json { Json }
 import ./plane { Spot, share_a_place }
@@ -47,21 +47,6 @@ pub fn Area.touches(self, other: Area) -> Bool {
   outlines_touch(outline, other.outline(0))
     or outlines_touch(outline, other.outline(1))
     or outlines_touch(outline, other.outline(-1))
-}
-
-// Whether the boundary turns straight back along the edge that it came by, at any corner.
-pub fn Area.doubles_back(self) -> Bool { bends_of(@boundary()).any(bend => bend.is_reversal()) }
-
-pub fn Area.is_one_place(self) -> Bool { @boundary().is_empty() }
-
-// The edges that have some length, so a corner that's repeated in a row counts once.
-fn Area.boundary(self) -> List<Edge> { edges(@outline(0)).filter(edge => edge.from != edge.to) }
-
-// Whether an edge joins 180W to 180E. It may be meant to go round the world, but it takes the short
-// way, and so has no width.
-pub fn Area.joins_180w_to_180e(self) -> Bool {
-  self is :polygon(corners)
-    and any_side(corners, (from, to) => (from.east - to.east).abs() == full_turn)
 }
 
 // A place on a flat chart that repeats the world to the east and to the west.
@@ -112,16 +97,16 @@ fn Area.outline(self, turns: Turns) -> List<Point> {
 }
 
 fn spans_180th_meridian(corners: [Position]) -> Bool {
-  any_side(corners, (from, to) => (from.east - to.east).abs() > half_turn)
+  any_edge(corners, (from, to) => (from.east - to.east).abs() > half_turn)
 }
 
 fn spans_prime_meridian(corners: [Position]) -> Bool {
-  any_side(corners, (from, to) => {
+  any_edge(corners, (from, to) => {
     (from.east < 0) != (to.east < 0) and (from.east - to.east).abs() <= half_turn
   })
 }
 
-fn any_side(corners: [Position], matches: fn(Position, Position) -> Bool) -> Bool {
+fn any_edge(corners: [Position], matches: fn(Position, Position) -> Bool) -> Bool {
   for at, corner in corners {
     if matches(corner, corners[(at + 1) % corners.size]) { return true }
   }
@@ -214,23 +199,6 @@ fn Edge.meets(self, other: Edge) -> Bool {
   @bounds().overlaps(other.bounds())
     and @side(other.from) * @side(other.to) <= 0
     and other.side(@from) * other.side(@to) <= 0
-}
-
-// The boundary's path through one corner.
-data Bend { before: Point, at: Point, after: Point }
-
-fn bends_of(boundary: [Edge]) -> List<Bend> {
-  List.filled_by(boundary.size, at => Bend {
-    before: boundary[at].from,
-    at: boundary[at].to,
-    after: boundary[(at + 1) % boundary.size].to,
-  })
-}
-
-// Whether the corners before and after lie in the very same direction from this one.
-fn Bend.is_reversal(self) -> Bool {
-  Edge { from: @before, to: @at }.side(@after) == 0
-    and (@before.x - @at.x) * (@after.x - @at.x) + (@before.y - @at.y) * (@after.y - @at.y) > 0
 }
 
 // Whether the boundary winds around a point that isn't on it. Water that it circles twice counts as
