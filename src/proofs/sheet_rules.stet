@@ -1,6 +1,5 @@
-// The rules that `Station.brief` claims of an officer's sheet, and the terms that they're stated
-// in. In a rule, `self` is the station once the sheet has been issued, and `was` is the station
-// before.
+// The rules that `Station.brief` claims of an officer's sheet, and the terms that they use. In a
+// rule, `self` is the station once the sheet has been issued, and `was` is the station before.
 part of station
 
 spec fn Station.acknowledged(self, officer: Str, number: Number) -> Notice? {
