@@ -1,25 +1,116 @@
 # navwarn
 
-Keeps the set of navigation warnings in force from bulletins that may arrive in any order, lists the
-serial numbers that were skipped, and gives each watch officer a handover sheet of what has changed
-in their sectors.
+navwarn is a command for the watch officers of a vessel traffic center, who need to know about unlit
+buoys, wrecks and temporary work areas. It reads the bulletins that announce, amend or cancel
+numbered warnings, in whatever order they arrive, and keeps the set of warnings in force. It lists
+the serial numbers that were skipped, and gives each officer a handover sheet of what has changed in
+their sectors. A warning stays on that sheet until the officer acknowledges its current wording.
 
 ## A day on watch
 
+Build the program in the project's top folder, and put it on your path:
+
     stet build -o tmp/navwarn && PATH="$PWD/tmp:$PATH"
 
-    navwarn setup examples/roster.json         # the sectors and officers; run it again to change them
-    navwarn ingest examples/morning.jsonl      # take in bulletins (- reads standard input)
-    navwarn brief tan                          # print Tan's sheet, which ends with its number
-    navwarn ack tan 1                          # Tan acknowledges sheet 1
-    navwarn ingest examples/afternoon.jsonl
-    navwarn brief tan                          # just the changes: one amended, one canceled
-    navwarn ack tan 2 SG-5/27                  # acknowledge only part of a sheet
-    navwarn list                               # everything in force
-    navwarn list nair                          # everything in force in Nair's sectors
-    navwarn missing                            # skipped numbers, as SG-3..7/27, and refused lines
-    navwarn account SG-4/27 "Never issued"     # explain a number, or a range, that won't arrive
-    navwarn dismiss 1..9                       # clear refused lines, once they've been dealt with
+Then type the commands that follow a `$`. They keep their state in a new folder, `navwarn-data`, so
+remove that if you want to try them again. First, set up the sectors and their officers, and take in
+the morning's bulletins.
+
+    $ navwarn setup examples/roster.json
+    Saved 3 sectors and 2 officers.
+    $ navwarn ingest examples/morning.jsonl
+    SG-1/27: now in force
+    SG-2/27: canceled
+    SG-5/27: now in force
+    Missing numbers, which may be warnings for any sector:
+      SG-3..4/27
+
+Tan comes on watch and prints a sheet. The option `--now` is only there so that your sheet has the
+same time as this one. Leave it out in real use.
+
+    $ navwarn --now 2027-01-10T01:00Z brief tan
+    HANDOVER SHEET for tan
+    Sectors: west, central
+    Printed: 2027-01-10 01:00 UTC
+
+    == NEW (2) ==
+
+    SG-1/27, in west
+      | Isolated danger buoy unlit.
+      Point: 01-11.20N 103-40.55E
+
+    SG-5/27, in central
+      | Cable works until 20 Jan. Wide berth requested.
+      Area:  01-13.00N 103-50.00E, 01-14.00N 103-56.00E, 01-15.00N 103-50.00E
+
+    Missing numbers, which may be warnings for any sector:
+      SG-3..4/27
+
+    When you have read this sheet, acknowledge it with: navwarn ack tan 1
+
+Tan reads the sheet, and runs the command at its foot. More bulletins come in later. One of them is
+the original of SG-2/27, whose cancellation arrived first.
+
+    $ navwarn ack tan 1
+    tan, sheet 1: acknowledged SG-1/27, SG-5/27.
+    $ navwarn ingest examples/afternoon.jsonl
+    SG-2/27: no change, stays canceled
+    SG-1/27: amended
+    SG-3/27: now in force
+    SG-5/27: canceled
+    Missing numbers, which may be warnings for any sector:
+      SG-4/27
+
+Tan's next sheet has just the changes. SG-3/27 isn't on it, since that's in Nair's sector.
+
+    $ navwarn --now 2027-01-10T07:00Z brief tan
+    HANDOVER SHEET for tan
+    Sectors: west, central
+    Printed: 2027-01-10 07:00 UTC
+
+    == AMENDED (1) ==
+
+    SG-1/27, revision 1, in west
+      | Isolated danger buoy missing.
+      Point: 01-11.20N 103-40.55E
+      This replaces what you acknowledged:
+        | Isolated danger buoy unlit.
+        Point: 01-11.20N 103-40.55E
+
+    == CANCELED (1) ==
+
+    SG-5/27, in central
+      | Cable works until 20 Jan. Wide berth requested.
+      Area:  01-13.00N 103-50.00E, 01-14.00N 103-56.00E, 01-15.00N 103-50.00E
+
+    Missing numbers, which may be warnings for any sector:
+      SG-4/27
+
+    When you have read this sheet, acknowledge it with: navwarn ack tan 2
+
+Tan acknowledges that sheet too. On learning that SG-4/27 was never issued, Tan accounts for it.
+
+    $ navwarn ack tan 2
+    tan, sheet 2: acknowledged SG-1/27, SG-5/27.
+    $ navwarn account SG-4/27 "Never issued"
+    SG-4/27: accounted for
+    No numbers are missing.
+
+## The commands
+
+| Command | What it does |
+|-|-|
+| `setup ROSTER` | It saves the sectors and officers. Run it again to change them. |
+| `ingest FILE...` | It takes in bulletins. The file `-` is standard input. |
+| `brief OFFICER` | It prints that officer's handover sheet. |
+| `ack OFFICER SHEET [NUMBER...]` | It acknowledges a sheet, or just the warnings that you name. |
+| `list [OFFICER]` | It lists the warnings in force, or just those in that officer's sectors. |
+| `missing` | It lists the missing numbers, the refused lines and the explanations. |
+| `account NUMBERS REASON` | It explains why a number, or a range such as `SG-3..7/27`, won't come. |
+| `dismiss LINES` | It clears a refused line, or a range such as `1..9`, once that's dealt with. |
+
+A skipped number is missing until any bulletin about it arrives, or until it's explained. Missing
+numbers and refused lines are on every officer's sheet, and acknowledging doesn't clear them.
 
 **An explanation is permanent, so check a large gap first.** If SG-200/27 is a slip for SG-2/27, and
 you explain away SG-2..199/27, that year's later gaps below 200 are never listed.
@@ -102,8 +193,8 @@ saves. If a later run's time is earlier, what was acknowledged too soon comes ba
 
 ## Limits to know about
 
-- A well-formed slip is taken as sent. A revision that's too high hides later amendments, a wrong
-  `until` ends a warning, and a wrong position moves it.
+- A well-formed slip is taken as sent. A revision that's too high can't be taken back and hides
+  later amendments, a wrong `until` ends a warning, and a wrong position moves it.
 - A replacement cancels the old warning at once, even if the new one hasn't started.
 - A conflict hides a wording's own start and end from the next 24 hours.
 - A box more than half the world wide is taken the short way round.
@@ -115,14 +206,15 @@ saves. If a later run's time is earlier, what was acknowledged too soon comes ba
 
 ## What's proved
 
-These hold for every input, in runs that don't panic. They start from the state as it was read, and
-end with the state that's handed over to be saved. Three things that they rely on are only tested:
+`stet prove` shows that the rules below hold for every input, in runs that don't panic. They start
+from the state as it was read, and end with the state that's handed over to be saved. Three things
+that they rely on are only tested:
 
-- **Reading.** That files, bulletins, times and the clock are read as they were meant, and which
-  lines are refused.
-- **The command line.** That each command does its own job and no other, with the officer, sheet and
-  numbers that were typed. So it's only tested that no command but `ack` acknowledges, and that none
-  but `account` explains a number. The rules under "Every command" are proved even so.
+- **Reading.** It's only tested that files, bulletins, times and the clock are read as they were
+  meant, and that the right lines are refused.
+- **The command line.** It's only tested that each command does its own job and no other, with the
+  officer, sheet and numbers that were typed. That includes that no command but `ack` acknowledges,
+  and none but `account` explains a number. The rules under "Every command" are proved even so.
 - **Printing.** A *sheet* below is the saved record of what an officer was told. Of the printed
   page, just what's under "The printed page" is proved. Nothing is proved of what `list`, `missing`
   or any other command prints.
@@ -213,20 +305,34 @@ end with the state that's handed over to be saved. Three things that they rely o
 
 ## What's only tested
 
-- Reading bulletins and rosters, the reasons for refusing them, and refusing a sector that turns
-  back or is one place, and a bulletin with an edge from 180W to 180E.
-- Which boundaries cross themselves. That's compared with a model that traces them with a pen, on
-  thousands that touch, run along themselves and turn back.
-- Printing. Whole sheets, lists, confirmations and explanations from the real commands are compared
-  with a model over thousands of steps, with several texts, points, polygons, times, replacements,
-  missing numbers and refused lines, and a clock that jumps both ways. The model says what `ingest`
-  prints, too. The commands that pages print are run as they stand, with odd names and other
-  folders, and in `sh` with every byte that a folder's name can have.
-- Saving: that a state is written and reads back the same, that an earlier one opens, commands at
-  the same time, and a kill, a power cut or a failing disk at each step.
-- That the proof's idea of touching is the usual one: it's compared with a model that uses other
-  methods, on shapes from a meter across to an ocean.
-- Size: each command on 100,000 warnings, `ingest`, `list`, `brief` and `ack` on as many that start
-  and end, `ingest`, `brief` and `ack` on as many that are replaced, and `ingest`, `brief`,
-  `dismiss` and `missing` on as many refused lines. Also `ingest` on a polygon of 200,000 corners,
-  and on ones of 1,000 whose edges all meet.
+`stet test --thorough --scripts` runs these tests.
+
+- **Reading.** Tests cover how bulletins and rosters are read, and the reasons for refusing them.
+  That includes a sector that turns back or is one place, and an edge from 180W to 180E.
+- **Crossing.** Which boundaries cross themselves is compared with a model that traces them with a
+  pen, on thousands that touch, run along themselves and turn back.
+- **Touching.** To show that the proof's idea of touching is the usual one, it's compared with a
+  model that uses other methods, on shapes from a meter across to an ocean.
+- **Printing.** Whole sheets, lists, confirmations and explanations from the real commands are
+  compared with a model over thousands of steps, with several texts, points, polygons, times,
+  replacements, missing numbers and refused lines, and a clock that jumps both ways. The model says
+  what `ingest` prints, too. The commands that pages print are run as they stand, with odd names and
+  other folders, and in `sh` with every byte that a folder's name can have. The example above is
+  run from this page, and has to print just what's shown.
+- **Saving.** Tests check that a state reads back as it was written, and that an earlier one opens.
+  They run commands at the same time, and try a kill, a power cut or a failing disk at each step.
+- **Size.** Each command is run on 100,000 warnings. `ingest`, `list`, `brief` and `ack` are run on
+  as many that start and end, `ingest`, `brief` and `ack` on as many that are replaced, and
+  `ingest`, `brief`, `dismiss` and `missing` on as many refused lines. `ingest` is also given a
+  polygon of 200,000 corners, and ones of 1,000 whose edges all meet.
+
+## Finding your way in the code
+
+- src/main.stet reads the command line, and src/store.stet saves the state.
+- src/bulletins.stet reads bulletins, and src/register.stet keeps what they've said.
+- src/briefing.stet decides what's on a sheet, and src/station.stet issues it.
+- src/pages.stet and src/pages/ make the text that each command prints.
+- src/proofs/ has the terms and lemmas of the longer claims. None of it is built into the program.
+- src/end_to_end/ tests whole commands, with a file for each subject. It runs them by the helpers in
+  src/main.tests, and builds their input by those in src/bulletin_lines.tests.
+- The scripts in test/ try the built program.

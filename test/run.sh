@@ -27,7 +27,7 @@ expect_text out usage
 expect_exit 2 "$PROGRAM" brief tan
 expect_text err 'run navwarn setup'
 
-# The day that README.md walks through.
+# A day with the example files, which leaves Tan's second sheet waiting for the last part.
 examples=$(dirname "$0")/../examples
 expect_exit 0 "$PROGRAM" setup "$examples/roster.json"
 expect_exit 0 "$PROGRAM" ingest "$examples/morning.jsonl"
