@@ -46,16 +46,15 @@ fn net_cuts(boundary: [Edge], start: Pair, edit counted: PairSet) -> Int {
   if not counted.add(start) { return 0 }
 
   var total = 0, waiting = Deque.of([start])
+  last = boundary.size - 1
   while waiting.pop_front() is some((first, second)) {
     (edge, nudged) = (boundary[first], boundary[second])
     total += edge.cut_by(nudged)
-    (before_first, after_first) = neighbors(first, boundary.size)
-    (before_second, after_second) = neighbors(second, boundary.size)
     for (carries_on, next) in [
-      (nudged.has(edge.from), (before_first, second)),
-      (nudged.has(edge.to), (after_first, second)),
-      (edge.has(nudged.from), (first, before_second)),
-      (edge.has(nudged.to), (first, after_second)),
+      (nudged.has(edge.from), (edge_before(first, last), second)),
+      (nudged.has(edge.to), (edge_after(first, last), second)),
+      (edge.has(nudged.from), (first, edge_before(second, last))),
+      (edge.has(nudged.to), (first, edge_after(second, last))),
     ] {
       if carries_on and counted.add(next) { waiting.push_back(next) }
     }
@@ -64,10 +63,13 @@ fn net_cuts(boundary: [Edge], start: Pair, edit counted: PairSet) -> Int {
   total
 }
 
-// The places of the edges before and after this one. The last edge is followed by the first.
-fn neighbors(at: Int, edge_count: Int) -> (Int, Int) {
-  last = edge_count - 1
-  (if at == 0 { last } else { at - 1 }, if at == last { 0 } else { at + 1 })
+// An edge's neighbors, by their places in a boundary whose last edge is followed by its first.
+fn edge_before(at: Int, last: Int) -> Int {
+  if at == 0 { last } else { at - 1 }
+}
+
+fn edge_after(at: Int, last: Int) -> Int {
+  if at == last { 0 } else { at + 1 }
 }
 
 fn Edge.has(self, point: Point) -> Bool {
