@@ -184,6 +184,14 @@ pub fn Station.brief(edit self, officer: Str, now: Moment) {
   previous: read Handover? = @handovers.get(officer)
   var briefing = previous?.briefing else Briefing()
   briefing.tell(@register, sectors, now)
+
+  // This is `tells_what_is_in_force` for the new briefing, whether or not it replaces the last.
+  prove every number: Number {
+    if @standing(officer, number, now) is some(notice) {
+      briefing.waiting.get(number) == notice or briefing.belief(number) == notice
+    }
+  }
+
   if previous is some(same) and same.briefing.has_same_sheet(briefing) { return }
 
   @sheets_issued += 1
