@@ -185,10 +185,19 @@ pub fn Station.brief(edit self, officer: Str, now: Moment) {
   var briefing = previous?.briefing else Briefing()
   briefing.tell(@register, sectors, now)
 
-  // This is `tells_what_is_in_force` for the new briefing, whether or not it replaces the last.
+  // These are `tells_what_is_in_force` and `pairs_every_replacement` for the new briefing, whether
+  // or not it replaces the last. They save the prover a long search.
   prove every number: Number {
     if @standing(officer, number, now) is some(notice) {
       briefing.waiting.get(number) == notice or briefing.belief(number) == notice
+    }
+  }
+
+  prove every said in @register.replacements {
+    if briefing.waiting.get(said.newer) is some(:not_started(_) | :in_force(_))
+        and briefing.belief(said.newer) is none
+        and briefing.waiting.get(said.older) == :canceled {
+      briefing.replacements.has(said)
     }
   }
 
